@@ -1,0 +1,3 @@
+# Doughnut into Mug
+
+A sculpting game for plain line-by-line TCP clients. SPEC.md describes it.

@@ -1,0 +1,38 @@
+// Prints shapes as slices.
+import ./grid { Cell, Coordinate, side }
+
+const slices_per_band = 4  // As many as fit in 80 columns.
+const slice_width = 2 * side + 5
+
+pub fn of_cubes(cubes: Set<Cell>) -> Text { draw(Map.of(cubes.keys(), cube => (cube, Char('#')))) }
+
+// Draws the slices that have a mark, side by side, with a dot for each other cell.
+fn draw(marks: Map<Cell, Char>) -> Text {
+  var slices = List<List<Text>>(), picture = ""
+  for z in 0..side {
+    if marks.any((cell, _) => cell.z == z) { slices.push(slice_lines(marks, z)) }
+  }
+
+  for band in slices.chunks(slices_per_band) {
+    for at in 0..band[0].size {
+      line = band.map(slice => slice[at].pad_end(slice_width)).join("")
+      picture.add("{line.trim_end()}\n")
+    }
+  }
+
+  picture
+}
+
+fn slice_lines(marks: Map<Cell, Char>, z: Coordinate) -> List<Text> {
+  var heading = " "
+  for x in 0..side { heading.add(" {grid.column_letter(x)}") }
+
+  var lines: List<Text> = ["  slice {z + 1}", heading]
+  for y in 0..side {
+    var line = "{y + 1}"
+    for x in 0..side { line.add(" {marks.get(Cell { x, y, z }) else '.'}") }
+    lines.push(line)
+  }
+
+  lines
+}
