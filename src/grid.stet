@@ -48,3 +48,11 @@ pub fn from_drawing(drawing: Str, corner: Cell = Cell { x: 0, y: 0, z: 0 }) -> S
 
   cubes
 }
+
+pub fn every_cell() -> List<Cell> {
+  List.filled_by(side * side * side, i => Cell {
+    x: i % side,
+    y: i / side % side,
+    z: i / side / side,
+  })
+}
