@@ -69,7 +69,9 @@ fn block_at(cubes: Set<Cell>, corner: Cell) -> Block {
 }
 
 // A pinch is where clay meets clay, or air meets air, at just an edge or a corner.
-fn has_pinch(cubes: Set<Cell>) -> Bool { cells.any(corner => is_pinched(block_at(cubes, corner))) }
+pub fn has_pinch(cubes: Set<Cell>) -> Bool {
+  cells.any(corner => is_pinched(block_at(cubes, corner)))
+}
 
 fn is_pinched(block: Block) -> Bool {
   for i, is_clay in block {

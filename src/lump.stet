@@ -1,16 +1,55 @@
-// The shared clay.
+// The shared clay, and the one way to change it.
+import ./form { Flaw }
 import ./grid { Cell }
 
+pub const cube_count = 24
+
 pub type Lump { pub readonly cubes: Set<Cell> }
+  claim @cubes.size == cube_count
+  claim form.flaw(@cubes) is none
+
+// Returns none unless the cubes are a shape that the clay may have.
+pub fn Lump.of(take cubes: Set<Cell>) -> Lump? {
+  if cubes.size == cube_count and form.flaw(cubes) is none { Lump { cubes } } else { none }
+}
 
 const doughnut_drawing = """
-  #### ####
-  #..# #..#
-  #..# #..#
-  #### ####
+  .####.
+  ######
+  ##..##
+  ######
+  .####.
   """
 
-// The ring that every game starts from.
+// The ring that every game starts from. It's fat, so that most first moves are allowed.
 pub fn doughnut() -> Lump {
-  Lump { cubes: grid.from_drawing(doughnut_drawing, Cell { x: 1, y: 1, z: 2 }) }
+  Lump.of(grid.from_drawing(doughnut_drawing, Cell { x: 0, y: 1, z: 3 }))
+    else panic("the doughnut is drawn wrongly")
+}
+
+pub type BadMove = no_cube | occupied | lifting(Flaw) | placing(Flaw)
+
+// Lifts a cube off the surface and sets it down somewhere else on it. The form is also checked
+// while the cube is lifted, or one move could break the hole open and close a different one.
+pub fn Lump.move(edit self, from: Cell, to: Cell) {
+  // A refused move leaves the lump untouched.
+  claim if fails { identical(self, old self) }
+
+  // Otherwise one cube has gone to an empty cell, and no other has moved.
+  claim if succeeds { (old @cubes).has(from) and not (old @cubes).has(to) }
+  claim if succeeds {
+    every cell: Cell {
+      @cubes.has(cell) == (cell == to or (cell != from and (old @cubes).has(cell)))
+    }
+  }
+
+  if not @cubes.has(from) { fail BadMove.no_cube }
+  if @cubes.has(to) { fail BadMove.occupied }
+
+  var cubes = copy @cubes
+  cubes.swap_remove(from)
+  if form.flaw(cubes) is some(flaw) { fail BadMove.lifting(flaw) }
+  cubes.add(to)
+  if form.flaw(cubes) is some(flaw) { fail BadMove.placing(flaw) }
+  @cubes = cubes
 }
