@@ -26,6 +26,15 @@ test "a visitor is greeted, may mistype, and can quit" with scenarios {
   })
 }
 
+test "anyone may read the help and study the deck" with scenarios {
+  with_server(() => {
+    expect send("ann", "help\n").contains("card NAME")
+    expect send("ann", "cards\n").contains("medium: mug, needle, basket, hanger\n")
+    expect send("ann", "card mug\n").contains("2 # # # . . . .    2 # . # . . # .\n")
+    expect send("ann", "card spoon\n").starts_with("Refused: there's no such card")
+  })
+}
+
 test "a shutdown doesn't wait for an idle client" with scenarios {
   with_server(() => {
     _ = receive("ann")

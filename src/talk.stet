@@ -5,6 +5,7 @@ import server/listener
 import ./command
 import ./lump
 import ./picture
+import ./wording
 
 const max_line_size = 256
 
@@ -21,11 +22,14 @@ pub fn handle_connection(edit connection: listener.Connection) {
     connection.mark_idle()  // A shutdown doesn't wait for a connection that is between requests.
     line = connection.read_line(max_line_size)
     parsed = command.parse(line) catch e {
-      connection.send("Refused: {e.advice}.\n")
+      connection.send(wording.refused(e.advice))
       continue
     }
 
     match parsed else continue {
+      :help => connection.send(wording.help)
+      :cards => connection.send(wording.deck())
+      :card(card) => connection.send(wording.card_face(card))
       :look => connection.send(picture.of_cubes(lump.doughnut().cubes))
       :quit => return connection.send("Goodbye.\n")
     }

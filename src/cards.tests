@@ -1,0 +1,3 @@
+test "every card has a shape that the clay could take" {
+  expect each(Card.all).shape().cubes.size == lump.cube_count
+}
