@@ -18,6 +18,10 @@ pub fn Cell.shifted(self, shift: Shift) -> Cell? {
   }
 }
 
+pub fn Cell.shift_to(self, other: Cell) -> Shift {
+  Shift { x: i32(other.x - @x), y: i32(other.y - @y), z: i32(other.z - @z) }
+}
+
 pub fn column_letter(x: Coordinate) -> Char { Char(u8(x) + 'a') }
 
 // A cell's name is its slice, column and row, as in 3b2.

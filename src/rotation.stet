@@ -1,0 +1,62 @@
+// The 24 ways to turn the grid about its center.
+import ./grid { Cell, Coordinate, side }
+
+pub type Axis = x | y | z
+
+pub data Direction { axis: Axis, is_reversed: Bool }
+
+// Where the turned shape's x and y run in the original. Its z follows from those by the right-hand
+// rule, so a mirror image can't be written down.
+pub data Rotation { x: Direction, y: Direction } where x.axis != y.axis
+
+pub const directions = [
+  Direction { axis: :x, is_reversed: false },
+  Direction { axis: :x, is_reversed: true },
+  Direction { axis: :y, is_reversed: false },
+  Direction { axis: :y, is_reversed: true },
+  Direction { axis: :z, is_reversed: false },
+  Direction { axis: :z, is_reversed: true },
+]
+
+// The first is the one that turns nothing.
+pub fn all() -> List<Rotation> {
+  var rotations = List<Rotation>()
+  for x in directions {
+    for y in directions {
+      if x.axis != y.axis { rotations.push(Rotation { x, y }) }
+    }
+  }
+
+  rotations
+}
+
+pub fn Rotation.turn(self, cell: Cell) -> Cell {
+  Cell { x: @x.measure(cell), y: @y.measure(cell), z: @z().measure(cell) }
+}
+
+// The cross product of x and y.
+fn Rotation.z(self) -> Direction {
+  is_reversed = @x.is_reversed != @y.is_reversed
+  if @y.axis == @x.axis.next() {
+    Direction { axis: @y.axis.next(), is_reversed }
+  } else {
+    Direction { axis: @x.axis.next(), is_reversed: not is_reversed }
+  }
+}
+
+table Axis.next(self) -> Axis {
+  :x => :y
+  :y => :z
+  :z => :x
+}
+
+// How far along this direction a cell lies.
+fn Direction.measure(self, cell: Cell) -> Coordinate {
+  position = match @axis {
+    :x => cell.x
+    :y => cell.y
+    :z => cell.z
+  }
+
+  if @is_reversed { side - 1 - position } else { position }
+}
