@@ -8,7 +8,7 @@
   down on it, and the lump has to keep its form in between too.
 - **How close is "close enough"?** At most 3 of the 24 cubes out of place. Players who pull toward
   different cards can hold the lump between them, so this loosens while nobody claims, up to 8.
-- **Who wins?** The spec doesn't say. Cards are worth 1, 2 or 3 points, and 3 points win.
+- **Who wins?** The spec doesn't say. Each player holds three cards, and the first to claim two wins.
 
 ## Rules that must always hold
 1. The clay always has the same number of cubes.

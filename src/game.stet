@@ -1,0 +1,118 @@
+// The rules of one game: hands, turns and claims.
+import random
+import ./cards { Card, Difficulty }
+import ./fit { Fit }
+import ./grid { Cell }
+import ./lump { Lump, cube_count }
+
+pub const max_players = 4  // The deck has four cards of each difficulty.
+pub const moves_per_turn = 2
+pub const cards_to_win = 2
+
+// The allowance is how many cubes may be out of place in a claim. Players who pull toward different
+// cards can hold the clay between them, so it grows while nobody claims.
+pub const least_allowance = 3
+pub const most_allowance = 8
+pub const rounds_to_loosen = 2
+
+pub type Allowance = Int where least_allowance <= it <= most_allowance
+pub type MovesLeft = Int where 0 <= it <= moves_per_turn
+
+pub data Player { name: Text, hand: List<Card>, claimed: List<Card> = [] }
+
+pub type Game {
+  pub readonly clay: Lump,
+  pub readonly players: List<Player>,  // in the order of their turns
+  pub readonly turn: Size = 0,
+  pub readonly moves_left: MovesLeft = moves_per_turn,
+  pub readonly allowance: Allowance = least_allowance,
+  quiet_turns: Size = 0,  // since the last claim, or since the allowance last grew
+}
+  claim @turn < @players.size
+
+pub type Foul = not_your_turn | no_moves_left | not_your_card | too_far(out_of_place: Int)
+
+// Seats the players in a random order, and deals each of them one card of each difficulty.
+pub fn deal(names: [Text], edit rng: random.Rng) -> Game {
+  require 1 <= names.size <= max_players
+
+  var players = names.map(name => Player { name, hand: [] })
+  rng.shuffle(edit players)
+  for difficulty in Difficulty.all {
+    var pile = Card.all.filter(card => card.difficulty == difficulty)
+    rng.shuffle(edit pile)
+    for i, edit player in players { player.hand.push(pile[i]) }
+  }
+
+  Game { clay: lump.doughnut(), players }
+}
+
+pub fn Game.current(self) -> read Player { @players[@turn] }
+
+pub fn Game.winner(self) -> read Player? {
+  @players.first_where(player => player.claimed.size >= cards_to_win)
+}
+
+pub fn Game.best_fit(self, card: Card) -> Fit { fit.best(@clay.cubes, card.shape().cubes.keys()) }
+
+pub fn Game.out_of_place(self, card: Card) -> Int { cube_count - @best_fit(card).matched }
+
+pub fn Game.is_close_enough(self, card: Card) -> Bool { @out_of_place(card) <= @allowance }
+
+// The last move ends the turn, unless the player could now claim a card.
+pub fn Game.move(edit self, name: Str, from: Cell, to: Cell) {
+  @check_turn(name)
+  if @moves_left == 0 { fail Foul.no_moves_left }
+  @clay.move(from, to)
+  @moves_left -= 1
+  if @moves_left == 0 and not @current().hand.any(card => @is_close_enough(card)) {
+    @end_turn_quietly()
+  }
+}
+
+pub fn Game.claim_card(edit self, name: Str, card: Card) {
+  @check_turn(name)
+  at = @current().hand.find(card) else fail Foul.not_your_card
+  if not @is_close_enough(card) { fail Foul.too_far(@out_of_place(card)) }
+
+  edit player = @players[@turn]
+  player.claimed.push(player.hand.remove(at))
+  @allowance = least_allowance
+  @quiet_turns = 0
+  @next_turn()
+}
+
+pub fn Game.end_turn(edit self, name: Str) {
+  @check_turn(name)
+  @end_turn_quietly()
+}
+
+// Takes a player out, with their cards. A game can't lose its last player, so drop it instead.
+pub fn Game.remove(edit self, name: Str) {
+  require @players.size > 1
+
+  at = @players.find_where(player => player.name == name) else panic("no such player")
+  _ = @players.remove(at)
+  if at == @turn { @moves_left = moves_per_turn }
+  if at < @turn { @turn -= 1 }
+  if @turn == @players.size { @turn = 0 }
+}
+
+fn Game.check_turn(self, name: Str) {
+  if @current().name != name { fail Foul.not_your_turn }
+}
+
+fn Game.end_turn_quietly(edit self) {
+  @quiet_turns += 1
+  if @quiet_turns >= rounds_to_loosen * @players.size {
+    @quiet_turns = 0
+    if @allowance < most_allowance { @allowance += 1 }
+  }
+
+  @next_turn()
+}
+
+fn Game.next_turn(edit self) {
+  @turn = (@turn + 1) % @players.size
+  @moves_left = moves_per_turn
+}

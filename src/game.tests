@@ -1,0 +1,109 @@
+import ./grid
+
+fn cell(name: Str) -> Cell { Cell.from_name(name) else panic("not a cell") }
+
+// Ann is to play, and then Bob and Cy.
+fn three_players(take clay: Lump = lump.doughnut()) -> Game {
+  players = [
+    Player { name: "ann", hand: [:key, :mug, :pipe] },
+    Player { name: "bob", hand: [:ring, :needle, :chair] },
+    Player { name: "cy", hand: [:bell, :basket, :frame] },
+  ]
+  Game { clay, players: copy players[..] }
+}
+
+fn Game.pass_turns(edit self, count: Int) {
+  for _ in 0..count { @end_turn(@current().name) }
+}
+
+test "everyone is dealt a card of each difficulty, and no card is dealt twice" (seed: Int) {
+  var rng = random.new(seed)
+  names: List<Text> = ["ann", "bob", "cy", "di"]
+  game = deal(names, edit rng)
+  expect game.players.map(player => player.name).sorted() == names
+  expect game.players.all(player => player.hand.map(card => card.difficulty) == Difficulty.all)
+  expect Set.of(game.players.flat_map(player => player.hand)).size == 12
+}
+
+test "a turn is two moves, and a refused move isn't one of them" {
+  var game = three_players()
+  expect game.move("bob", cell("4b2"), cell("5e5")) fails Foul.not_your_turn
+  expect game.end_turn("bob") fails Foul.not_your_turn
+  expect game.move("ann", cell("4b2"), cell("7g7")) fails lump.BadMove.placing(:not_one_piece)
+  expect game == three_players()
+
+  game.move("ann", cell("4b2"), cell("5e5"))
+  expect game.current().name == "ann" and game.moves_left == 1
+  game.move("ann", cell("4e2"), cell("5e4"))
+  expect game.current().name == "bob" and game.moves_left == 2
+}
+
+// A pipe with three or four cubes taken off its end, and stuck on in a line.
+fn pipe_with_a_tail(drawing: Str) -> Lump {
+  Lump.of(grid.from_drawing(drawing)) else panic("not a lump")
+}
+
+const three_off = "###... ###... ###...\n#.#### #.#... #.#...\n###... ###... ......"
+const four_off = "###.... ###.... ###....\n#.##### #.#.... #......\n###.... ###.... ......."
+
+test "a claim needs the turn, the card, and at most three cubes out of place" {
+  var game = three_players(pipe_with_a_tail(four_off))
+  expect game.claim_card("ann", :pipe) fails Foul.too_far(4)
+
+  game = three_players(pipe_with_a_tail(three_off))
+  expect game.claim_card("bob", :pipe) fails Foul.not_your_turn
+  expect game.claim_card("ann", :chair) fails Foul.not_your_card
+  game.claim_card("ann", :pipe)
+  expect game.players[0] == Player { name: "ann", hand: [:key, :mug], claimed: [:pipe] }
+  expect game.current().name == "bob" and game.winner() is none
+
+  expect game.claim_card("bob", :pipe) fails Foul.not_your_card
+  game.pass_turns(2)
+  expect game.claim_card("ann", :pipe) fails Foul.not_your_card
+}
+
+test "a player who can claim after two moves keeps the turn, but gets no third" {
+  var game = three_players(pipe_with_a_tail(four_off))
+  game.move("ann", cell("1g2"), cell("3c2"))
+  game.move("ann", cell("1f2"), cell("3c3"))
+  expect game.move("ann", cell("1e2"), cell("3b3")) fails Foul.no_moves_left
+  game.claim_card("ann", :pipe)
+  expect game.current().name == "bob" and game.moves_left == 2
+}
+
+test "the allowance grows every second round up to eight, and a claim resets it" {
+  var game = three_players()
+  game.pass_turns(5)
+  expect game.allowance == 3
+  game.pass_turns(1)
+  expect game.allowance == 4
+  game.pass_turns(600)
+  expect game.allowance == 8
+  expect game.claim_card("ann", :mug) fails Foul.too_far(10)
+  game.claim_card("ann", :key)
+  expect game.allowance == 3
+}
+
+test "the second claim wins" {
+  var game = three_players(Card.mug.shape())
+  game.claim_card("ann", :mug)
+  game.pass_turns(2 + 30)
+  expect game.winner() is none
+  game.claim_card("ann", :pipe)
+  expect game.winner()?.name == "ann"
+}
+
+test "when a player leaves, only their own turn is cut short" {
+  turn = each(0..3)
+  leaver = each(0..3)
+  var game = three_players()
+  names = game.players.map(player => player.name)
+  game.pass_turns(turn)
+  game.move(names[turn], cell("4b2"), cell("5e5"))
+  game.remove(names[leaver])
+  if leaver == turn {
+    expect game.current().name == names[(turn + 1) % 3] and game.moves_left == 2
+  } else {
+    expect game.current().name == names[turn] and game.moves_left == 1
+  }
+}
