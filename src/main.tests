@@ -1,6 +1,7 @@
 // These tests run the real main on a simulated network and clock, so a wait takes no time and a
 // race can be repeated.
-import server/scenarios { checkpoint, send_sigterm, write_bytes }
+import tasks
+import server/scenarios { checkpoint, close, send_sigterm, wait, write_bytes }
 
 fn with_server(scenario: fn()) {
   scenarios.run(main, settings: ["--listen", "127.0.0.1:8090"], scenario)
@@ -12,6 +13,12 @@ fn send(connection: Str, text: Str) -> Text {
 }
 
 fn receive(connection: Str) -> Text { send(connection, "") }
+
+// Connects under this name, and returns the answer to joining the room.
+fn join(room_name: Str, name: Str) -> Text {
+  _ = receive(name)
+  send(name, "join {room_name} {name}\n")
+}
 
 test "a visitor is greeted, may mistype, and can quit" with scenarios {
   with_server(() => {
@@ -28,10 +35,55 @@ test "a visitor is greeted, may mistype, and can quit" with scenarios {
 
 test "anyone may read the help and study the deck" with scenarios {
   with_server(() => {
-    expect send("ann", "help\n").contains("card NAME")
+    expect send("ann", "help\n").contains("card CARD")
     expect send("ann", "cards\n").contains("medium: mug, needle, basket, hanger\n")
     expect send("ann", "card mug\n").contains("2 # # # . . . .    2 # . # . . # .\n")
     expect send("ann", "card spoon\n").starts_with("Refused: there's no such card")
+  })
+}
+
+test "those in a room hear who comes and goes, and other rooms don't" with scenarios {
+  with_server(() => {
+    expect join("studio", "ann") == "ann joined. In the room: ann.\n"
+    expect join("attic", "cy") == "cy joined. In the room: cy.\n"
+    expect join("studio", "bob") == "bob joined. In the room: ann, bob.\n"
+    close("bob")
+    expect receive("ann") == "bob joined. In the room: ann, bob.\nbob left.\n"
+    expect receive("cy") == ""
+    expect send("cy", "join studio cy\n") == "Refused: you're in a room.\n"
+    expect join("studio", "bob") == "bob joined. In the room: ann, bob.\n"
+  })
+}
+
+test "a name has to be plain, and free in its room" with scenarios {
+  with_server(() => {
+    _ = join("studio", "ann")
+    _ = receive("other")
+    expect send("other", "join studio ANN\n") == "Refused: someone in that room has that name.\n"
+    expect send("other", "join studio a\u{1b}[2J\n").starts_with("Refused: a name is up to 16")
+    expect send("other", "join studio {"a".repeat(17)}\n").starts_with("Refused: a name is")
+    expect send("other", "join studio\n").starts_with("Refused: give a room and your name")
+    expect receive("ann") == ""
+  })
+}
+
+test "of six who join at once, four get in" with scenarios {
+  with_server(() => {
+    replies = simulate(only: [], () => tasks.map_index(6, i => join("studio", "p{i}")))
+    expect replies.count(reply => reply == "Refused: that room is full.\n") == 2
+    expect replies.count(reply => reply.contains(" joined. ")) == 4
+  })
+}
+
+test "a long line costs nobody their place, but an hour's silence does" with scenarios {
+  with_server(() => {
+    _ = join("studio", "ann")
+    _ = join("studio", "bob")
+    wait(59m)
+    expect send("bob", "{"x".repeat(5_000)}\n") == "Refused: that line is too long.\n"
+    wait(2m)
+    expect receive("bob") == "ann left.\n"
+    expect receive("ann").ends_with("You have been silent for an hour. Goodbye.\n")
   })
 }
 

@@ -3,8 +3,10 @@ import net
 import tasks
 import server/listener
 import ./command
+import ./lobby { Member }
 import ./lump
 import ./picture
+import ./room
 import ./wording
 
 const max_line_size = 256
@@ -13,14 +15,21 @@ pub const options: listener.Options = listener.Options {
   idle_timeout: 1h,  // Players think, and wait for each other.
   shutdown_timeout: 4s,
   files_per_connection: 0,
+  memory_per_connection: room.max_outbox_size + (20 << 10),
   limits: tasks.Limits { cpu: :per_slice(10s), memory: 4 << 20 },
 }
 
 pub fn handle_connection(edit connection: listener.Connection) {
-  connection.send("Welcome to Doughnut into Mug.\n")
+  connection.send(wording.welcome)
+  var member: Member? = none
   loop {
-    connection.mark_idle()  // A shutdown doesn't wait for a connection that is between requests.
-    line = connection.read_line(max_line_size)
+    if member is some(seated) {
+      output = seated.take_output()
+      connection.send(output.text)
+      if output.is_last { return }
+    }
+
+    line = next_line(edit connection, member) else continue
     parsed = command.parse(line) catch e {
       connection.send(wording.refused(e.advice))
       continue
@@ -31,8 +40,30 @@ pub fn handle_connection(edit connection: listener.Connection) {
       :cards => connection.send(wording.deck())
       :card(card) => connection.send(wording.card_face(card))
       :look => connection.send(picture.of_cubes(lump.doughnut().cubes))
+      :join(_, _) if member is not none => connection.send(wording.refused("you're in a room"))
+      :join(room_name, name) => {
+        member = lobby.join(room_name, name) catch e {
+          connection.send(wording.join_refusal(e))
+          continue
+        }
+      }
       :quit => return connection.send("Goodbye.\n")
     }
+  }
+}
+
+// Returns none if there's news for the member first, or if the line was too long. A slip of the
+// keyboard shouldn't cost a player their game, so that doesn't end the connection.
+fn next_line(edit connection: listener.Connection, member: Member?) -> List<u8>? {
+  connection.mark_idle()  // A shutdown doesn't wait for a connection that is between requests.
+  (if member is some(seated) {
+    connection.read_line_or(max_line_size, seated.news(), () => seated.has_output())
+  } else {
+    connection.read_line(max_line_size)
+  }) catch :too_long {
+    connection.skip_line()
+    connection.send(wording.refused("that line is too long"))
+    none
   }
 }
 
@@ -42,7 +73,6 @@ pub fn send_goodbye(socket: net.Conn, reason: listener.EndReason) {
     :full => _ = Net.write(socket, "The server is full. Try again later.\n")
     :draining => _ = Net.write(socket, "The server is shutting down.\n")
     :idle => _ = Net.write(socket, "You have been silent for an hour. Goodbye.\n")
-    :too_long => _ = Net.write(socket, "That line is too long. Goodbye.\n")
-    :stopped(_) | :closed | :aborted => {}
+    :too_long | :stopped(_) | :closed | :aborted => {}
   }
 }
