@@ -1,9 +1,19 @@
 // The lines that a player can send.
 import ./cards { Card }
+import ./grid { Cell }
 
 const max_name_size = 16
 
-pub type Command = help | cards | card(Card) | join(room_name: Text, name: Text) | look | quit
+pub type Command =
+  | help
+  | cards
+  | card(Card)
+  | join(room_name: Text, name: Text)
+  | act(Action)
+  | quit
+
+// What can only be done in a room.
+pub type Action = start | look | hand | move(from: Cell, to: Cell) | claim_card(Card) | done
 
 // A line that isn't a command. `advice` never repeats the line, which could hold anything.
 pub data BadCommand { advice: Text }
@@ -18,7 +28,14 @@ pub fn parse(line: [u8]) -> Command? {
     ["card", name] => :card(parse_card(name))
     ["join", room_name, name] => :join(parse_name(room_name), parse_name(name))
     ["join", ..] => fail BadCommand { advice: "give a room and your name, as in: join studio ann" }
-    ["look"] => :look
+    ["start"] => :act(:start)
+    ["look"] => :act(:look)
+    ["hand"] => :act(:hand)
+    ["move", from, to] => :act(:move(parse_cell(from), parse_cell(to)))
+    ["move", ..] => fail BadCommand { advice: "give two cells, as in: move 4b2 5c3" }
+    ["claim", name] => :act(:claim_card(parse_card(name)))
+    ["card" | "claim", ..] => fail BadCommand { advice: "name one card. Type cards to see them" }
+    ["done"] => :act(:done)
     ["quit"] => :quit
     else => fail BadCommand { advice: "that isn't a command. Type help to see them" }
   }
@@ -31,6 +48,11 @@ fn parse_name(name: Str) -> Text {
   }
 
   name
+}
+
+fn parse_cell(name: Str) -> Cell {
+  Cell.from_name(name)
+    else fail BadCommand { advice: "a cell is a slice, a column and a row, from 1a1 to 7g7" }
 }
 
 fn parse_card(name: Str) -> Card {

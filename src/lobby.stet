@@ -1,7 +1,9 @@
 // The rooms, which all connections share. A change runs on a draft, so if it fails or panics, the
 // room stays as it was and the other connections carry on.
+import random
 import shared_state { SharedState, Table, Visitor }
 import tasks
+import ./command { Action }
 import ./room { Outbox, Room }
 
 const room_changed = tasks.Notify.new()
@@ -33,6 +35,14 @@ fn leave(room_name: Str, name: Str) {
     left.leave(name)
     if left.is_empty() { rooms.by_name.remove(room_name) }
     tx.wake_all(news_of(room_name))
+  })
+}
+
+pub fn Member.act(self, action: Action) {
+  shared_state.change(Lobby, (rooms, tx) => {
+    var rng = random.new(Random.bytes(8).load_le64(0))
+    rooms.by_name.at_to_edit(@room_name).act(@name, action, edit rng)
+    tx.wake_all(@news())
   })
 }
 

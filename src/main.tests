@@ -25,7 +25,7 @@ test "a visitor is greeted, may mistype, and can quit" with scenarios {
     expect receive("ann").starts_with("Welcome to Doughnut into Mug.")
     expect send("ann", "dance\n").starts_with("Refused: that isn't a command")
     expect send("ann", "\n") == ""
-    expect send("ann", " LOOK \r\n").count("#") == 24
+    expect send("ann", " LOOK \r\n").starts_with("Refused: join a room first")
 
     reply = write_bytes("ann", "quit\n", 1s)
     expect reply.bytes() == "Goodbye.\n"
@@ -84,6 +84,86 @@ test "a long line costs nobody their place, but an hour's silence does" with sce
     wait(2m)
     expect receive("bob") == "ann left.\n"
     expect receive("ann").ends_with("You have been silent for an hour. Goodbye.\n")
+  })
+}
+
+// Starts a game between ann and bob, and returns their names in the order of play.
+fn start_game() -> (Text, Text) {
+  _ = join("studio", "ann")
+  _ = join("studio", "bob")
+  opening = send("ann", "start\n")
+  expect opening.count("#") == 24 and opening.count("Your cards") == 1
+  expect receive("bob").count("Your cards") == 1
+  if opening.contains("The order of play: ann, bob.") { ("ann", "bob") } else { ("bob", "ann") }
+}
+
+test "players take turns, and both see each move" with scenarios {
+  with_server(() => {
+    (first, second) = start_game()
+    expect send(second, "move 4b2 5c3\n") == "Refused: it isn't your turn.\n"
+    expect send(first, "move 4b2 5c3\n").ends_with("You have 1 move left.\n")
+
+    seen = receive(second)
+    expect seen.starts_with("{first} moved 4b2 to 5c3.\n")
+    expect seen.contains("3 # # # # # # .    3 . . @ . . . .\n")
+
+    turn = "It's {second}'s turn. A claim may have 3 cubes out of place.\n"
+    expect send(first, "move 4e2 5d3\n").ends_with(turn)
+    expect receive(second).ends_with("You have 2 moves left.\n")
+    expect send(second, "done\n").starts_with("It's {first}'s turn.")
+  })
+}
+
+test "a refusal is explained to that player alone, and changes nothing" with scenarios {
+  with_server(() => {
+    (first, second) = start_game()
+    before = send(first, "look\n")
+    for (line, reason) in [
+      ("move 1a1 5c3", "there's no cube there to move"),
+      ("move 4b2 4c2", "there's already a cube where it would go"),
+      ("move 4b2 7g7", "setting it down there would leave it loose"),
+      ("move 4b3 5c5", "lifting that cube would pinch the clay"),
+      ("move 4b2 8c3", "a cell is a slice, a column and a row"),
+      ("move 4b2", "give two cells"),
+      ("claim", "name one card"),
+      ("start", "a game is under way"),
+    ] {
+      expect send(first, "{line}\n").starts_with("Refused: {reason}")
+    }
+
+    expect send(first, "look\n") == before
+    expect receive(second) == ""
+    expect join("studio", "cy") == "Refused: a game is under way in that room.\n"
+  })
+}
+
+test "when both players send three moves at once, nobody makes more than two" with scenarios {
+  with_server(() => {
+    (first, second) = start_game()
+    names = [first, second]
+    lines = [
+      "move 4b2 5c3\nmove 4e2 5d3\nmove 4b6 5c5\n",
+      "move 4b2 3c3\nmove 4e2 3d3\nmove 4e6 3c5\n",
+    ]
+    _ = simulate(only: [], () => tasks.map_index(2, i => send(names[i], lines[i])))
+    _ = receive(first)
+    clay = send(first, "look\n")
+    expect clay.count("#") == 24
+
+    // The first player's two moves were made, and 4b6 hasn't moved.
+    expect clay.contains("3 . . # # . . .") and clay.contains("6 . # # #")
+  })
+}
+
+test "the game goes on when a player disconnects, and ends with the last" with scenarios {
+  with_server(() => {
+    (first, second) = start_game()
+    close(first)
+    expect receive(second).starts_with("{first} left.\nIt's {second}'s turn.")
+    expect send(second, "move 4b2 5c3\n").starts_with("{second} moved")
+    _ = send(second, "quit\n")
+    expect join("studio", "cy") == "cy joined. In the room: cy.\n"
+    expect send("cy", "look\n").starts_with("Refused: there's no game yet")
   })
 }
 

@@ -6,6 +6,11 @@ const slice_width = 2 * side + 5
 
 pub fn of_cubes(cubes: Set<Cell>) -> Text { draw(Map.of(cubes.keys(), cube => (cube, Char('#')))) }
 
+// Marks the cube that has just moved with an @.
+pub fn after_move(cubes: Set<Cell>, moved: Cell) -> Text {
+  draw(Map.of(cubes.keys(), cube => (cube, Char(if cube == moved { '@' } else { '#' }))))
+}
+
 // Draws the slices that have a mark, side by side, with a dot for each other cell.
 fn draw(marks: Map<Cell, Char>) -> Text {
   var slices = List<List<Text>>(), picture = ""

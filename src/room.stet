@@ -1,5 +1,10 @@
-// The people in one room, and what each of them is told.
-import ./game { max_players }
+// The people in one room, their game, and what each of them is told.
+import random
+import ./cards { Card }
+import ./command { Action }
+import ./game { Foul, Game, max_players, moves_per_turn }
+import ./grid { Cell }
+import ./lump { BadMove }
 import ./wording
 
 // Someone who falls this far behind in reading is disconnected.
@@ -10,17 +15,19 @@ pub data Outbox { text: Text = "", is_last: Bool = false }
 
 data Seat { name: Text, outbox: Outbox = Outbox {} }
 
-pub type Room { seats: List<Seat> = [] }
+// While there's a game, its players are just those who have seats.
+pub type Room { seats: List<Seat> = [], playing: Game? = none }
 
-pub type JoinRefusal = name_taken | room_full
+pub type Refusal = name_taken | room_full | game_under_way | no_game
 
 pub fn new() -> Room { Room {} }
 
 pub fn Room.is_empty(self) -> Bool { @seats.is_empty() }
 
 pub fn Room.join(edit self, name: Str) {
-  if @seats.any(seat => seat.name == name) { fail JoinRefusal.name_taken }
-  if @seats.size >= max_players { fail JoinRefusal.room_full }
+  if @seats.any(seat => seat.name == name) { fail Refusal.name_taken }
+  if @seats.size >= max_players { fail Refusal.room_full }
+  if @playing is not none { fail Refusal.game_under_way }
   @seats.push(Seat { name })
   @tell_everyone(wording.joined(name, @names()))
 }
@@ -28,6 +35,74 @@ pub fn Room.join(edit self, name: Str) {
 pub fn Room.leave(edit self, name: Str) {
   _ = @seats.remove(@seat_of(name))
   @tell_everyone("{name} left.\n")
+  if @is_empty() { @playing = none }
+
+  edit playing = @playing else return
+  was_their_turn = playing.current().name == name
+  playing.remove(name)
+  if was_their_turn { @announce_turn() }
+}
+
+// Carries out an action, or tells just that player why it's refused.
+pub fn Room.act(edit self, name: Str, action: Action, edit rng: random.Rng) {
+  match action {
+    :start => @start(name, edit rng)
+    :look => @tell(name, wording.overview(@game()))
+    :hand => @tell(name, wording.hand(@game(), name))
+    :move(from, to) => @move(name, from, to)
+    :claim_card(card) => @claim_card(name, card)
+    :done => @end_turn(name)
+  } catch e {
+    @tell(name, match e {
+      Refusal(refusal) => wording.room_refusal(refusal)
+      Foul(foul) => wording.foul(foul)
+      BadMove(bad_move) => wording.bad_move(bad_move)
+    })
+  }
+}
+
+fn Room.game(self) -> edit Game fails Refusal { @playing else fail Refusal.no_game }
+
+fn Room.start(edit self, name: Str, edit rng: random.Rng) {
+  if @playing is not none { fail Refusal.game_under_way }
+  @playing = game.deal(@names(), edit rng)
+  @tell_everyone(wording.started(@game(), name))
+  for player in @names() {
+    if player != @game().current().name { @tell(player, wording.hand(@game(), player)) }
+  }
+
+  @announce_turn()
+}
+
+fn Room.move(edit self, name: Str, from: Cell, to: Cell) {
+  @game().move(name, from, to)
+  @tell_everyone(wording.moved(@game(), name, from, to))
+  if @game().moves_left == moves_per_turn { @announce_turn() } else { @prompt() }
+}
+
+fn Room.claim_card(edit self, name: Str, card: Card) {
+  @game().claim_card(name, card)
+  @tell_everyone(wording.claimed(@game(), name, card))
+  winner = @game().winner() else return @announce_turn()
+  @tell_everyone(wording.won(winner))
+  @playing = none
+}
+
+fn Room.end_turn(edit self, name: Str) {
+  @game().end_turn(name)
+  @announce_turn()
+}
+
+fn Room.announce_turn(edit self) {
+  @tell_everyone(wording.whose_turn(@playing else panic("only a game has turns")))
+  @prompt()
+}
+
+// Tells the player whose turn it is how their cards stand, and what they can do.
+fn Room.prompt(edit self) {
+  playing = @playing else panic("only a game has turns")
+  name = copy playing.current().name
+  @tell(name, wording.hand(playing, name) + wording.choices(playing))
 }
 
 pub fn Room.has_output(self, name: Str) -> Bool { @seats[@seat_of(name)].outbox.text != "" }
@@ -41,6 +116,11 @@ fn Room.names(self) -> List<Text> { @seats.map(seat => seat.name) }
 
 fn Room.seat_of(self, name: Str) -> Int {
   @seats.find_where(seat => seat.name == name) else panic("only those who joined use a room")
+}
+
+fn Room.tell(edit self, name: Str, text: Str) {
+  at = @seat_of(name)
+  @seats[at].outbox.add(text)
 }
 
 fn Room.tell_everyone(edit self, text: Str) {

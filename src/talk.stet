@@ -4,8 +4,6 @@ import tasks
 import server/listener
 import ./command
 import ./lobby { Member }
-import ./lump
-import ./picture
 import ./room
 import ./wording
 
@@ -39,14 +37,15 @@ pub fn handle_connection(edit connection: listener.Connection) {
       :help => connection.send(wording.help)
       :cards => connection.send(wording.deck())
       :card(card) => connection.send(wording.card_face(card))
-      :look => connection.send(picture.of_cubes(lump.doughnut().cubes))
       :join(_, _) if member is not none => connection.send(wording.refused("you're in a room"))
       :join(room_name, name) => {
         member = lobby.join(room_name, name) catch e {
-          connection.send(wording.join_refusal(e))
+          connection.send(wording.room_refusal(e))
           continue
         }
       }
+      :act(action) if member is some(seated) => seated.act(action)
+      :act(_) => connection.send(wording.refused("join a room first, as in: join studio ann"))
       :quit => return connection.send("Goodbye.\n")
     }
   }

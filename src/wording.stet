@@ -1,7 +1,11 @@
 // What the server says, in words.
 import ./cards { Card, Difficulty }
+import ./form { Flaw }
+import ./game { Foul, Game, Player }
+import ./grid { Cell }
+import ./lump { BadMove }
 import ./picture
-import ./room { JoinRefusal }
+import ./room { Refusal }
 
 pub const welcome = """
   Welcome to Doughnut into Mug.
@@ -10,9 +14,22 @@ pub const welcome = """
   """
 
 pub const help = """
-  Commands:
+  You share a doughnut of 24 clay cubes, and each of you holds three secret cards. On your
+  turn, move one or two cubes along the surface. When the clay is close enough to one of your
+  cards, turned and shifted any way, claim it. The first to claim two cards wins.
+
+  The clay has to stay in one piece, with one hole and no sealed hollow, even while a cube is
+  lifted. It may not be pinched, with cubes or air meeting at just an edge or a corner.
+
+  The slices are stacked, 1 at the bottom. Cell 4b2 is in slice 4, column b and row 2.
+
     join ROOM NAME   enter a room, which is made if it's new
-    look             show the clay
+    start            deal the cards to the one to four people in the room
+    look             show the clay, the score and whose turn it is
+    hand             show how far the clay is from each of your cards
+    move FROM TO     move a cube, as in: move 4b2 5c3
+    claim CARD       claim a card, which ends your turn
+    done             end your turn
     cards            list the deck
     card CARD        show a card's shape
     help             show this
@@ -22,11 +39,47 @@ pub const help = """
 
 pub fn refused(reason: Str) -> Text { "Refused: {reason}.\n" }
 
-pub fn join_refusal(refusal: JoinRefusal) -> Text {
+pub fn room_refusal(refusal: Refusal) -> Text {
   refused(match refusal {
     :name_taken => "someone in that room has that name"
     :room_full => "that room is full"
+    :game_under_way => "a game is under way in that room"
+    :no_game => "there's no game yet. Type start when everyone is here"
   })
+}
+
+pub fn foul(committed: Foul) -> Text {
+  refused(match committed {
+    :not_your_turn => "it isn't your turn"
+    :no_moves_left => "you have no moves left. Claim a card, or type done"
+    :not_your_card => "you don't hold that card"
+    :too_far(out_of_place) => "even at its best fit, {out_of_place} cubes are out of place"
+  })
+}
+
+pub fn bad_move(move: BadMove) -> Text {
+  refused(match move {
+    :no_cube => "there's no cube there to move"
+    :occupied => "there's already a cube where it would go"
+    :lifting(flaw) => "lifting that cube would {harm_of_lifting(flaw)}"
+    :placing(flaw) => "setting it down there would {harm_of_placing(flaw)}"
+  })
+}
+
+table harm_of_lifting(flaw: Flaw) -> Str {
+  :not_one_piece => "break the clay apart"
+  :hollow        => "leave a sealed hollow"
+  :pinch         => "pinch the clay at an edge or a corner"
+  :no_hole       => "break the hole open"
+  :extra_hole    => "make a second hole"
+}
+
+table harm_of_placing(flaw: Flaw) -> Str {
+  :not_one_piece => "leave it loose. It has to share a face with the clay"
+  :hollow        => "seal a hollow"
+  :pinch         => "pinch the clay at an edge or a corner"
+  :no_hole       => "close the hole"
+  :extra_hole    => "make a second hole"
 }
 
 pub fn joined(name: Str, everyone: [Text]) -> Text {
@@ -44,3 +97,56 @@ pub fn deck() -> Text {
 }
 
 pub fn card_face(card: Card) -> Text { "The {card.name}:\n{picture.of_cubes(card.shape().cubes)}" }
+
+pub fn started(game: Game, name: Str) -> Text {
+  order = game.players.map(player => player.name).join(", ")
+  "{name} started a game. The order of play: {order}.\n{picture.of_cubes(game.clay.cubes)}"
+}
+
+pub fn overview(game: Game) -> Text {
+  var text = picture.of_cubes(game.clay.cubes)
+  for player in game.players {
+    text.add("{player.name} has claimed {card_list(player.claimed)}.\n")
+  }
+
+  text + whose_turn(game)
+}
+
+pub fn whose_turn(game: Game) -> Text {
+  "It's {game.current().name}'s turn. A claim may have {game.allowance} cubes out of place.\n"
+}
+
+// This is secret, so it's only for the player who is named.
+pub fn hand(game: Game, name: Str) -> Text {
+  player = game.players.first_where(each => each.name == name) else panic("no such player")
+  standings = player.hand.map(card => "{card.name} {game.out_of_place(card)}")
+  "Your cards, with cubes out of place: {standings.join(", ")}.\n"
+}
+
+// This is secret too, and only for the player whose turn it is.
+pub fn choices(game: Game) -> Text {
+  var text = "You have {game.moves_left.with_noun("move", "moves")} left."
+  for card in game.current().hand {
+    if game.is_close_enough(card) { text.add(" You can claim the {card.name}!") }
+  }
+
+  text + "\n"
+}
+
+pub fn moved(game: Game, name: Str, from: Cell, to: Cell) -> Text {
+  "{name} moved {from.name()} to {to.name()}.\n{picture.after_move(game.clay.cubes, to)}"
+}
+
+pub fn claimed(game: Game, name: Str, card: Card) -> Text {
+  out_of_place = game.out_of_place(card).with_noun("cube", "cubes")
+  "{name} claimed the {card.name}, with {out_of_place} out of place!\n"
+}
+
+pub fn won(winner: Player) -> Text {
+  "{winner.name} wins, with {card_list(winner.claimed)}! Type start to play again.\n"
+}
+
+fn card_list(claimed: [Card]) -> Text {
+  if claimed.is_empty() { return "nothing" }
+  claimed.map(card => "the {card.name}").join(" and ")
+}
