@@ -13,7 +13,14 @@ pub type Command =
   | quit
 
 // What can only be done in a room.
-pub type Action = start | look | hand | move(from: Cell, to: Cell) | claim_card(Card) | done
+pub type Action =
+  | start
+  | look
+  | hand
+  | fit(Card)
+  | move(from: Cell, to: Cell)
+  | claim_card(Card)
+  | done
 
 // A line that isn't a command. `advice` never repeats the line, which could hold anything.
 pub data BadCommand { advice: Text }
@@ -31,10 +38,13 @@ pub fn parse(line: [u8]) -> Command? {
     ["start"] => :act(:start)
     ["look"] => :act(:look)
     ["hand"] => :act(:hand)
+    ["fit", name] => :act(:fit(parse_card(name)))
     ["move", from, to] => :act(:move(parse_cell(from), parse_cell(to)))
     ["move", ..] => fail BadCommand { advice: "give two cells, as in: move 4b2 5c3" }
     ["claim", name] => :act(:claim_card(parse_card(name)))
-    ["card" | "claim", ..] => fail BadCommand { advice: "name one card. Type cards to see them" }
+    ["card" | "fit" | "claim", ..] => fail BadCommand {
+      advice: "name one card. Type cards to see them",
+    }
     ["done"] => :act(:done)
     ["quit"] => :quit
     else => fail BadCommand { advice: "that isn't a command. Type help to see them" }

@@ -114,6 +114,18 @@ test "players take turns, and both see each move" with scenarios {
   })
 }
 
+test "fit shows one player which cubes to move where" with scenarios {
+  with_server(() => {
+    (first, second) = start_game()
+    lines = send(second, "fit padlock\n").lines()
+    expect lines[0] == "The padlock at its best fit, with 8 cubes out of place:"
+
+    rows = lines.filter(line => line[0].is_digit()).join("")
+    expect rows.count("#") == 16 and rows.count("x") == 8 and rows.count("o") == 8
+    expect receive(first) == ""
+  })
+}
+
 test "a refusal is explained to that player alone, and changes nothing" with scenarios {
   with_server(() => {
     (first, second) = start_game()

@@ -11,6 +11,16 @@ pub fn after_move(cubes: Set<Cell>, moved: Cell) -> Text {
   draw(Map.of(cubes.keys(), cube => (cube, Char(if cube == moved { '@' } else { '#' }))))
 }
 
+// Marks cubes that aren't wanted with an x, and wanted cells that are empty with an o.
+pub fn overlay(cubes: Set<Cell>, wanted: Set<Cell>) -> Text {
+  var marks = Map.of(wanted.keys(), cell => (cell, Char('o')))
+  for cube in cubes {
+    marks[cube] = if wanted.has(cube) { '#' } else { 'x' }
+  }
+
+  draw(marks)
+}
+
 // Draws the slices that have a mark, side by side, with a dot for each other cell.
 fn draw(marks: Map<Cell, Char>) -> Text {
   var slices = List<List<Text>>(), picture = ""

@@ -49,6 +49,7 @@ pub fn Room.act(edit self, name: Str, action: Action, edit rng: random.Rng) {
     :start => @start(name, edit rng)
     :look => @tell(name, wording.overview(@game()))
     :hand => @tell(name, wording.hand(@game(), name))
+    :fit(card) => @tell(name, wording.comparison(@game(), card))
     :move(from, to) => @move(name, from, to)
     :claim_card(card) => @claim_card(name, card)
     :done => @end_turn(name)

@@ -14,12 +14,14 @@ pub const welcome = """
   """
 
 pub const help = """
-  You share a doughnut of 24 clay cubes, and each of you holds three secret cards. On your
-  turn, move one or two cubes along the surface. When the clay is close enough to one of your
-  cards, turned and shifted any way, claim it. The first to claim two cards wins.
+  You share a doughnut of 24 clay cubes, and each of you holds three secret cards.
+  On your turn, move one or two cubes along the surface. When the clay is close
+  enough to one of your cards, turned and shifted any way, claim it. The first to
+  claim two cards wins.
 
-  The clay has to stay in one piece, with one hole and no sealed hollow, even while a cube is
-  lifted. It may not be pinched, with cubes or air meeting at just an edge or a corner.
+  The clay has to stay in one piece, with one hole and no sealed hollow, even
+  while a cube is lifted. It may not be pinched, with cubes or air meeting at just
+  an edge or a corner. So to bend a thin part, first fill in the bend.
 
   The slices are stacked, 1 at the bottom. Cell 4b2 is in slice 4, column b and row 2.
 
@@ -27,6 +29,7 @@ pub const help = """
     start            deal the cards to the one to four people in the room
     look             show the clay, the score and whose turn it is
     hand             show how far the clay is from each of your cards
+    fit CARD         lay a card over the clay, to see what to move where
     move FROM TO     move a cube, as in: move 4b2 5c3
     claim CARD       claim a card, which ends your turn
     done             end your turn
@@ -101,6 +104,7 @@ pub fn card_face(card: Card) -> Text { "The {card.name}:\n{picture.of_cubes(card
 pub fn started(game: Game, name: Str) -> Text {
   order = game.players.map(player => player.name).join(", ")
   "{name} started a game. The order of play: {order}.\n{picture.of_cubes(game.clay.cubes)}"
+    + "Type fit CARD to see how to get closer to a card.\n"
 }
 
 pub fn overview(game: Game) -> Text {
@@ -133,18 +137,33 @@ pub fn choices(game: Game) -> Text {
   text + "\n"
 }
 
+// Anyone may try any card, so this says nothing about who holds it.
+pub fn comparison(game: Game, card: Card) -> Text {
+  fit = game.best_fit(card)
+  shape = card.shape().cubes.keys()
+  var text =
+    "The {card.name} at its best fit, with {cubes(game.out_of_place(card))} out of place:\n"
+  text.add(picture.overlay(game.clay.cubes, Set.of(shape.filter_map(cube => fit.place(cube)))))
+  text.add("# fits, x is out of place, and o is where a cube is wanted.\n")
+
+  outside = fit.count_outside(shape)
+  if outside > 0 { text.add("It sticks out of the grid by {cubes(outside)}.\n") }
+  text
+}
+
 pub fn moved(game: Game, name: Str, from: Cell, to: Cell) -> Text {
   "{name} moved {from.name()} to {to.name()}.\n{picture.after_move(game.clay.cubes, to)}"
 }
 
 pub fn claimed(game: Game, name: Str, card: Card) -> Text {
-  out_of_place = game.out_of_place(card).with_noun("cube", "cubes")
-  "{name} claimed the {card.name}, with {out_of_place} out of place!\n"
+  "{name} claimed the {card.name}, with {cubes(game.out_of_place(card))} out of place!\n"
 }
 
 pub fn won(winner: Player) -> Text {
   "{winner.name} wins, with {card_list(winner.claimed)}! Type start to play again.\n"
 }
+
+fn cubes(count: Int) -> Text { count.with_noun("cube", "cubes") }
 
 fn card_list(claimed: [Card]) -> Text {
   if claimed.is_empty() { return "nothing" }
