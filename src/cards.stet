@@ -115,13 +115,12 @@ fn drawing(card: Card) -> Str {
       ### ### ###
       """
     :frame => """
-      #######
-      #.....#
-      #.....#
-      #.....#
-      #.....#
-      #.....#
-      #######
+      ...... ###### ......
+      ...... #....# ......
+      ...... #....# ......
+      ...... #....# ......
+      ...... #....# ......
+      #....# ###### #....#
       """
   }
 }
