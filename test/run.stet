@@ -5,6 +5,8 @@ import net
 import settings
 import unix
 
+const room_count = 50
+
 fn main() {
   program = Env.get("PROGRAM") else panic("PROGRAM isn't set")
   port = settings.port("PORT") else panic("PORT isn't set")
@@ -13,12 +15,59 @@ fn main() {
     else panic("the server didn't start")
   if Exec.stream(server, :output)?.next() is none { panic("the server didn't start") }
 
-  client = net.connect("127.0.0.1", port)
-  if not (client.next() else []).starts_with("Welcome") { panic("no greeting") }
+  play_in_many_rooms(port)
+  send_a_flood(port)
 
   // On Windows, :term is a kill.
   stopped = exec.stop(server, :term, 10s)
   if stopped is not :exited(0) and Process.system() is not :windows {
     panic("the server didn't stop cleanly")
   }
+}
+
+// Reads until `ending` has arrived, and returns all that was read.
+fn read_through(client: net.Conn, ending: Str) -> Text {
+  var received = List<u8>()
+  while not received.contains(ending) {
+    received.extend(client.next() else panic("the connection ended before {ending}"))
+  }
+
+  received.utf8_lossy()
+}
+
+// Fills each room with four players, and has the first of them play a turn that all four see.
+fn play_in_many_rooms(port: net.Port) {
+  var rooms = List<List<net.Conn>>()
+  for number in 0..room_count {
+    var players = List<net.Conn>()
+    for seat in 0..4 {
+      client = net.connect("127.0.0.1", port)
+      client.add("join room{number} {seat}\n".bytes)
+      _ = read_through(client, "{seat} joined.")
+      players.push(client)
+    }
+
+    rooms.push(players)
+  }
+
+  for players in rooms { players[0].add("start\n".bytes) }
+  for players in rooms {
+    (_, order) = read_through(players[0], "'s turn.").cut_text("The order of play: ")
+    first = order?.first_bytes(1).to_int() else panic("no order of play")
+    players[first].add("move 4b2 5c3\nmove 4e2 5d3\n".bytes)
+  }
+
+  for players in rooms {
+    for client in players { _ = read_through(client, "3 . . # @ . . .") }
+  }
+}
+
+// Sends a huge line, and then many of the costliest command without waiting for the answers.
+fn send_a_flood(port: net.Port) {
+  client = net.connect("127.0.0.1", port)
+  client.add("join alone ann\nstart\n{"x".repeat(10 << 20)}\n".bytes)
+  _ = read_through(client, "Refused: that line is too long.\n")
+
+  client.add("{"hand\n".repeat(1_000)}quit\n".bytes)
+  if read_through(client, "Goodbye.").count("Your cards") != 1_000 { panic("answers were lost") }
 }
