@@ -8,13 +8,46 @@ pub data Fit { rotation: Rotation, shift: Shift, matched: Int }
 // Where a shape's cube lands, or none if that's outside the grid.
 pub fn Fit.place(self, cube: Cell) -> Cell? { @rotation.turn(cube).shifted(@shift) }
 
+// How many of a shape's cubes land on clay, once it's turned and shifted.
+pub spec fn overlap(clay: Set<Cell>, shape: [Cell], turning: Rotation, shift: Shift) -> Int {
+  shape.count(cube => lands_on(clay, turning.turn(cube), shift))
+}
+
+spec fn lands_on(clay: Set<Cell>, cube: Cell, shift: Shift) -> Bool {
+  cube.shifted(shift) is some(cell) and clay.has(cell)
+}
+
+spec fn Fit.is_real(self, clay: Set<Cell>, shape: [Cell]) -> Bool {
+  @matched == overlap(clay, shape, @rotation, @shift)
+}
+
+spec fn beats_every_shift(fit: Fit, clay: Set<Cell>, shape: [Cell], turning: Rotation) -> Bool {
+  every shift: Shift { overlap(clay, shape, turning, shift) <= fit.matched }
+}
+
 // Of equally good fits, it prefers one that sticks out of the grid least, since players sculpt
 // toward it.
 pub fn best(clay: Set<Cell>, shape: [Cell]) -> Fit {
+  // The fit is a real one, and no rotation or shift does better.
+  claim result.matched == overlap(clay, shape, result.rotation, result.shift)
+  claim every turning: Rotation {
+    every shift: Shift { overlap(clay, shape, turning, shift) <= result.matched }
+  }
+
   rotations = rotation.all()
   var found = Fit { rotation: rotations[0], shift: Shift {}, matched: 0 }
-  for turning in rotations {
-    for shift, matched in matches_by_shift(clay, shape, turning) {
+  for at, turning in rotations {
+    invariant found.matched >= 0
+    invariant found.matched == 0 or found.is_real(clay, shape)
+    invariant every tried in rotations[..at] { beats_every_shift(found, clay, shape, tried) }
+
+    votes = matches_by_shift(clay, shape, turning)
+    spec before = found.matched
+    for shift, matched in votes {
+      invariant found.matched >= before
+      invariant found.matched == 0 or found.is_real(clay, shape)
+      invariant every tried, count in votes { _rest.has(tried) or count <= found.matched }
+
       fit = Fit { rotation: turning, shift, matched }
       if is_better(fit, found, shape) { found = fit }
     }
@@ -33,10 +66,26 @@ pub fn Fit.count_outside(self, shape: [Cell]) -> Int { shape.count(cube => @plac
 // Each cube of the turned shape votes for every shift that would land it on clay. So a shift's
 // votes are the cubes that it matches, and the many shifts that match none cost nothing.
 fn matches_by_shift(clay: Set<Cell>, shape: [Cell], turning: Rotation) -> Map<Shift, Int> {
+  claim every shift: Shift {
+    (result.get(shift) else 0) == overlap(clay, shape, turning, shift)
+  }
+
   var votes = Map<Shift, Int>()
-  for cube in shape {
+  for at, cube in shape {
+    invariant every shift: Shift {
+      (votes.get(shift) else 0) == overlap(clay, shape[..at], turning, shift)
+    }
+
     turned = turning.turn(cube)
-    for target in clay { votes.increment(turned.shift_to(target)) }
+    for target in clay {
+      invariant every shift: Shift {
+        has_voted = turned.shifted(shift) is some(cell) and clay.has(cell) and not _rest.has(cell)
+        (votes.get(shift) else 0)
+          == overlap(clay, shape[..at], turning, shift) + if has_voted { 1 } else { 0 }
+      }
+
+      votes.increment(turned.shift_to(target))
+    }
   }
 
   votes

@@ -11,6 +11,11 @@ pub data Shift { x: i32 = 0, y: i32 = 0, z: i32 = 0 }
 
 // Returns none if that leaves the grid.
 pub fn Cell.shifted(self, shift: Shift) -> Cell? {
+  claim every cell: Cell {
+    (result == cell)
+      == (cell.x == @x + shift.x and cell.y == @y + shift.y and cell.z == @z + shift.z)
+  }
+
   Cell {
     x: try Coordinate.of(@x + shift.x),
     y: try Coordinate.of(@y + shift.y),

@@ -20,6 +20,8 @@ pub const directions = [
 
 // The first is the one that turns nothing.
 pub fn all() -> List<Rotation> {
+  claim every rotation: Rotation { result.has(rotation) }
+
   var rotations = List<Rotation>()
   for x in directions {
     for y in directions {
@@ -32,6 +34,15 @@ pub fn all() -> List<Rotation> {
 
 pub fn Rotation.turn(self, cell: Cell) -> Cell {
   Cell { x: @x.measure(cell), y: @y.measure(cell), z: @z().measure(cell) }
+}
+
+// Turning a shape neither bends it nor stretches it.
+pub proof fn turning_is_rigid(rotation: Rotation, a: Cell, b: Cell) {
+  claim squared_distance(rotation.turn(a), rotation.turn(b)) == squared_distance(a, b)
+}
+
+spec fn squared_distance(a: Cell, b: Cell) -> Int {
+  (a.x - b.x) * (a.x - b.x) + (a.y - b.y) * (a.y - b.y) + (a.z - b.z) * (a.z - b.z)
 }
 
 // The cross product of x and y.
