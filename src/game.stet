@@ -2,8 +2,9 @@
 import random
 import ./cards { Card, Difficulty }
 import ./fit { Fit }
-import ./grid { Cell }
+import ./grid { Cell, Shift }
 import ./lump { Lump, cube_count }
+import ./rotation { Rotation }
 
 pub const max_players = 4  // The deck has four cards of each difficulty.
 pub const moves_per_turn = 2
@@ -57,10 +58,36 @@ pub fn Game.best_fit(self, card: Card) -> Fit { fit.best(@clay.cubes, card.shape
 
 pub fn Game.out_of_place(self, card: Card) -> Int { cube_count - @best_fit(card).matched }
 
-pub fn Game.is_close_enough(self, card: Card) -> Bool { @out_of_place(card) <= @allowance }
+pub fn Game.is_close_enough(self, card: Card) -> Bool {
+  claim result == @can_be_laid_close(card)
+
+  @out_of_place(card) <= @allowance
+}
+
+// Some rotation and shift of the card leaves no more cubes out of place than are allowed.
+spec fn Game.can_be_laid_close(self, card: Card) -> Bool {
+  any turning: Rotation {
+    any shift: Shift {
+      matched = fit.overlap(@clay.cubes, card.shape().cubes.keys(), turning, shift)
+      cube_count - matched <= @allowance
+    }
+  }
+}
 
 // The last move ends the turn, unless the player could now claim a card.
 pub fn Game.move(edit self, name: Str, from: Cell, to: Cell) {
+  // A refused move changes nothing, and costs nothing.
+  claim if fails { identical(self, old self) }
+
+  // A move is made in turn, and either uses up one of that turn's moves or passes the turn on.
+  claim if succeeds { (old self).current().name == name and old @moves_left > 0 }
+  claim if succeeds {
+    (@turn == old @turn and @moves_left == old @moves_left - 1)
+      or (old @moves_left == 1 and @turn == (old @turn + 1) % @players.size)
+  }
+
+  claim @players == old @players
+
   @check_turn(name)
   if @moves_left == 0 { fail Foul.no_moves_left }
   @clay.move(from, to)
@@ -71,6 +98,20 @@ pub fn Game.move(edit self, name: Str, from: Cell, to: Cell) {
 }
 
 pub fn Game.claim_card(edit self, name: Str, card: Card) {
+  claim succeeds
+    == ((old self).current().name == name
+      and (old self).current().hand.has(card)
+      and (old self).can_be_laid_close(card))
+  claim if fails { identical(self, old self) }
+
+  // The card goes to its holder, and costs nobody else anything.
+  claim if succeeds {
+    @players[old @turn].claimed == (old self).current().claimed + [card]
+  }
+
+  claim every i, player in old @players { i == old @turn or @players[i] == player }
+  claim identical(@clay, old @clay)
+
   @check_turn(name)
   at = @current().hand.find(card) else fail Foul.not_your_card
   if not @is_close_enough(card) { fail Foul.too_far(@out_of_place(card)) }
@@ -83,6 +124,9 @@ pub fn Game.claim_card(edit self, name: Str, card: Card) {
 }
 
 pub fn Game.end_turn(edit self, name: Str) {
+  claim succeeds == ((old self).current().name == name)
+  claim if fails { identical(self, old self) }
+
   @check_turn(name)
   @end_turn_quietly()
 }
@@ -90,6 +134,11 @@ pub fn Game.end_turn(edit self, name: Str) {
 // Takes a player out, with their cards. A game can't lose its last player, so drop it instead.
 pub fn Game.remove(edit self, name: Str) {
   require @players.size > 1
+
+  // Someone else's leaving doesn't take my turn away, or give me more moves.
+  claim if (old self).current().name != name {
+    @current() == (old self).current() and @moves_left == old @moves_left
+  }
 
   at = @players.find_where(player => player.name == name) else panic("no such player")
   _ = @players.remove(at)

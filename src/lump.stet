@@ -32,11 +32,17 @@ pub type BadMove = no_cube | occupied | lifting(Flaw) | placing(Flaw)
 // Lifts a cube off the surface and sets it down somewhere else on it. The form is also checked
 // while the cube is lifted, or one move could break the hole open and close a different one.
 pub fn Lump.move(edit self, from: Cell, to: Cell) {
+  // A move is allowed just when it can be made, and the form holds both midway and afterward.
+  claim succeeds
+    == ((old @cubes).has(from)
+      and not (old @cubes).has(to)
+      and form.flaw(without(old @cubes, from)) is none
+      and form.flaw(including(without(old @cubes, from), to)) is none)
+
   // A refused move leaves the lump untouched.
   claim if fails { identical(self, old self) }
 
   // Otherwise one cube has gone to an empty cell, and no other has moved.
-  claim if succeeds { (old @cubes).has(from) and not (old @cubes).has(to) }
   claim if succeeds {
     every cell: Cell {
       @cubes.has(cell) == (cell == to or (cell != from and (old @cubes).has(cell)))
@@ -46,10 +52,19 @@ pub fn Lump.move(edit self, from: Cell, to: Cell) {
   if not @cubes.has(from) { fail BadMove.no_cube }
   if @cubes.has(to) { fail BadMove.occupied }
 
-  var cubes = copy @cubes
-  cubes.swap_remove(from)
-  if form.flaw(cubes) is some(flaw) { fail BadMove.lifting(flaw) }
-  cubes.add(to)
-  if form.flaw(cubes) is some(flaw) { fail BadMove.placing(flaw) }
-  @cubes = cubes
+  lifted = without(@cubes, from)
+  if form.flaw(lifted) is some(flaw) { fail BadMove.lifting(flaw) }
+  placed = including(lifted, to)
+  if form.flaw(placed) is some(flaw) { fail BadMove.placing(flaw) }
+  @cubes = placed
+}
+
+fn without(take cubes: Set<Cell>, cell: Cell) -> Set<Cell> {
+  cubes.swap_remove(cell)
+  cubes
+}
+
+fn including(take cubes: Set<Cell>, cell: Cell) -> Set<Cell> {
+  cubes.add(cell)
+  cubes
 }
