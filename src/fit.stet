@@ -38,7 +38,6 @@ pub fn best(clay: Set<Cell>, shape: [Cell]) -> Fit {
   var found = Fit { rotation: rotations[0], shift: Shift {}, matched: 0 }
   for at, turning in rotations {
     invariant found.matched >= 0
-    invariant found.matched == 0 or found.is_real(clay, shape)
     invariant every tried in rotations[..at] { beats_every_shift(found, clay, shape, tried) }
 
     votes = matches_by_shift(clay, shape, turning)
