@@ -9,7 +9,7 @@ import ./room { Refusal }
 
 pub const welcome = """
   Welcome to Doughnut into Mug.
-  Type join ROOM NAME to meet other players in a room, or help to learn how to play.
+  Type join ROOM NAME to meet other players, or help to learn how to play.
 
   """
 
@@ -23,7 +23,7 @@ pub const help = """
   while a cube is lifted. It may not be pinched, with cubes or air meeting at just
   an edge or a corner. So to bend a thin part, first fill in the bend.
 
-  The slices are stacked, 1 at the bottom. Cell 4b2 is in slice 4, column b and row 2.
+  The slices are stacked in order. Cell 4b2 is in slice 4, column b and row 2.
 
     join ROOM NAME   enter a room, which is made if it's new
     start            deal the cards to the one to four people in the room
