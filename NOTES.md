@@ -9,6 +9,8 @@
 - **How close is "close enough"?** At most 3 of the 24 cubes out of place. Players who pull toward
   different cards can hold the lump between them, so this loosens while nobody claims, up to 8.
 - **Who wins?** The spec doesn't say. Each player holds three cards, and the first to claim two wins.
+- **Should a turn have a clock?** It has none. A player who stays connected but doesn't play holds
+  up their room, until they've been silent for an hour.
 
 ## Rules that must always hold
 1. The clay always has the same number of cubes.
@@ -18,4 +20,21 @@
 5. Nobody moves or claims out of turn, moves more than two cubes in a turn, or claims a card that
    they don't hold.
 6. Nobody is shown my cards until I claim them.
-7. A player who disconnects or stops reading doesn't hold up the others.
+7. When a player disconnects, the game goes on for the others.
+
+## Other rules that a player would notice
+- The order of play is random, and each hand has one easy, one medium and one hard card.
+- A player may end a turn without moving, and may claim before, between or after their moves.
+- The second move ends the turn, unless the player could then claim. The others can tell that much.
+- A refused claim costs nothing, and only the claimant hears of it.
+- A claim leaves the clay as it is. A new game starts from the doughnut.
+- A mirror image isn't a rotation.
+- A card's best fit may stick out of the grid, and those cubes count as out of place. Of equal fits,
+  `fit` shows one that sticks out least.
+- `card` and `fit` work for any card in the deck, so they don't tell who holds it.
+- Anyone who knows a room's name may join it between games, and anyone in it may start one.
+- A player who disconnects is out of that game, with their cards. The last one left may play on.
+- Commands and names ignore case. A name is up to 16 letters (a to z) and digits.
+- A line of more than 256 bytes is refused, and the connection stays open.
+- A client is disconnected after an hour's silence, or once it's 64 KB behind in reading.
+- Nothing is saved, so a restart ends every game.
