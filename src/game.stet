@@ -51,6 +51,9 @@ pub fn deal(names: [Text], edit rng: random.Rng) -> Game {
 pub fn Game.current(self) -> read Player { @players[@turn] }
 
 pub fn Game.winner(self) -> read Player? {
+  claim (result is none) == every player in @players { player.claimed.size < cards_to_win }
+  claim if result is some(player) { @players.has(player) and player.claimed.size >= cards_to_win }
+
   @players.first_where(player => player.claimed.size >= cards_to_win)
 }
 
@@ -59,34 +62,58 @@ pub fn Game.best_fit(self, card: Card) -> Fit { fit.best(@clay.cubes, card.shape
 pub fn Game.out_of_place(self, card: Card) -> Int { cube_count - @best_fit(card).matched }
 
 pub fn Game.is_close_enough(self, card: Card) -> Bool {
-  claim result == @can_be_laid_close(card)
+  claim result == can_be_laid_close(@clay, card, @allowance)
 
   @out_of_place(card) <= @allowance
 }
 
 // Some rotation and shift of the card leaves no more cubes out of place than are allowed.
-spec fn Game.can_be_laid_close(self, card: Card) -> Bool {
+spec fn can_be_laid_close(clay: Lump, card: Card, allowance: Int) -> Bool {
   any turning: Rotation {
     any shift: Shift {
-      matched = fit.overlap(@clay.cubes, card.shape().cubes.keys(), turning, shift)
-      cube_count - matched <= @allowance
+      cube_count - fit.overlap(clay.cubes, card.shape().cubes.keys(), turning, shift) <= allowance
     }
+  }
+}
+
+// The next player is to play, and has all of their moves.
+spec fn Game.is_next_turn(self, before: Game) -> Bool {
+  @turn == (before.turn + 1) % before.players.size and @moves_left == moves_per_turn
+}
+
+// One more turn has gone by without a claim, and enough of those loosen the allowance by one.
+spec fn Game.is_after_quiet_turn(self, before: Game) -> Bool {
+  if before.quiet_turns + 1 < rounds_to_loosen * before.players.size {
+    @quiet_turns == before.quiet_turns + 1 and @allowance == before.allowance
+  } else {
+    @quiet_turns == 0 and @allowance == min(before.allowance + 1, most_allowance)
   }
 }
 
 // The last move ends the turn, unless the player could now claim a card.
 pub fn Game.move(edit self, name: Str, from: Cell, to: Cell) {
+  claim succeeds
+    == ((old self).current().name == name and old @moves_left > 0 and (old @clay).allows(from, to))
+
   // A refused move changes nothing, and costs nothing.
   claim if fails { identical(self, old self) }
 
-  // A move is made in turn, and either uses up one of that turn's moves or passes the turn on.
-  claim if succeeds { (old self).current().name == name and old @moves_left > 0 }
-  claim if succeeds {
-    (@turn == old @turn and @moves_left == old @moves_left - 1)
-      or (old @moves_left == 1 and @turn == (old @turn + 1) % @players.size)
-  }
-
+  // Otherwise that one cube moves, and everyone keeps their cards.
+  claim if succeeds { @clay.is_after_move(old @clay, from, to) }
   claim @players == old @players
+
+  // It uses up one of the turn's moves, or else passes the turn on.
+  claim if succeeds {
+    can_claim = any card in (old self).current().hand {
+      can_be_laid_close(@clay, card, old @allowance)
+    }
+
+    if old @moves_left > 1 or can_claim {
+      identical(self, Game { ..old self, clay: @clay, moves_left: old @moves_left - 1 })
+    } else {
+      @is_next_turn(old self) and @is_after_quiet_turn(old self)
+    }
+  }
 
   @check_turn(name)
   if @moves_left == 0 { fail Foul.no_moves_left }
@@ -101,16 +128,28 @@ pub fn Game.claim_card(edit self, name: Str, card: Card) {
   claim succeeds
     == ((old self).current().name == name
       and (old self).current().hand.has(card)
-      and (old self).can_be_laid_close(card))
+      and can_be_laid_close(old @clay, card, old @allowance))
   claim if fails { identical(self, old self) }
 
-  // The card goes to its holder, and costs nobody else anything.
+  // That card, and no other, goes from its holder's hand to the cards that they've claimed.
   claim if succeeds {
-    @players[old @turn].claimed == (old self).current().claimed + [card]
+    before = (old self).current()
+    after = @players[old @turn]
+    after.name == before.name
+      and after.claimed == before.claimed + [card]
+      and before.hand.find(card) is some(at)
+      and after.hand == before.hand.without(at)
   }
 
+  // It costs nobody else anything.
+  claim @players.size == (old @players).size
   claim every i, player in old @players { i == old @turn or @players[i] == player }
   claim identical(@clay, old @clay)
+
+  // It ends the turn, and sets the allowance back.
+  claim if succeeds {
+    @is_next_turn(old self) and @allowance == least_allowance and @quiet_turns == 0
+  }
 
   @check_turn(name)
   at = @current().hand.find(card) else fail Foul.not_your_card
@@ -126,6 +165,8 @@ pub fn Game.claim_card(edit self, name: Str, card: Card) {
 pub fn Game.end_turn(edit self, name: Str) {
   claim succeeds == ((old self).current().name == name)
   claim if fails { identical(self, old self) }
+  claim if succeeds { @is_next_turn(old self) and @is_after_quiet_turn(old self) }
+  claim identical(@clay, old @clay) and @players == old @players
 
   @check_turn(name)
   @end_turn_quietly()
@@ -134,6 +175,22 @@ pub fn Game.end_turn(edit self, name: Str) {
 // Takes a player out, with their cards. A game can't lose its last player, so drop it instead.
 pub fn Game.remove(edit self, name: Str) {
   require @players.size > 1
+
+  // The others keep their cards and their order, and the clay and the allowance stay as they are.
+  claim (old @players).find_where(player => player.name == name) is some(seat)
+    and @players == (old @players).without(seat)
+  claim identical(self, Game {
+    ..old self,
+    players: @players,
+    turn: @turn,
+    moves_left: @moves_left,
+  })
+
+  // If it was the leaver's turn, the next player gets a whole one.
+  claim if (old @players).find_where(player => player.name == name) == old @turn {
+    @current() == (old @players)[(old @turn + 1) % (old @players).size]
+      and @moves_left == moves_per_turn
+  }
 
   // Someone else's leaving doesn't take my turn away, or give me more moves.
   claim if (old self).current().name != name {

@@ -32,22 +32,11 @@ pub type BadMove = no_cube | occupied | lifting(Flaw) | placing(Flaw)
 // Lifts a cube off the surface and sets it down somewhere else on it. The form is also checked
 // while the cube is lifted, or one move could break the hole open and close a different one.
 pub fn Lump.move(edit self, from: Cell, to: Cell) {
-  // A move is allowed just when it can be made, and the form holds both midway and afterward.
-  claim succeeds
-    == ((old @cubes).has(from)
-      and not (old @cubes).has(to)
-      and form.flaw(without(old @cubes, from)) is none
-      and form.flaw(including(without(old @cubes, from), to)) is none)
+  claim succeeds == (old self).allows(from, to)
+  claim if succeeds { @is_after_move(old self, from, to) }
 
   // A refused move leaves the lump untouched.
   claim if fails { identical(self, old self) }
-
-  // Otherwise one cube has gone to an empty cell, and no other has moved.
-  claim if succeeds {
-    every cell: Cell {
-      @cubes.has(cell) == (cell == to or (cell != from and (old @cubes).has(cell)))
-    }
-  }
 
   if not @cubes.has(from) { fail BadMove.no_cube }
   if @cubes.has(to) { fail BadMove.occupied }
@@ -57,6 +46,21 @@ pub fn Lump.move(edit self, from: Cell, to: Cell) {
   placed = including(lifted, to)
   if form.flaw(placed) is some(flaw) { fail BadMove.placing(flaw) }
   @cubes = placed
+}
+
+// The move can be made, and the form holds both midway and afterward.
+pub spec fn Lump.allows(self, from: Cell, to: Cell) -> Bool {
+  @cubes.has(from)
+    and not @cubes.has(to)
+    and form.flaw(without(@cubes, from)) is none
+    and form.flaw(including(without(@cubes, from), to)) is none
+}
+
+// One cube has gone from `from` to `to`, and no other has moved.
+pub spec fn Lump.is_after_move(self, before: Lump, from: Cell, to: Cell) -> Bool {
+  every cell: Cell {
+    @cubes.has(cell) == (cell == to or (cell != from and before.cubes.has(cell)))
+  }
 }
 
 fn without(take cubes: Set<Cell>, cell: Cell) -> Set<Cell> {
