@@ -1,5 +1,8 @@
 // The form that the clay has to keep: one piece, with one hole and no sealed hollow.
+part proofs/form
+
 import ./grid { Cell, Shift, side }
+import ./topology { share_a_face }
 
 pub type Flaw = not_one_piece | hollow | pinch | no_hole | extra_hole
 
@@ -16,6 +19,9 @@ const cells: List<Cell> = grid.every_cell()
 
 // Returns the first thing that's wrong with a shape's form, or none if nothing is.
 pub fn flaw(cubes: Set<Cell>) -> Flaw? {
+  claim (result == :not_one_piece) == not topology.is_one_piece(cubes)
+  claim (result == :hollow) == (topology.is_one_piece(cubes) and topology.has_hollow(cubes))
+
   if not is_one_piece(cubes) { return :not_one_piece }
   if has_hollow(cubes) { return :hollow }
   if has_pinch(cubes) { return :pinch }
@@ -29,26 +35,65 @@ pub fn flaw(cubes: Set<Cell>) -> Flaw? {
 }
 
 fn is_one_piece(cubes: Set<Cell>) -> Bool {
-  not cubes.is_empty() and flood([cubes.key_at(0)], cell => cubes.has(cell)).size == cubes.size
+  claim result == topology.is_one_piece(cubes)
+
+  if cubes.is_empty() { return false }
+  piece = flood([cubes.key_at(0)], cell => cubes.has(cell))
+  proof flood_finds_one_piece(cubes, cubes.key_at(0), piece)
+  piece.size == cubes.size
 }
 
 // There's open air all round the grid, so its walls seal nothing.
 fn has_hollow(cubes: Set<Cell>) -> Bool {
+  claim result == topology.has_hollow(cubes)
+
+  proof cells_are_the_grid()
   outside = cells.filter(cell => is_at_wall(cell) and not cubes.has(cell))
-  flood(outside, cell => not cubes.has(cell)).size + cubes.size < cells.size
+  air = flood(outside, cell => not cubes.has(cell))
+  proof flood_finds_hollows(cubes, outside, air)
+  air.size + cubes.size < cells.size
 }
 
-fn is_at_wall(cell: Cell) -> Bool { face_steps.any(step => cell.shifted(step) is none) }
+fn is_at_wall(cell: Cell) -> Bool {
+  claim result == topology.is_at_wall(cell)
+
+  face_steps.any(step => cell.shifted(step) is none)
+}
 
 // Returns the cells that can be reached from `starts`, face to face, through cells that are open.
 fn flood(starts: [Cell], is_open: fn(Cell) -> Bool) -> Set<Cell> {
+  proved require every start in starts { is_open(start) }
+  claim every start in starts { result.has(start) }
+  claim every cell in result { has_spread(cell, result, is_open) }
+  claim has_not_leaked(result, starts, is_open)
+
   var reached = Set.of(starts), waiting = copy starts
   while waiting.pop() is some(cell) {
-    for step in face_steps {
+    invariant every start in starts { reached.has(start) }
+    invariant every each in waiting { reached.has(each) }
+    invariant every each in reached { waiting.has(each) or has_spread(each, reached, is_open) }
+    invariant has_not_leaked(reached, starts, is_open)
+
+    for at, step in face_steps {
+      invariant reached.has(cell)
+      invariant every start in starts { reached.has(start) }
+      invariant every each in waiting { reached.has(each) }
+      invariant every each in reached {
+        each == cell or waiting.has(each) or has_spread(each, reached, is_open)
+      }
+
+      invariant every i in 0..at {
+        if cell.shifted(face_steps[i]) is some(next) and is_open(next) { reached.has(next) }
+      }
+
+      invariant has_not_leaked(reached, starts, is_open)
+
       if cell.shifted(step) is some(next) and is_open(next) and reached.add(next) {
         waiting.push(next)
       }
     }
+
+    prove has_spread(cell, reached, is_open) by { steps_cross_faces(cell) }
   }
 
   reached

@@ -1,12 +1,14 @@
 // The shared clay, and the one way to change it.
 import ./form { Flaw }
 import ./grid { Cell }
+import ./topology
 
 pub const cube_count = 24
 
 pub type Lump { pub readonly cubes: Set<Cell> }
   claim @cubes.size == cube_count
   claim form.flaw(@cubes) is none
+  claim topology.is_one_piece(@cubes) and not topology.has_hollow(@cubes)
 
 // Returns none unless the cubes are a shape that the clay may have.
 pub fn Lump.of(take cubes: Set<Cell>) -> Lump? {
