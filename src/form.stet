@@ -2,7 +2,7 @@
 part proofs/form
 
 import ./grid { Cell, Shift, side }
-import ./topology { share_a_face }
+import ./topology { fills_box, share_a_face }
 
 pub type Flaw = not_one_piece | hollow | pinch | no_hole | extra_hole
 
@@ -19,8 +19,17 @@ const cells: List<Cell> = grid.every_cell()
 
 // Returns the first thing that's wrong with a shape's form, or none if nothing is.
 pub fn flaw(cubes: Set<Cell>) -> Flaw? {
-  claim (result == :not_one_piece) == not topology.is_one_piece(cubes)
-  claim (result == :hollow) == (topology.is_one_piece(cubes) and topology.has_hollow(cubes))
+  claim (result is none) == topology.is_ring(cubes)
+
+  // The shape really has the flaw that's named.
+  claim match result {
+    :not_one_piece => not topology.is_one_piece(cubes)
+    :hollow => topology.has_hollow(cubes)
+    :pinch => topology.has_pinch(cubes)
+    :no_hole => topology.hole_count(cubes) == 0
+    :extra_hole => not (0 <= topology.hole_count(cubes) <= 1)
+    none => true
+  }
 
   if not is_one_piece(cubes) { return :not_one_piece }
   if has_hollow(cubes) { return :hollow }
@@ -104,6 +113,8 @@ fn flood(starts: [Cell], is_open: fn(Cell) -> Bool) -> Set<Cell> {
 type Block = [Bool; 8]
 
 fn block_at(cubes: Set<Cell>, corner: Cell) -> Block {
+  claim result == block_from(cubes, corner)
+
   var block = [false; 8]
   for i in 0..8 {
     step = Shift { x: i32(i & 1), y: i32((i >> 1) & 1), z: i32(i >> 2) }
@@ -115,10 +126,15 @@ fn block_at(cubes: Set<Cell>, corner: Cell) -> Block {
 
 // A pinch is where clay meets clay, or air meets air, at just an edge or a corner.
 pub fn has_pinch(cubes: Set<Cell>) -> Bool {
+  claim result == topology.has_pinch(cubes)
+
+  proof blocks_find_pinches(cubes)
   cells.any(corner => is_pinched(block_at(cubes, corner)))
 }
 
 fn is_pinched(block: Block) -> Bool {
+  claim result == has_pinch_within(block)
+
   for i, is_clay in block {
     if block[i ^ 7] == is_clay and block.count(other => other == is_clay) == 2 { return true }
     for (a, b) in [(1, 2), (1, 4), (2, 4)] {
@@ -132,14 +148,20 @@ fn is_pinched(block: Block) -> Bool {
 // Counts cubes, less pairs that share a face, plus squares of four, less blocks of eight. Each of
 // those is counted from its lowest corner.
 fn euler_characteristic(cubes: Set<Cell>) -> Int {
+  claim 1 - result == topology.hole_count(cubes)
+
+  proof shares_add_up(cubes)
   var total = 0
   for cube in cubes {
     block = block_at(cubes, cube)
+    proof block_shows_boxes(cubes, cube, block)
     pairs = [1, 2, 4].count(a => block[a])
     squares = [(1, 2), (1, 4), (2, 4)].count(((a, b)) => block[a] and block[b] and block[a | b])
     blocks = if block.all(is_clay => is_clay) { 1 } else { 0 }
+    prove 1 - pairs + squares - blocks == euler_share(cubes, cube)
     total += 1 - pairs + squares - blocks
   }
 
+  prove total == cubes.keys().sum(cube => euler_share(cubes, cube))
   total
 }

@@ -1,14 +1,13 @@
 // The shared clay, and the one way to change it.
 import ./form { Flaw }
 import ./grid { Cell }
-import ./topology
+import ./topology { is_ring }
 
 pub const cube_count = 24
 
 pub type Lump { pub readonly cubes: Set<Cell> }
   claim @cubes.size == cube_count
-  claim form.flaw(@cubes) is none
-  claim topology.is_one_piece(@cubes) and not topology.has_hollow(@cubes)
+  claim is_ring(@cubes)
 
 // Returns none unless the cubes are a shape that the clay may have.
 pub fn Lump.of(take cubes: Set<Cell>) -> Lump? {
@@ -54,8 +53,8 @@ pub fn Lump.move(edit self, from: Cell, to: Cell) {
 pub spec fn Lump.allows(self, from: Cell, to: Cell) -> Bool {
   @cubes.has(from)
     and not @cubes.has(to)
-    and form.flaw(without(@cubes, from)) is none
-    and form.flaw(including(without(@cubes, from), to)) is none
+    and is_ring(without(@cubes, from))
+    and is_ring(including(without(@cubes, from), to))
 }
 
 // One cube has gone from `from` to `to`, and no other has moved.
@@ -66,6 +65,8 @@ pub spec fn Lump.is_after_move(self, before: Lump, from: Cell, to: Cell) -> Bool
 }
 
 fn without(take cubes: Set<Cell>, cell: Cell) -> Set<Cell> {
+  claim every each: Cell { result.has(each) == (each != cell and (old cubes).has(each)) }
+
   cubes.swap_remove(cell)
   cubes
 }

@@ -115,3 +115,138 @@ proof fn cells_are_the_grid() {
     prove cells[cell.x + side * (cell.y + side * cell.z)] == cell
   }
 }
+
+// Whether the cell at these coordinates is clay. Outside the grid it isn't.
+spec fn is_clay_at(cubes: Set<Cell>, x: Int, y: Int, z: Int) -> Bool {
+  0 <= x < side and 0 <= y < side and 0 <= z < side and cubes.has(Cell { x, y, z })
+}
+
+spec fn block_from(cubes: Set<Cell>, corner: Cell) -> Block {
+  Cell { x, y, z } = corner
+  [
+    is_clay_at(cubes, x, y, z),
+    is_clay_at(cubes, x + 1, y, z),
+    is_clay_at(cubes, x, y + 1, z),
+    is_clay_at(cubes, x + 1, y + 1, z),
+    is_clay_at(cubes, x, y, z + 1),
+    is_clay_at(cubes, x + 1, y, z + 1),
+    is_clay_at(cubes, x, y + 1, z + 1),
+    is_clay_at(cubes, x + 1, y + 1, z + 1),
+  ]
+}
+
+// A place in a Block.
+type Index = Int where 0 <= it < 8
+
+spec fn steps_apart(i: Index, j: Index) -> Int {
+  Int(i % 2 != j % 2) + Int(i / 2 % 2 != j / 2 % 2) + Int(i / 4 != j / 4)
+}
+
+// This is topology.is_pinch, for two of a block's cells.
+spec fn is_pinch_within(block: Block, i: Index, j: Index) -> Bool {
+  steps_apart(i, j) >= 2 and block[i] == block[j] and every k in 0..8 {
+    if k != i and k != j and steps_apart(i, k) + steps_apart(k, j) == steps_apart(i, j) {
+      block[k] != block[i]
+    }
+  }
+}
+
+spec fn has_pinch_within(block: Block) -> Bool {
+  any i in 0..8 {
+    any j in 0..8 { is_pinch_within(block, i, j) }
+  }
+}
+
+spec fn cell_in_block(corner: Cell, i: Index) -> Cell? {
+  x = corner.x + i % 2
+  y = corner.y + i / 2 % 2
+  z = corner.z + i / 4
+  if x < side and y < side and z < side { Cell { x, y, z } } else { none }
+}
+
+spec fn index_in_block(corner: Cell, cell: Cell) -> Index {
+  Int(cell.x != corner.x) + 2 * Int(cell.y != corner.y) + 4 * Int(cell.z != corner.z)
+}
+
+spec fn lowest_corner(a: Cell, b: Cell) -> Cell {
+  Cell { x: min(a.x, b.x), y: min(a.y, b.y), z: min(a.z, b.z) }
+}
+
+// A pinch in a block is one in the grid, even if the block sticks out of it.
+proof fn pinch_is_real(cubes: Set<Cell>, corner: Cell, i: Index, j: Index) {
+  require is_pinch_within(block_from(cubes, corner), i, j)
+  claim cell_in_block(corner, i) is some(a)
+      and cell_in_block(corner, j) is some(b)
+      and topology.is_pinch(a, b, cubes) by {
+    cases i
+    cases j
+  }
+}
+
+// Every pinch lies in a block whose lowest corner is in the grid.
+proof fn pinch_is_found(cubes: Set<Cell>, a: Cell, b: Cell) {
+  require topology.is_pinch(a, b, cubes)
+  claim has_pinch_within(block_from(cubes, lowest_corner(a, b)))
+
+  corner = lowest_corner(a, b)
+  i = index_in_block(corner, a)
+  j = index_in_block(corner, b)
+  prove every k in 0..8 {
+    block_from(cubes, corner)[k] == (cell_in_block(corner, k) is some(cell) and cubes.has(cell))
+  }
+
+  prove is_pinch_within(block_from(cubes, corner), i, j)
+}
+
+proof fn blocks_find_pinches(cubes: Set<Cell>) {
+  claim topology.has_pinch(cubes)
+    == any corner in cells { has_pinch_within(block_from(cubes, corner)) }
+
+  cells_are_the_grid()
+  prove every corner in cells {
+    every i in 0..8 {
+      every j in 0..8 {
+        if is_pinch_within(block_from(cubes, corner), i, j) { topology.has_pinch(cubes) }
+      }
+    }
+  } by {
+    pinch_is_real(cubes, corner, i, j)
+  }
+
+  prove every a: Cell {
+    every b: Cell {
+      if topology.is_pinch(a, b, cubes) {
+        any corner in cells { has_pinch_within(block_from(cubes, corner)) }
+      }
+    }
+  } by {
+    pinch_is_found(cubes, a, b)
+  }
+}
+
+// What one cube adds to the Euler characteristic, as the lowest corner of each size of box.
+spec fn euler_share(cubes: Set<Cell>, cube: Cell) -> Int {
+  1
+    - Int(fills_box(cubes, cube, 2, 1, 1))
+    - Int(fills_box(cubes, cube, 1, 2, 1))
+    - Int(fills_box(cubes, cube, 1, 1, 2))
+    + Int(fills_box(cubes, cube, 2, 2, 1))
+    + Int(fills_box(cubes, cube, 2, 1, 2))
+    + Int(fills_box(cubes, cube, 1, 2, 2))
+    - Int(fills_box(cubes, cube, 2, 2, 2))
+}
+
+proof fn shares_add_up(cubes: Set<Cell>) {
+  claim 1 - cubes.keys().sum(cube => euler_share(cubes, cube)) == topology.hole_count(cubes)
+}
+
+proof fn block_shows_boxes(cubes: Set<Cell>, cube: Cell, block: Block) {
+  require cubes.has(cube), block == block_from(cubes, cube)
+  claim fills_box(cubes, cube, 2, 1, 1) == block[1]
+  claim fills_box(cubes, cube, 1, 2, 1) == block[2]
+  claim fills_box(cubes, cube, 1, 1, 2) == block[4]
+  claim fills_box(cubes, cube, 2, 2, 1) == (block[1] and block[2] and block[3])
+  claim fills_box(cubes, cube, 2, 1, 2) == (block[1] and block[4] and block[5])
+  claim fills_box(cubes, cube, 1, 2, 2) == (block[2] and block[4] and block[6])
+  claim fills_box(cubes, cube, 2, 2, 2) == every i in 0..8 { block[i] }
+}
