@@ -33,6 +33,21 @@ pub type Game {
 
 pub type Foul = not_your_turn | no_moves_left | not_your_card | too_far(out_of_place: Int)
 
+// The two games differ at most in the cards that other players hold.
+pub spec fn Game.looks_like(self, other: Game, viewer: Str) -> Bool {
+  identical(@clay, other.clay)
+    and @turn == other.turn
+    and @moves_left == other.moves_left
+    and @allowance == other.allowance
+    and @quiet_turns == other.quiet_turns
+    and @players.size == other.players.size
+    and every i, player in @players {
+      player.name == other.players[i].name
+        and player.claimed == other.players[i].claimed
+        and (player.name != viewer or player.hand == other.players[i].hand)
+    }
+}
+
 // Seats the players in a random order, and deals each of them one card of each difficulty.
 pub fn deal(names: [Text], edit rng: random.Rng) -> Game {
   require 1 <= names.size <= max_players
@@ -68,12 +83,17 @@ pub fn Game.is_close_enough(self, card: Card) -> Bool {
 }
 
 // Some rotation and shift of the card leaves no more cubes out of place than are allowed.
-spec fn can_be_laid_close(clay: Lump, card: Card, allowance: Int) -> Bool {
+pub spec fn can_be_laid_close(clay: Lump, card: Card, allowance: Int) -> Bool {
   any turning: Rotation {
     any shift: Shift {
       cube_count - fit.overlap(clay.cubes, card.shape().cubes.keys(), turning, shift) <= allowance
     }
   }
+}
+
+// The player whose turn it is could claim a card, if the clay were like this.
+pub spec fn Game.could_claim_with(self, clay: Lump) -> Bool {
+  any card in @current().hand { can_be_laid_close(clay, card, @allowance) }
 }
 
 // The next player is to play, and has all of their moves.
@@ -104,11 +124,7 @@ pub fn Game.move(edit self, name: Str, from: Cell, to: Cell) {
 
   // It uses up one of the turn's moves, or else passes the turn on.
   claim if succeeds {
-    can_claim = any card in (old self).current().hand {
-      can_be_laid_close(@clay, card, old @allowance)
-    }
-
-    if old @moves_left > 1 or can_claim {
+    if old @moves_left > 1 or (old self).could_claim_with(@clay) {
       identical(self, Game { ..old self, clay: @clay, moves_left: old @moves_left - 1 })
     } else {
       @is_next_turn(old self) and @is_after_quiet_turn(old self)

@@ -1,14 +1,17 @@
 // The people in one room, their game, and what each of them is told.
+part secrecy, proofs/telling
+
 import random
 import ./cards { Card }
 import ./command { Action }
 import ./game { Foul, Game, max_players, moves_per_turn }
 import ./grid { Cell }
-import ./lump { BadMove }
+import ./lump { BadMove, Lump }
 import ./wording
 
 // Someone who falls this far behind in reading is disconnected.
 pub const max_outbox_size = 64 << 10
+const farewell = "You fell too far behind. Goodbye.\n"
 
 // What someone has yet to be sent. If `is_last` is set, their connection ends after that.
 pub data Outbox { text: Text = "", is_last: Bool = false }
@@ -68,11 +71,17 @@ fn Room.start(edit self, name: Str, edit rng: random.Rng) {
   if @playing is not none { fail Refusal.game_under_way }
   @playing = game.deal(@names(), edit rng)
   @tell_everyone(wording.started(@game(), name))
-  for player in @names() {
-    if player != @game().current().name { @tell(player, wording.hand(@game(), player)) }
-  }
-
+  show_hands(edit @seats, @playing else panic("the game was just dealt"))
   @announce_turn()
+}
+
+// This leaves out the first player, who is shown their cards when they're prompted.
+fn show_hands(edit seats: List<Seat>, playing: Game) {
+  claim hands_are_shown(seats, old seats, playing)
+
+  for edit seat in seats {
+    if seat.name != playing.current().name { seat.outbox.add(wording.hand(playing, seat.name)) }
+  }
 }
 
 fn Room.move(edit self, name: Str, from: Cell, to: Cell) {
@@ -120,16 +129,22 @@ fn Room.seat_of(self, name: Str) -> Int {
 }
 
 fn Room.tell(edit self, name: Str, text: Str) {
+  claim one_is_told(@seats, old @seats, name, text)
+  claim identical(@playing, old @playing)
+
   at = @seat_of(name)
   @seats[at].outbox.add(text)
 }
 
 fn Room.tell_everyone(edit self, text: Str) {
+  claim all_are_told(@seats, old @seats, text)
+  claim identical(@playing, old @playing)
+
   for edit seat in @seats { seat.outbox.add(text) }
 }
 
 fn Outbox.add(edit self, text: Str) {
   if @is_last { return }
   @is_last = @text.size + text.size > max_outbox_size
-  @text.add(if @is_last { "You fell too far behind. Goodbye.\n" } else { text })
+  @text.add(if @is_last { farewell } else { text })
 }

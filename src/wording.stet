@@ -1,4 +1,6 @@
 // What the server says, in words.
+part proofs/wording
+
 import ./cards { Card, Difficulty }
 import ./form { Flaw }
 import ./game { Foul, Game, Player }
@@ -108,13 +110,11 @@ pub fn started(game: Game, name: Str) -> Text {
 }
 
 pub fn overview(game: Game) -> Text {
-  var text = picture.of_cubes(game.clay.cubes)
-  for player in game.players {
-    text.add("{player.name} has claimed {card_list(player.claimed)}.\n")
-  }
-
-  text + whose_turn(game)
+  scores = game.players.map(player => score(player.name, player.claimed))
+  picture.of_cubes(game.clay.cubes) + scores.join("") + whose_turn(game)
 }
+
+fn score(name: Str, claimed: [Card]) -> Text { "{name} has claimed {card_list(claimed)}.\n" }
 
 pub fn whose_turn(game: Game) -> Text {
   "It's {game.current().name}'s turn. A claim may have {game.allowance} cubes out of place.\n"
@@ -123,8 +123,12 @@ pub fn whose_turn(game: Game) -> Text {
 // This is secret, so it's only for the player who is named.
 pub fn hand(game: Game, name: Str) -> Text {
   player = game.players.first_where(each => each.name == name) else panic("no such player")
-  standings = player.hand.map(card => "{card.name} {game.out_of_place(card)}")
-  "Your cards, with cubes out of place: {standings.join(", ")}.\n"
+  standings(game, player.hand)
+}
+
+fn standings(game: Game, held: [Card]) -> Text {
+  counts = held.map(card => "{card.name} {game.out_of_place(card)}")
+  "Your cards, with cubes out of place: {counts.join(", ")}.\n"
 }
 
 // This is secret too, and only for the player whose turn it is.

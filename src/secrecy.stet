@@ -1,0 +1,211 @@
+// Proves that what one person, the viewer, is told doesn't depend on the cards that others hold.
+// Each function here takes two rooms that look alike to the viewer, does the same thing in both,
+// and claims that they still do. Nothing calls them, so add one for any new way to change a room.
+part of room
+
+// The rooms differ at most in other people's cards, and in what those people have been told.
+spec fn Room.looks_like(self, other: Room, viewer: Str) -> Bool {
+  seats_look_alike(@seats, other.seats, viewer) and @game_looks_like(other, viewer)
+}
+
+spec fn Room.game_looks_like(self, other: Room, viewer: Str) -> Bool {
+  match (@playing, other.playing) {
+    (some(a), some(b)) => a.looks_like(b, viewer)
+    (none, none) => true
+    else => false
+  }
+}
+
+spec fn seats_look_alike(a: [Seat], b: [Seat], viewer: Str) -> Bool {
+  opaque
+  a.size == b.size and every i, seat in a {
+    seat.name == b[i].name and (seat.name != viewer or seat.outbox == b[i].outbox)
+  }
+}
+
+// The rules give a hand away in just two ways. This says whether the action is one of them, and
+// goes differently in the two rooms.
+spec fn gives_away(a: Room, b: Room, name: Str, action: Action) -> Bool {
+  a.playing is some(x) and b.playing is some(y) and x.current().name == name and match action {
+    // A claim succeeds in only one of the rooms.
+    :claim_card(card) => game.can_be_laid_close(x.clay, card, x.allowance)
+      and x.current().hand.has(card) != y.current().hand.has(card)
+
+    // A player's last move lets them claim in only one of the rooms, so there they keep the turn.
+    :move(from, to) => x.moves_left == 1 and x.clay.allows(from, to) and any clay: Lump {
+      clay.is_after_move(x.clay, from, to) and x.could_claim_with(clay) != y.could_claim_with(clay)
+    }
+    else => false
+  }
+}
+
+// This covers every action by anyone, whether or not it's refused.
+pub fn acting_keeps_secrets(
+  edit a: Room,
+  edit b: Room,
+  viewer: Str,
+  name: Str,
+  action: Action,
+  edit rng: random.Rng,
+  edit other_rng: random.Rng,
+) -> ProofOnly<Bool> {
+  proved require a.looks_like(b, viewer), not gives_away(a, b, name, action)
+  claim result
+
+  // One proof for them all would be too long a search.
+  match action {
+    :start => starting_keeps_secrets(edit a, edit b, viewer, name, edit rng, edit other_rng)
+    :look | :hand | :fit(_) => asking_keeps_secrets(edit a, edit b, viewer, name, action, edit rng)
+    :move(from, to) => moving_keeps_secrets(edit a, edit b, viewer, name, from, to, edit rng)
+    :claim_card(card) => claiming_keeps_secrets(edit a, edit b, viewer, name, card, edit rng)
+    :done => passing_keeps_secrets(edit a, edit b, viewer, name, edit rng)
+  }
+}
+
+// The two rooms get deals of their own, which may be any that differ only in other people's cards.
+fn starting_keeps_secrets(
+  edit a: Room,
+  edit b: Room,
+  viewer: Str,
+  name: Str,
+  edit rng: random.Rng,
+  edit other_rng: random.Rng,
+) -> ProofOnly<Bool> {
+  proved require a.looks_like(b, viewer)
+  claim result
+
+  a.act(name, :start, edit rng)
+  b.act(name, :start, edit other_rng)
+  proof if a.game_looks_like(b, viewer) { compare_games(a, b, viewer) }
+  proof_only(a.looks_like(b, viewer) or not a.game_looks_like(b, viewer))
+}
+
+fn asking_keeps_secrets(
+  edit a: Room,
+  edit b: Room,
+  viewer: Str,
+  name: Str,
+  action: Action,
+  edit rng: random.Rng,
+) -> ProofOnly<Bool> {
+  proved require a.looks_like(b, viewer), action is :look | :hand | :fit(_)
+  claim result
+
+  a.act(name, action, edit rng)
+  b.act(name, action, edit rng)
+  proof compare_games(a, b, viewer)
+  proof_only(a.looks_like(b, viewer))
+}
+
+fn moving_keeps_secrets(
+  edit a: Room,
+  edit b: Room,
+  viewer: Str,
+  name: Str,
+  from: Cell,
+  to: Cell,
+  edit rng: random.Rng,
+) -> ProofOnly<Bool> {
+  proved require a.looks_like(b, viewer), not gives_away(a, b, name, :move(from, to))
+  claim result
+
+  a.act(name, :move(from, to), edit rng)
+  b.act(name, :move(from, to), edit rng)
+  proof compare_games(a, b, viewer)
+  proof_only(a.looks_like(b, viewer))
+}
+
+fn claiming_keeps_secrets(
+  edit a: Room,
+  edit b: Room,
+  viewer: Str,
+  name: Str,
+  card: Card,
+  edit rng: random.Rng,
+) -> ProofOnly<Bool> {
+  proved require a.looks_like(b, viewer), not gives_away(a, b, name, :claim_card(card))
+  claim result
+
+  a.act(name, :claim_card(card), edit rng)
+  b.act(name, :claim_card(card), edit rng)
+  proof compare_games(a, b, viewer)
+  proof_only(a.looks_like(b, viewer))
+}
+
+fn passing_keeps_secrets(
+  edit a: Room,
+  edit b: Room,
+  viewer: Str,
+  name: Str,
+  edit rng: random.Rng,
+) -> ProofOnly<Bool> {
+  proved require a.looks_like(b, viewer)
+  claim result
+
+  a.act(name, :done, edit rng)
+  b.act(name, :done, edit rng)
+  proof compare_games(a, b, viewer)
+  proof_only(a.looks_like(b, viewer))
+}
+
+pub fn leaving_keeps_secrets(
+  edit a: Room,
+  edit b: Room,
+  viewer: Str,
+  name: Str,
+) -> ProofOnly<Bool> {
+  proved require a.looks_like(b, viewer)
+  claim result
+
+  prove a.seats.find_where(seat => seat.name == name)
+    == b.seats.find_where(seat => seat.name == name)
+  proof if a.seats.find_where(seat => seat.name == name) is some(at) {
+    prove seats_look_alike(a.seats.without(at), b.seats.without(at), viewer)
+  }
+
+  a.leave(name)
+  b.leave(name)
+  proof compare_games(a, b, viewer)
+  proof_only(a.looks_like(b, viewer))
+}
+
+// The refusals are compared too, since they go to someone who has no outbox.
+pub fn joining_keeps_secrets(
+  edit a: Room,
+  edit b: Room,
+  viewer: Str,
+  name: Str,
+) -> ProofOnly<Bool> {
+  proved require a.looks_like(b, viewer)
+  claim result
+
+  is_same_answer = a.try_to_join(name) == b.try_to_join(name)
+  proof_only(is_same_answer and a.looks_like(b, viewer))
+}
+
+fn Room.try_to_join(edit self, name: Str) -> Refusal? {
+  @join(name) catch refusal { return refusal }
+  none
+}
+
+// What leaves the room for the viewer's connection is the same in both.
+pub fn reading_keeps_secrets(
+  edit a: Room,
+  edit b: Room,
+  viewer: Str,
+  name: Str,
+) -> ProofOnly<Bool> {
+  proved require a.looks_like(b, viewer)
+  claim result
+
+  is_same_news = a.has_output(name) == b.has_output(name)
+  is_same_output = a.take_output(name) == b.take_output(name)
+  proof_only((name != viewer or (is_same_news and is_same_output)) and a.looks_like(b, viewer))
+}
+
+proof fn compare_games(a: Room, b: Room, viewer: Str) {
+  require a.game_looks_like(b, viewer)
+  claim if a.playing is some(x) and b.playing is some(y) { wording.reads_alike(x, y, viewer) }
+
+  if a.playing is some(x) and b.playing is some(y) { wording.hides_hands(x, y, viewer) }
+}
