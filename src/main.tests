@@ -2,6 +2,7 @@
 // race can be repeated.
 import tasks
 import server/scenarios { checkpoint, close, send_sigterm, wait, write_bytes }
+import ./cards { Card }
 
 fn with_server(scenario: fn()) {
   scenarios.run(main, settings: ["--listen", "127.0.0.1:8090"], scenario)
@@ -176,6 +177,71 @@ test "the game goes on when a player disconnects, and ends with the last" with s
     _ = send(second, "quit\n")
     expect join("studio", "cy") == "cy joined. In the room: cy.\n"
     expect send("cy", "look\n").starts_with("Refused: there's no game yet")
+  })
+}
+
+// A game that ann and bob have started in a room, with what each was told at the start.
+data Deal { room_name: Text, ann_saw: Text, bob_saw: Text }
+
+fn Deal.send(self, name: Str, text: Str) -> Text { send("{name} in {@room_name}", text) }
+
+fn deal_in(room_name: Str) -> Deal {
+  var deal = Deal { room_name, ann_saw: "", bob_saw: "" }
+  for name in ["ann", "bob"] { _ = deal.send(name, "join {room_name} {name}\n") }
+  deal.ann_saw = deal.send("ann", "start\n")
+  deal.bob_saw = deal.send("bob", "")
+  deal
+}
+
+// The cards that are listed in a line such as "Your cards, with cubes out of place: key 7, mug 10."
+fn cards_in(text: Str) -> List<Card> {
+  line = text.lines().first_where(each => each.starts_with("Your cards")) else panic("no hand")
+  line.words().filter_map(word => Card.from_name(word))
+}
+
+// Opens rooms until two of them start the same way for ann, though bob holds none of the same
+// cards. That can't happen if a deal isn't random, or if the start tells ann about bob's cards.
+fn twin_deals() -> (Deal, Deal) {
+  var deals = List<Deal>()
+  for number in 0..150 {
+    deal = deal_in("room{number}")
+    for other in deals {
+      shares_a_card = cards_in(deal.bob_saw).any(card => cards_in(other.bob_saw).has(card))
+      if other.ann_saw == deal.ann_saw and not shares_a_card { return (deal, other) }
+    }
+
+    deals.push(deal)
+  }
+
+  panic("no two games looked the same to ann")
+}
+
+// Both players try everything, in turn and out of it, and then bob leaves. Returns all that ann
+// was sent.
+fn what_ann_learns(deal: Deal) -> Text {
+  var tries = "look\nhand\nstart\nmove 1a1 5c3\nmove 4b2 7g7\n", seen = ""
+  for card in Card.all {
+    tries.add("claim {card.name}\nfit {card.name}\ncard {card.name}\n")
+  }
+
+  // Whoever is to play moves a cube out or back, which leaves every card too far away.
+  for lines in [tries, "move 4b2 5c3\nmove 5c3 4b2\n", tries, "done\n", tries] {
+    _ = deal.send("bob", lines)
+    seen.add(deal.send("ann", lines))
+  }
+
+  _ = deal.send("bob", "quit\n")
+  seen + deal.send("ann", tries)
+}
+
+test "ann is sent the same bytes, whatever cards bob holds" with scenarios {
+  with_server(() => {
+    (one, other) = twin_deals()
+    seen = what_ann_learns(one)
+    expect what_ann_learns(other) == seen
+    for words in ["bob moved", "bob left", "isn't your turn", "don't hold", "even at its best"] {
+      expect seen.contains(words)
+    }
   })
 }
 
