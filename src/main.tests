@@ -3,6 +3,8 @@
 import tasks
 import server/scenarios { checkpoint, close, send_sigterm, wait, write_bytes }
 import ./cards { Card }
+import ./grid { Cell }
+import ./recipes
 
 fn with_server(scenario: fn()) {
   scenarios.run(main, settings: ["--listen", "127.0.0.1:8090"], scenario)
@@ -242,6 +244,77 @@ test "ann is sent the same bytes, whatever cards bob holds" with scenarios {
     for words in ["bob moved", "bob left", "isn't your turn", "don't hold", "even at its best"] {
       expect seen.contains(words)
     }
+  })
+}
+
+fn move_line(move: (Cell, Cell)) -> Text { "move {move.0.name()} {move.1.name()}\n" }
+
+// The sculptor makes one move a turn while the other passes, and makes the last two in one turn.
+// Returns the answer to the last.
+fn sculpt(sculptor: Str, other: Str, moves: [(Cell, Cell)]) -> Text {
+  for move in moves[..moves.size - 2] {
+    expect not send(sculptor, "{move_line(move)}done\n").contains("Refused")
+    _ = send(other, "done\n")
+  }
+
+  _ = send(sculptor, move_line(moves[moves.size - 2]))
+  answer = send(sculptor, move_line(moves[moves.size - 1]))
+  _ = receive(other)
+  answer
+}
+
+test "a player sculpts a card and claims it, and everyone sees that" with scenarios {
+  with_server(() => {
+    (first, second) = start_game()
+    hand = cards_in(send(first, "hand\n"))
+    card = hand[each(0..3)]
+    line = "claim {card.name}\n"
+    expect send(first, line).starts_with("Refused: even at its best fit, ")
+
+    answer = sculpt(first, second, recipes.moves_to(card))
+    expect answer.contains("You have 0 moves left.")
+    expect answer.contains(" You can claim the {card.name}!")
+    expect send(second, line) == "Refused: it isn't your turn.\n"
+    expect send(first, "move 1a1 1a2\n")
+      == "Refused: you have no moves left. Claim a card, or type done.\n"
+
+    (clay, _) = send(first, "look\n").cut_text(first)
+    turn = "It's {second}'s turn. A claim may have 3 cubes out of place.\n"
+    news = "{first} claimed the {card.name}, with 0 cubes out of place!\n{turn}"
+    expect send(first, line) == news
+    expect receive(second).starts_with(news)
+
+    // The clay stays as it is, but the card is used up.
+    scores = "{first} has claimed the {card.name}.\n{second} has claimed nothing.\n"
+    expect send(second, "look\n") == "{clay}{scores}{turn}"
+    expect send(second, line) == "Refused: you don't hold that card.\n"
+    _ = send(second, "done\n")
+    expect cards_in(receive(first)) == hand.filter(held => held != card)
+    expect send(first, line) == "Refused: you don't hold that card.\n"
+  })
+}
+
+test "the second claim wins, and the room can play again" with scenarios {
+  with_server(() => {
+    (first, second) = start_game()
+    (doughnut, _) = send(first, "look\n").cut_text(first)
+    [easy, medium, _] = cards_in(send(second, "hand\n")) else panic("a hand has three cards")
+    _ = send(first, "done\n")
+    _ = sculpt(second, first, recipes.moves_to(easy))
+    expect not send(second, "claim {easy.name}\n").contains("wins")
+
+    _ = send(first, "done\n")
+    _ = sculpt(second, first, recipes.moves_from(easy) + recipes.moves_to(medium))
+    news = "{second} claimed the {medium.name}, with 0 cubes out of place!\n"
+      + "{second} wins, with the {easy.name} and the {medium.name}! Type start to play again.\n"
+    expect send(second, "claim {medium.name}\n") == news
+    expect receive(first) == news
+    expect send(first, "done\n").starts_with("Refused: there's no game yet")
+
+    expect join("studio", "cy") == "cy joined. In the room: ann, bob, cy.\n"
+    expect cards_in(send("cy", "start\n")).size == 3
+    overview = send("cy", "look\n")
+    expect overview.starts_with(doughnut) and overview.count("has claimed nothing") == 3
   })
 }
 
