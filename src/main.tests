@@ -129,6 +129,29 @@ test "fit shows one player which cubes to move where" with scenarios {
   })
 }
 
+test "fit says when a card sticks out of the grid, and draws the rest" with scenarios {
+  with_server(() => {
+    (first, _) = start_game()
+
+    // The key's tip and its last tooth lie just past column g.
+    expect send(first, "fit key\n") == """
+      The key at its best fit, with 8 cubes out of place:
+        slice 4
+        a b c d e f g
+      1 . . . . . . .
+      2 . # # # x . .
+      3 x # # # x x .
+      4 x # . o # # o
+      5 x # # # x # .
+      6 . # # # x o .
+      7 . . . . . o .
+      # fits, x is out of place, and o is where a cube is wanted.
+      It sticks out of the grid by 4 cubes.
+
+      """
+  })
+}
+
 test "a refusal is explained to that player alone, and changes nothing" with scenarios {
   with_server(() => {
     (first, second) = start_game()
