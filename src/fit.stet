@@ -21,8 +21,22 @@ spec fn Fit.is_real(self, clay: Set<Cell>, shape: [Cell]) -> Bool {
   @matched == overlap(clay, shape, @rotation, @shift)
 }
 
+// How many of a shape's cubes land outside the grid.
+spec fn overhang(shape: [Cell], turning: Rotation, shift: Shift) -> Int {
+  shape.count(cube => turning.turn(cube).shifted(shift) is none)
+}
+
+// The fit matches more cubes than this way of laying the shape, or as many and sticks out no more.
+spec fn Fit.beats(self, clay: Set<Cell>, shape: [Cell], turning: Rotation, shift: Shift) -> Bool {
+  matched = overlap(clay, shape, turning, shift)
+  matched <= @matched
+    and if matched > 0 and matched == @matched {
+      overhang(shape, @rotation, @shift) <= overhang(shape, turning, shift)
+    }
+}
+
 spec fn beats_every_shift(fit: Fit, clay: Set<Cell>, shape: [Cell], turning: Rotation) -> Bool {
-  every shift: Shift { overlap(clay, shape, turning, shift) <= fit.matched }
+  every shift: Shift { fit.beats(clay, shape, turning, shift) }
 }
 
 // Of equally good fits, it prefers one that sticks out of the grid least, since players sculpt
@@ -34,6 +48,9 @@ pub fn best(clay: Set<Cell>, shape: [Cell]) -> Fit {
     every shift: Shift { overlap(clay, shape, turning, shift) <= result.matched }
   }
 
+  // Nor does any that's as good stick out less.
+  claim every turning: Rotation { beats_every_shift(result, clay, shape, turning) }
+
   rotations = rotation.all()
   var found = Fit { rotation: rotations[0], shift: Shift {}, matched: 0 }
   for at, turning in rotations {
@@ -41,11 +58,16 @@ pub fn best(clay: Set<Cell>, shape: [Cell]) -> Fit {
     invariant every tried in rotations[..at] { beats_every_shift(found, clay, shape, tried) }
 
     votes = matches_by_shift(clay, shape, turning)
-    spec before = found.matched
+    spec before = found
     for shift, matched in votes {
-      invariant found.matched >= before
+      invariant found.matched >= before.matched
+      invariant found.matched > before.matched
+        or overhang(shape, found.rotation, found.shift)
+          <= overhang(shape, before.rotation, before.shift)
       invariant found.matched == 0 or found.is_real(clay, shape)
-      invariant every tried, count in votes { _rest.has(tried) or count <= found.matched }
+      invariant every tried, _ in votes {
+        _rest.has(tried) or found.beats(clay, shape, turning, tried)
+      }
 
       fit = Fit { rotation: turning, shift, matched }
       if is_better(fit, found, shape) { found = fit }
@@ -60,7 +82,11 @@ fn is_better(fit: Fit, other: Fit, shape: [Cell]) -> Bool {
   fit.count_outside(shape) < other.count_outside(shape)
 }
 
-pub fn Fit.count_outside(self, shape: [Cell]) -> Int { shape.count(cube => @place(cube) is none) }
+pub fn Fit.count_outside(self, shape: [Cell]) -> Int {
+  claim result == overhang(shape, @rotation, @shift)
+
+  shape.count(cube => @place(cube) is none)
+}
 
 // Each cube of the turned shape votes for every shift that would land it on clay. So a shift's
 // votes are the cubes that it matches, and the many shifts that match none cost nothing.

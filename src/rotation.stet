@@ -41,6 +41,24 @@ pub proof fn turning_is_rigid(rotation: Rotation, a: Cell, b: Cell) {
   claim squared_distance(rotation.turn(a), rotation.turn(b)) == squared_distance(a, b)
 }
 
+// Nor does it mirror it: x, y and z still follow the right-hand rule.
+pub proof fn turning_keeps_handedness(rotation: Rotation) {
+  claim volume(
+    rotation.turn(Cell { x: 0, y: 0, z: 0 }),
+    rotation.turn(Cell { x: 1, y: 0, z: 0 }),
+    rotation.turn(Cell { x: 0, y: 1, z: 0 }),
+    rotation.turn(Cell { x: 0, y: 0, z: 1 }),
+  ) == 1
+}
+
+// The volume of the box whose edges run from `corner` to a, b and c. A mirror changes its sign.
+spec fn volume(corner: Cell, a: Cell, b: Cell, c: Cell) -> Int {
+  (ax, ay, az) = (a.x - corner.x, a.y - corner.y, a.z - corner.z)
+  (bx, by, bz) = (b.x - corner.x, b.y - corner.y, b.z - corner.z)
+  (cx, cy, cz) = (c.x - corner.x, c.y - corner.y, c.z - corner.z)
+  ax * (by * cz - bz * cy) - ay * (bx * cz - bz * cx) + az * (bx * cy - by * cx)
+}
+
 spec fn squared_distance(a: Cell, b: Cell) -> Int {
   (a.x - b.x) * (a.x - b.x) + (a.y - b.y) * (a.y - b.y) + (a.z - b.z) * (a.z - b.z)
 }
