@@ -51,6 +51,7 @@ pub spec fn Game.looks_like(self, other: Game, viewer: Str) -> Bool {
 // Seats the players in a random order, and deals each of them one card of each difficulty.
 pub fn deal(names: [Text], edit rng: random.Rng) -> Game {
   require 1 <= names.size <= max_players
+  claim every player in result.players { player.claimed.is_empty() }
 
   var players = names.map(name => Player { name, hand: [] })
   rng.shuffle(edit players)

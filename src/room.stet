@@ -36,6 +36,14 @@ pub fn Room.join(edit self, name: Str) {
 }
 
 pub fn Room.leave(edit self, name: Str) {
+  // The game goes on for as long as anyone is left, with the same clay and everyone else's cards.
+  claim (@playing is none) == (old @playing is none or (old @seats).size == 1)
+  claim if old @playing is some(before) and @playing is some(after) {
+    identical(after.clay, before.clay)
+      and before.players.find_where(player => player.name == name) is some(at)
+      and after.players == before.players.without(at)
+  }
+
   _ = @seats.remove(@seat_of(name))
   @tell_everyone("{name} left.\n")
   if @is_empty() { @playing = none }
@@ -48,6 +56,30 @@ pub fn Room.leave(edit self, name: Str) {
 
 // Carries out an action, or tells just that player why it's refused.
 pub fn Room.act(edit self, name: Str, action: Action, edit rng: random.Rng) {
+  // An action that isn't allowed, or that only asks something, leaves the game untouched.
+  claim if old @playing is some(before) and not is_play(before, name, action) {
+    identical(@playing, old @playing)
+  }
+
+  // An allowed move is made, and nothing else changes the clay.
+  claim if old @playing is some(before) and @playing is some(after) {
+    if action is :move(from, to) and is_play(before, name, action) {
+      after.clay.is_after_move(before.clay, from, to)
+    } else {
+      identical(after.clay, before.clay)
+    }
+  }
+
+  // A game ends just when a claim gives someone enough cards to win.
+  claim if old @playing is some(before) and before.winner() is none {
+    (@playing is none)
+      == (action is :claim_card(_)
+        and is_play(before, name, action)
+        and before.current().claimed.size + 1 >= game.cards_to_win)
+  }
+
+  claim if @playing is some(after) and (old @playing)?.winner() is none { after.winner() is none }
+
   match action {
     :start => @start(name, edit rng)
     :look => @tell(name, wording.overview(@game()))
@@ -62,6 +94,17 @@ pub fn Room.act(edit self, name: Str, action: Action, edit rng: random.Rng) {
       Foul(foul) => wording.foul(foul)
       BadMove(bad_move) => wording.bad_move(bad_move)
     })
+  }
+}
+
+// The action is a move, a claim or a pass that the rules allow.
+spec fn is_play(playing: Game, name: Str, action: Action) -> Bool {
+  playing.current().name == name and match action {
+    :move(from, to) => playing.moves_left > 0 and playing.clay.allows(from, to)
+    :claim_card(card) => playing.current().hand.has(card)
+      and game.can_be_laid_close(playing.clay, card, playing.allowance)
+    :done => true
+    :start | :look | :hand | :fit(_) => false
   }
 }
 
