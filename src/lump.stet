@@ -72,6 +72,8 @@ fn without(take cubes: Set<Cell>, cell: Cell) -> Set<Cell> {
 }
 
 fn including(take cubes: Set<Cell>, cell: Cell) -> Set<Cell> {
+  claim every each: Cell { result.has(each) == (each == cell or (old cubes).has(each)) }
+
   cubes.add(cell)
   cubes
 }
