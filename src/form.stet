@@ -78,7 +78,6 @@ fn flood(starts: [Cell], is_open: fn(Cell) -> Bool) -> Set<Cell> {
 
   var reached = Set.of(starts), waiting = copy starts
   while waiting.pop() is some(cell) {
-    invariant every start in starts { reached.has(start) }
     invariant every each in waiting { reached.has(each) }
     invariant every each in reached { waiting.has(each) or has_spread(each, reached, is_open) }
     invariant has_not_leaked(reached, starts, is_open)

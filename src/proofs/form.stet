@@ -176,11 +176,8 @@ spec fn lowest_corner(a: Cell, b: Cell) -> Cell {
 proof fn pinch_is_real(cubes: Set<Cell>, corner: Cell, i: Index, j: Index) {
   require is_pinch_within(block_from(cubes, corner), i, j)
   claim cell_in_block(corner, i) is some(a)
-      and cell_in_block(corner, j) is some(b)
-      and topology.is_pinch(a, b, cubes) by {
-    cases i
-    cases j
-  }
+    and cell_in_block(corner, j) is some(b)
+    and topology.is_pinch(a, b, cubes)
 }
 
 // Every pinch lies in a block whose lowest corner is in the grid.

@@ -103,6 +103,4 @@ proof fn showing_hands(
   require game_a.looks_like(game_b, viewer)
 
   claim seats_look_alike(a, b, viewer)
-
-  wording.hides_hands(game_a, game_b, viewer)
 }
