@@ -98,7 +98,7 @@ pub spec fn Game.could_claim_with(self, clay: Lump) -> Bool {
 }
 
 // The next player is to play, and has all of their moves.
-spec fn Game.is_next_turn(self, before: Game) -> Bool {
+pub spec fn Game.is_next_turn(self, before: Game) -> Bool {
   @turn == (before.turn + 1) % before.players.size and @moves_left == moves_per_turn
 }
 

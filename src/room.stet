@@ -28,6 +28,8 @@ pub fn new() -> Room { Room {} }
 pub fn Room.is_empty(self) -> Bool { @seats.is_empty() }
 
 pub fn Room.join(edit self, name: Str) {
+  claim identical(@playing, old @playing)
+
   if @seats.any(seat => seat.name == name) { fail Refusal.name_taken }
   if @seats.size >= max_players { fail Refusal.room_full }
   if @playing is not none { fail Refusal.game_under_way }
@@ -42,6 +44,13 @@ pub fn Room.leave(edit self, name: Str) {
     identical(after.clay, before.clay)
       and before.players.find_where(player => player.name == name) is some(at)
       and after.players == before.players.without(at)
+  }
+
+  // Nobody else's turn is cut short.
+  claim if old @playing is some(before)
+      and @playing is some(after)
+      and before.current().name != name {
+    after.current() == before.current() and after.moves_left == before.moves_left
   }
 
   _ = @seats.remove(@seat_of(name))
@@ -67,6 +76,18 @@ pub fn Room.act(edit self, name: Str, action: Action, edit rng: random.Rng) {
       after.clay.is_after_move(before.clay, from, to)
     } else {
       identical(after.clay, before.clay)
+    }
+  }
+
+  // An allowed claim wins the card, and either that or a pass ends the turn.
+  claim if old @playing is some(before)
+      and @playing is some(after)
+      and is_play(before, name, action) {
+    match action {
+      :claim_card(card) => after.is_next_turn(before)
+        and after.players[before.turn].claimed == before.current().claimed + [card]
+      :done => after.is_next_turn(before) and after.players == before.players
+      else => after.players == before.players
     }
   }
 
@@ -161,6 +182,8 @@ fn Room.prompt(edit self) {
 pub fn Room.has_output(self, name: Str) -> Bool { @seats[@seat_of(name)].outbox.text != "" }
 
 pub fn Room.take_output(edit self, name: Str) -> Outbox {
+  claim identical(@playing, old @playing)
+
   at = @seat_of(name)
   replace(edit @seats[at].outbox, Outbox {})
 }
