@@ -48,28 +48,46 @@ an edge or a corner. NOTES.md has the finer rules.
 
 ## What's proved, and what isn't
 
-Proved:
-- The clay always has 24 cubes. A move takes one cube to an empty cell, and moves no other.
-- A refused move or claim changes nothing in the game.
-- A card's fit is a real one, and no rotation or shift matches more cubes. Turning a card doesn't
-  bend or stretch it.
-- A claim succeeds exactly when it's your turn, you hold the card, and some rotation and shift of it
-  is within the current allowance.
-- A move is only made in turn, and uses up one of that turn's moves.
+Proved of the clay:
+- It always has 24 cubes, in one piece, with no sealed hollow and no pinch, and Euler's formula
+  gives it one hole. src/topology.stet defines those words, independently of the code that checks
+  them. That the formula counts holes is a known theorem, which is only tested, against homology.
+- A move is accepted exactly when it's your turn, you have a move left, it takes a cube to an empty
+  cell, and the clay has that form both while the cube is lifted and once it's set down. Then that
+  cube moves and no other does. Nothing else in a game changes the clay.
+- A refused move, claim or `done` changes nothing in the game.
 
-Checked on every move: the clay is one piece, with one hole, no hollow and no pinch, both while the
-cube is lifted and once it's set down. It's proved that no move gets past that check. The check
-itself is only tested, against a homology computation and a local rule from digital topology.
+Proved of claims and turns:
+- A card's fit is a real one, and no rotation or shift matches more cubes, or matches as many and
+  sticks out of the grid less. Turning a card doesn't bend, stretch or mirror it. That none of the
+  24 rotations is missing is only tested.
+- A claim succeeds exactly when it's your turn, you hold the card, and some rotation and shift of it
+  is within the current allowance. The card then leaves your hand, your turn ends and the allowance
+  is set back. Nobody else's cards change.
+- A turn's last move ends it, unless you could then claim. The allowance grows as described above.
+- A game ends only when a claim wins it or its last player leaves. When anyone else leaves, the clay
+  and the others' cards stay as they were, and only the leaver's turn is cut short.
+
+Proved of secrets, in src/secrecy.stet:
+- Nothing that a room tells you depends on the cards that others hold, whatever anyone does, and
+  whoever is refused or leaves. There are two exceptions, which the rules make: you hear a claim
+  that succeeds, and you can tell when a player keeps the turn after their last move.
+- That starts from the deal, and stops at the text that a room hands over for you. That the deal is
+  random, and that the text goes to your connection alone, is only tested. Timing isn't covered.
+
+The proofs take the numbers in the rules, such as two moves a turn, from constants that tests check.
+They're about calls that return, so they don't rule out a panic.
 
 Only tested:
-- The rotations are the 24 true ones, with no mirror images.
 - Every card can be sculpted exactly, and simple bots finish games of one to four players.
-- Your cards stay secret, and the game goes on when someone disconnects.
-- The deal, a turn's two moves, the allowance's growth and winning.
-- The commands, the pictures, the rooms, and players who act at the same time.
+- The deal, and that a game's players are just the people in its room.
+- Reading commands, and what the replies and pictures say, including `fit`, a claim and a win.
+- The lobby, noticing that someone has disconnected, and players who act at the same time.
 
 ## The code
 
 In src/, `grid`, `form` and `lump` are the clay, and `cards`, `rotation` and `fit` compare shapes.
 `game` has the turns and claims, `room` decides who is told what, and `wording` and `picture` say it.
 `command`, `lobby`, `talk` and `main` are the server. test/run.stet tries the built server under load.
+`topology`, `secrecy` and src/proofs/ are only for the prover, which saves its longer searches in
+proofs/found/.
