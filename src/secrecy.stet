@@ -111,6 +111,18 @@ fn moving_keeps_secrets(
 
   a.act(name, :move(from, to), edit rng)
   b.act(name, :move(from, to), edit rng)
+
+  // These aren't needed, but they make the search much shorter.
+  proof if a.playing is some(x) and b.playing is some(y) {
+    prove identical(x.clay, y.clay)
+    prove x.moves_left == y.moves_left
+    prove x.looks_like(y, viewer)
+    prove if wording.moved(x, name, from, to) returns one
+        and wording.moved(y, name, from, to) returns other {
+      one == other
+    }
+  }
+
   proof compare_games(a, b, viewer)
   proof_only(a.looks_like(b, viewer))
 }
