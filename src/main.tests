@@ -286,6 +286,20 @@ fn sculpt(sculptor: Str, other: Str, moves: [(Cell, Cell)]) -> Text {
   answer
 }
 
+test "when bob sculpts a card, ann can't tell whether he holds it" with scenarios {
+  with_server(() => {
+    (holding, bluffing) = twin_deals()
+    moves = recipes.moves_to(cards_in(holding.bob_saw)[0])
+    [one, other] = [holding, bluffing].map(deal => {
+      _ = deal.send("ann", "done\n")  // If bob is first, this is refused.
+      _ = sculpt("bob in {deal.room_name}", "ann in {deal.room_name}", moves)
+      deal.send("ann", "look\n")
+    }) else panic("there are two deals")
+
+    expect one == other
+  })
+}
+
 test "a player sculpts a card and claims it, and everyone sees that" with scenarios {
   with_server(() => {
     (first, second) = start_game()
