@@ -23,20 +23,15 @@ spec fn seats_look_alike(a: [Seat], b: [Seat], viewer: Str) -> Bool {
   }
 }
 
-// The rules give a hand away in just two ways. This says whether the action is one of them, and
-// goes differently in the two rooms.
+// Only its holder's claim gives a card away. This says whether the action is a claim that succeeds
+// in just one of the rooms.
 spec fn gives_away(a: Room, b: Room, name: Str, action: Action) -> Bool {
-  a.playing is some(x) and b.playing is some(y) and x.current().name == name and match action {
-    // A claim succeeds in only one of the rooms.
-    :claim_card(card) => game.can_be_laid_close(x.clay, card, x.allowance)
-      and x.current().hand.has(card) != y.current().hand.has(card)
-
-    // A player's last move lets them claim in only one of the rooms, so there they keep the turn.
-    :move(from, to) => x.moves_left == 1 and x.clay.allows(from, to) and any clay: Lump {
-      clay.is_after_move(x.clay, from, to) and x.could_claim_with(clay) != y.could_claim_with(clay)
-    }
-    else => false
-  }
+  action is :claim_card(card)
+    and a.playing is some(x)
+    and b.playing is some(y)
+    and x.current().name == name
+    and game.can_be_laid_close(x.clay, card, x.allowance)
+    and x.current().hand.has(card) != y.current().hand.has(card)
 }
 
 // This covers every action by anyone, whether or not it's refused.
@@ -106,7 +101,7 @@ fn moving_keeps_secrets(
   to: Cell,
   edit rng: random.Rng,
 ) -> ProofOnly<Bool> {
-  proved require a.looks_like(b, viewer), not gives_away(a, b, name, :move(from, to))
+  proved require a.looks_like(b, viewer)
   claim result
 
   a.act(name, :move(from, to), edit rng)
