@@ -19,13 +19,14 @@
 4. My claim is judged by the card's best fit over all rotations and shifts.
 5. Nobody moves or claims out of turn, moves more than two cubes in a turn, or claims a card that
    they don't hold.
-6. Nobody is shown my cards until I claim them.
+6. The server tells nobody anything about my cards until I claim them.
 7. When a player disconnects, the game goes on for the others.
 
 ## Other rules that a player would notice
 - The order of play is random, and each hand has one easy, one medium and one hard card.
 - A player may end a turn without moving, and may claim before, between or after their moves.
-- The second move ends the turn, unless the player could then claim. The others can tell that much.
+- The second move ends the turn, unless the clay is then close enough to any card in the deck. Then
+  the player claims or types `done`, whether or not they hold that card.
 - A refused claim costs nothing, and only the claimant hears of it.
 - A claim leaves the clay as it is. A new game starts from the doughnut.
 - A mirror image isn't a rotation.

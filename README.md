@@ -64,14 +64,14 @@ Proved of claims and turns:
 - A claim succeeds exactly when it's your turn, you hold the card, and some rotation and shift of it
   is within the current allowance. The card then leaves your hand, your turn ends and the allowance
   is set back. Nobody else's cards change.
-- A turn's last move ends it, unless you could then claim. The allowance grows as described above.
+- A turn's last move ends it, unless the clay is then close enough to a card, whoever holds it.
+- The allowance grows as described above.
 - A game ends only when a claim wins it or its last player leaves. When anyone else leaves, the clay
   and the others' cards stay as they were, and only the leaver's turn is cut short.
 
 Proved of secrets, in src/secrecy.stet:
 - Nothing that a room tells you depends on the cards that others hold, whatever anyone does, and
-  whoever is refused or leaves. There are two exceptions, which the rules make: you hear a claim
-  that succeeds, and you can tell when a player keeps the turn after their last move.
+  whoever is refused or leaves. The one exception is that you hear a claim that succeeds.
 - That starts from the deal, and stops at the text that a room hands over for you. That the deal is
   random, and that the text goes to your connection alone, is only tested. Timing isn't covered.
 

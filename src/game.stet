@@ -92,9 +92,8 @@ pub spec fn can_be_laid_close(clay: Lump, card: Card, allowance: Int) -> Bool {
   }
 }
 
-// The player whose turn it is could claim a card, if the clay were like this.
-pub spec fn Game.could_claim_with(self, clay: Lump) -> Bool {
-  any card in @current().hand { can_be_laid_close(clay, card, @allowance) }
+spec fn is_close_to_a_card(clay: Lump, allowance: Int) -> Bool {
+  any card: Card { can_be_laid_close(clay, card, allowance) }
 }
 
 // The next player is to play, and has all of their moves.
@@ -111,7 +110,8 @@ spec fn Game.is_after_quiet_turn(self, before: Game) -> Bool {
   }
 }
 
-// The last move ends the turn, unless the player could now claim a card.
+// The last move ends the turn, unless the clay is now close enough to a card. That's any card in
+// the deck, since everyone sees whose turn it is, and mustn't learn from that who holds what.
 pub fn Game.move(edit self, name: Str, from: Cell, to: Cell) {
   claim succeeds
     == ((old self).current().name == name and old @moves_left > 0 and (old @clay).allows(from, to))
@@ -125,7 +125,7 @@ pub fn Game.move(edit self, name: Str, from: Cell, to: Cell) {
 
   // It uses up one of the turn's moves, or else passes the turn on.
   claim if succeeds {
-    if old @moves_left > 1 or (old self).could_claim_with(@clay) {
+    if old @moves_left > 1 or is_close_to_a_card(@clay, old @allowance) {
       identical(self, Game { ..old self, clay: @clay, moves_left: old @moves_left - 1 })
     } else {
       @is_next_turn(old self) and @is_after_quiet_turn(old self)
@@ -136,9 +136,7 @@ pub fn Game.move(edit self, name: Str, from: Cell, to: Cell) {
   if @moves_left == 0 { fail Foul.no_moves_left }
   @clay.move(from, to)
   @moves_left -= 1
-  if @moves_left == 0 and not @current().hand.any(card => @is_close_enough(card)) {
-    @end_turn_quietly()
-  }
+  if @moves_left == 0 and not Card.all.any(card => @is_close_enough(card)) { @end_turn_quietly() }
 }
 
 pub fn Game.claim_card(edit self, name: Str, card: Card) {

@@ -71,6 +71,16 @@ test "a player who can claim after two moves keeps the turn, but gets no third" 
   expect game.current().name == "bob" and game.moves_left == 2
 }
 
+test "so does one who can't, if the clay is close to a card that's elsewhere" {
+  var game = three_players(pipe_with_a_tail(four_off))
+  game.players[0].hand = [:key, :mug, :anchor]
+  game.move("ann", cell("1g2"), cell("3c2"))
+  game.move("ann", cell("1f2"), cell("3c3"))
+  expect game.claim_card("ann", :pipe) fails Foul.not_your_card
+  game.end_turn("ann")
+  expect game.current().name == "bob" and game.moves_left == 2
+}
+
 test "the allowance grows every second round up to eight, and a claim resets it" {
   var game = three_players()
   game.pass_turns(5)

@@ -311,6 +311,7 @@ test "a player sculpts a card and claims it, and everyone sees that" with scenar
     answer = sculpt(first, second, recipes.moves_to(card))
     expect answer.contains("You have 0 moves left.")
     expect answer.contains(" You can claim the {card.name}!")
+    expect answer.ends_with(" Type done to end your turn.\n")
     expect send(second, line) == "Refused: it isn't your turn.\n"
     expect send(first, "move 1a1 1a2\n")
       == "Refused: you have no moves left. Claim a card, or type done.\n"

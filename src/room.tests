@@ -21,6 +21,7 @@ test "someone who never reads is cut off, and the others miss nothing" {
 fn beginners_action(playing: Game, edit rng: random.Rng) -> Action {
   card = playing.current().hand.min_by(held => playing.out_of_place(held)) else panic("no cards")
   if playing.is_close_enough(card) { return :claim_card(card) }
+  if playing.moves_left == 0 { return :done }
 
   fit = playing.best_fit(card)
   wanted = card.shape().cubes.filter_map(cube => fit.place(cube))

@@ -138,6 +138,7 @@ pub fn choices(game: Game) -> Text {
     if game.is_close_enough(card) { text.add(" You can claim the {card.name}!") }
   }
 
+  if game.moves_left == 0 { text.add(" Type done to end your turn.") }
   text + "\n"
 }
 
