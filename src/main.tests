@@ -117,6 +117,17 @@ test "players take turns, and both see each move" with scenarios {
   })
 }
 
+test "a player who waits over an hour for a slow one keeps their place" with scenarios {
+  with_server(() => {
+    (first, second) = start_game()
+    wait(40m)
+    _ = send(first, "move 4b2 5c3\n")
+    wait(40m)
+    _ = send(first, "done\n")
+    expect receive(second).ends_with("You have 2 moves left.\n")
+  })
+}
+
 test "fit shows one player which cubes to move where" with scenarios {
   with_server(() => {
     (first, second) = start_game()
