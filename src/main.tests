@@ -128,6 +128,41 @@ test "a player who waits over an hour for a slow one keeps their place" with sce
   })
 }
 
+type PlayerCount = Int where 1 <= it <= 4
+type Minutes = Int where 0 <= it < 60
+
+// The player whose turn it is thinks for a while, and then looks at the clay or passes.
+data Pause { minutes: Minutes, passes: Bool }
+type Pauses = List<Pause> where it.size <= 8
+
+test "in a game, just those who leave their own turn for an hour are disconnected" (
+  player_count: PlayerCount,
+  before_start: Minutes,
+  pauses: Pauses,
+) with scenarios {
+  with_server(() => {
+    for i in 0..player_count { _ = join("studio", "p{i}") }
+    wait(1m * before_start, jumps: 2)
+    (_, order) = send("p0", "start\n").cut_text("The order of play: ")
+    var line_up = order?.cut('.').0.split_text(", ").map(name => copy name) else panic("no order")
+
+    for pause in pauses {
+      wait(1m * pause.minutes, jumps: 2)
+      _ = send(line_up[0], if pause.passes { "done\n" } else { "look\n" })
+      if pause.passes { line_up.push(line_up.remove(0)) }
+    }
+
+    // Then everyone walks away, and each in turn gets a whole hour.
+    wait(30s)
+    for at, name in line_up {
+      wait(59m, jumps: 2)
+      for staying in line_up[at..] { expect not write_bytes(staying, "", 100ms).is_closed() }
+      wait(1m, jumps: 2)
+      expect receive(name) == "You have been silent for an hour. Goodbye.\n"
+    }
+  })
+}
+
 test "fit shows one player which cubes to move where" with scenarios {
   with_server(() => {
     (first, second) = start_game()
