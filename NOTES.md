@@ -9,8 +9,8 @@
 - **How close is "close enough"?** At most 3 of the 24 cubes out of place. Players who pull toward
   different cards can hold the lump between them, so this loosens while nobody claims, up to 8.
 - **Who wins?** The spec doesn't say. Each player holds three cards, and the first to claim two wins.
-- **Should a turn have a clock?** It has none. A player who stays connected but doesn't play holds
-  up their room, until they've been silent for an hour.
+- **Should a turn have a clock?** It has none. A player who doesn't play holds up their room until
+  they've been silent for an hour of their turn, or for good if they send a line now and then.
 
 ## Rules that must always hold
 1. The clay always has the same number of cubes.
@@ -21,6 +21,7 @@
    they don't hold.
 6. The server tells nobody anything about my cards until I claim them.
 7. When a player disconnects, the game goes on for the others.
+8. Waiting for someone else's turn never costs me my place.
 
 ## Other rules that a player would notice
 - The order of play is random, and each hand has one easy, one medium and one hard card.
@@ -37,5 +38,7 @@
 - A player who disconnects is out of that game, with their cards. The last one left may play on.
 - Commands and names ignore case. A name is up to 16 letters (a to z) and digits.
 - A line of more than 256 bytes is refused, and the connection stays open.
-- A client is disconnected after an hour's silence, or once it's 64 KB behind in reading.
+- A client is disconnected after an hour's silence. That doesn't run during someone else's turn, and
+  starts again when their own turn begins or the game ends.
+- A client is also disconnected once it's 64 KB behind in reading, or holds up a reply for a minute.
 - Nothing is saved, so a restart ends every game.

@@ -82,12 +82,12 @@ Only tested:
 - Every card can be sculpted exactly, and simple bots finish games of one to four players.
 - The deal, and that a game's players are just the people in its room.
 - Reading commands, and what the replies and pictures say, including `fit`, a claim and a win.
-- The lobby, noticing that someone has disconnected, and players who act at the same time.
+- The lobby, noticing that someone has disconnected or gone silent, and players who act at the same time.
 
 ## The code
 
 In src/, `grid`, `form` and `lump` are the clay, and `cards`, `rotation` and `fit` compare shapes.
 `game` has the turns and claims, `room` decides who is told what, and `wording` and `picture` say it.
-`command`, `lobby`, `talk` and `main` are the server. test/run.stet tries the built server under load.
+`command`, `lobby`, `silence`, `talk` and `main` are the server, which test/run.stet tries under load.
 `topology`, `secrecy` and src/proofs/ are only for the prover, which saves its longer searches in
 proofs/found/.

@@ -4,7 +4,7 @@ import random
 import shared_state { SharedState, Table, Visitor }
 import tasks
 import ./command { Action }
-import ./room { Outbox, Room }
+import ./room { Outbox, Room, Standing }
 
 const room_changed = tasks.Notify.new()
 
@@ -50,6 +50,10 @@ fn news_of(room_name: Str) -> tasks.Notify { room_changed.derive_from_text(room_
 
 // This is woken whenever the member may have output.
 pub fn Member.news(self) -> tasks.Notify { news_of(@room_name) }
+
+pub fn Member.standing(self) -> Standing {
+  shared_state.read(Lobby, rooms => rooms.by_name.at(@room_name).standing(@name))
+}
 
 pub fn Member.has_output(self) -> Bool {
   shared_state.read(Lobby, rooms => rooms.by_name.at(@room_name).has_output(@name))

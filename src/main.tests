@@ -163,6 +163,31 @@ test "in a game, just those who leave their own turn for an hour are disconnecte
   })
 }
 
+test "a line that never ends doesn't hold up the game for good" with scenarios {
+  with_server(() => {
+    (first, second) = start_game()
+    _ = send(second, "x".repeat(each(10, 5_000)))
+    _ = send(first, "done\n")
+    wait(59m)
+    expect receive(first) == ""
+    wait(2m)
+    expect receive(first).starts_with("{second} left.\nIt's {first}'s turn.")
+  })
+}
+
+test "a visitor who isn't in a room has an hour from each line" with scenarios {
+  with_server(() => {
+    _ = receive("ann")
+    for line in ["\n", "{"x".repeat(5_000)}\n", "cards\n"] {
+      wait(59m, jumps: 2)
+      expect not write_bytes("ann", line, 1s).is_closed()
+    }
+
+    wait(61m, jumps: 2)
+    expect receive("ann") == "You have been silent for an hour. Goodbye.\n"
+  })
+}
+
 test "fit shows one player which cubes to move where" with scenarios {
   with_server(() => {
     (first, second) = start_game()

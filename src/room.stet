@@ -23,6 +23,9 @@ pub type Room { seats: List<Seat> = [], playing: Game? = none }
 
 pub type Refusal = name_taken | room_full | game_under_way | no_game
 
+// In a game, it's either this person's turn or they're waiting for someone else.
+pub type Standing = between_games | to_play | waiting
+
 pub fn new() -> Room { Room {} }
 
 pub fn Room.is_empty(self) -> Bool { @seats.is_empty() }
@@ -177,6 +180,11 @@ fn Room.prompt(edit self) {
   playing = @playing else panic("only a game has turns")
   name = copy playing.current().name
   @tell(name, wording.hand(playing, name) + wording.choices(playing))
+}
+
+pub fn Room.standing(self, name: Str) -> Standing {
+  playing = @playing else return :between_games
+  if playing.current().name == name { :to_play } else { :waiting }
 }
 
 pub fn Room.has_output(self, name: Str) -> Bool { @seats[@seat_of(name)].outbox.text != "" }

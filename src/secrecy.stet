@@ -205,7 +205,7 @@ pub fn reading_keeps_secrets(
   proved require a.looks_like(b, viewer)
   claim result
 
-  is_same_news = a.has_output(name) == b.has_output(name)
+  is_same_news = a.has_output(name) == b.has_output(name) and a.standing(name) == b.standing(name)
   is_same_output = a.take_output(name) == b.take_output(name)
   proof_only((name != viewer or (is_same_news and is_same_output)) and a.looks_like(b, viewer))
 }

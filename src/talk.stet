@@ -5,12 +5,13 @@ import server/listener
 import ./command
 import ./lobby { Member }
 import ./room
+import ./silence { Silence, max_silence }
 import ./wording
 
 const max_line_size = 256
 
 pub const options: listener.Options = listener.Options {
-  idle_timeout: 1h,  // Players think, and wait for each other.
+  idle_timeout: max_silence,  // next_line adjusts this for someone who is in a game.
   shutdown_timeout: 4s,
   files_per_connection: 0,
   memory_per_connection: room.max_outbox_size + (20 << 10),
@@ -19,7 +20,7 @@ pub const options: listener.Options = listener.Options {
 
 pub fn handle_connection(edit connection: listener.Connection) {
   connection.send(wording.welcome)
-  var member: Member? = none
+  var member: Member? = none, quiet = silence.new(Clock.monotonic())
   loop {
     if member is some(seated) {
       output = seated.take_output()
@@ -27,7 +28,7 @@ pub fn handle_connection(edit connection: listener.Connection) {
       if output.is_last { return }
     }
 
-    line = next_line(edit connection, member) else continue
+    line = next_line(edit connection, member, edit quiet) else continue
     parsed = command.parse(line) catch e {
       connection.send(wording.refused(e.advice))
       continue
@@ -53,17 +54,28 @@ pub fn handle_connection(edit connection: listener.Connection) {
 
 // Returns none if there's news for the member first, or if the line was too long. A slip of the
 // keyboard shouldn't cost a player their game, so that doesn't end the connection.
-fn next_line(edit connection: listener.Connection, member: Member?) -> List<u8>? {
+fn next_line(
+  edit connection: listener.Connection,
+  member: Member?,
+  edit quiet: Silence,
+) -> List<u8>? {
+  if member is some(seated) { quiet.note_standing(seated.standing(), Clock.monotonic()) }
+  connection.idle_timeout = quiet.limit()
   connection.mark_idle()  // A shutdown doesn't wait for a connection that is between requests.
-  (if member is some(seated) {
-    connection.read_line_or(max_line_size, seated.news(), () => seated.has_output())
+  line = (if member is some(seated) {
+    try connection.read_line_or(max_line_size, seated.news(), () => seated.has_output())
   } else {
     connection.read_line(max_line_size)
   }) catch :too_long {
+    connection.idle_timeout = max_silence  // News doesn't end this wait, so it needs a limit.
     connection.skip_line()
     connection.send(wording.refused("that line is too long"))
-    none
+    quiet.note_line(Clock.monotonic())
+    return none
   }
+
+  quiet.note_line(Clock.monotonic())
+  line
 }
 
 // The listener calls this whenever a connection ends, unless handle_connection returned normally.
