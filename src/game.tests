@@ -94,6 +94,15 @@ test "the allowance grows every second round up to eight, and a claim resets it"
   expect game.allowance == 3
 }
 
+test "one round isn't taken for two when players leave" {
+  var game = three_players()
+  game.pass_turns(2)
+  game.remove("ann")
+  game.remove("bob")
+  game.end_turn("cy")
+  expect game.allowance == 3
+}
+
 test "the second claim wins" {
   var game = three_players(Card.mug.shape())
   game.claim_card("ann", :mug)
