@@ -103,6 +103,33 @@ test "one round isn't taken for two when players leave" {
   expect game.allowance == 3
 }
 
+type Seat = Int where 0 <= it < max_players
+type TurnCount = Int where 0 <= it <= 9
+
+// Some turns go by, and then someone leaves.
+data Stretch { turns: TurnCount, leaver: Seat }
+
+test "whoever leaves and when, the allowance grows once everyone has had two turns" (
+  stretches: List<Stretch>,
+) {
+  var rng = random.new(1), game = deal(["ann", "bob", "cy", "di"], edit rng)
+  var turns_at_allowance = Map<(Text, Int), Int>()
+  for stretch in stretches {
+    for _ in 0..stretch.turns {
+      before = game.allowance
+      turns_at_allowance.increment((game.current().name, before))
+      game.pass_turns(1)
+      is_due =
+        game.players.all(player => (turns_at_allowance.get((player.name, before)) else 0) >= 2)
+      expect game.allowance == if is_due { min(before + 1, 8) } else { before }
+    }
+
+    if game.players.size > 1 {
+      game.remove(game.players[stretch.leaver % game.players.size].name)
+    }
+  }
+}
+
 test "the second claim wins" {
   var game = three_players(Card.mug.shape())
   game.claim_card("ann", :mug)
