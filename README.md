@@ -65,7 +65,8 @@ Proved of claims and turns:
   is within the current allowance. The card then leaves your hand, your turn ends and the allowance
   is set back. Nobody else's cards change.
 - A turn's last move ends it, unless the clay is then close enough to a card, whoever holds it.
-- The allowance grows as described above.
+- The allowance grows by one, as far as 8, just when a turn ends and everyone who is still playing
+  has had two turns since the last claim or growth.
 - A game ends only when a claim wins it or its last player leaves. When anyone else leaves, the clay
   and the others' cards stay as they were, and only the leaver's turn is cut short.
 

@@ -27,7 +27,10 @@ pub type Game {
   pub readonly turn: Size = 0,
   pub readonly moves_left: MovesLeft = moves_per_turn,
   pub readonly allowance: Allowance = least_allowance,
-  quiet_turns: Size = 0,  // since the last claim, or since the allowance last grew
+
+  // Whose turns have ended since the last claim, or since the allowance last grew. A mere count
+  // wouldn't say how many rounds that is, once someone has left.
+  quiet_turns: List<Text> = [],
 }
   claim @turn < @players.size
 
@@ -101,13 +104,26 @@ pub spec fn Game.is_next_turn(self, before: Game) -> Bool {
   @turn == (before.turn + 1) % before.players.size and @moves_left == moves_per_turn
 }
 
-// One more turn has gone by without a claim, and enough of those loosen the allowance by one.
+// One more turn has gone by without a claim. The allowance loosens by one, unless someone who is
+// still playing hasn't yet had enough such turns.
 spec fn Game.is_after_quiet_turn(self, before: Game) -> Bool {
-  if before.quiet_turns + 1 < rounds_to_loosen * before.players.size {
-    @quiet_turns == before.quiet_turns + 1 and @allowance == before.allowance
+  opaque
+  ended = before.quiet_turns + [before.current().name]
+  if any player in before.players { ended.count(name => name == player.name) < rounds_to_loosen } {
+    @quiet_turns == ended and @allowance == before.allowance
   } else {
-    @quiet_turns == 0 and @allowance == min(before.allowance + 1, most_allowance)
+    @quiet_turns.is_empty() and @allowance == min(before.allowance + 1, most_allowance)
   }
+}
+
+// How the allowance grows doesn't depend on anyone's cards. The proofs of secrecy apply this.
+pub proof fn loosening_hides_hands(a: Game, b: Game, old_a: Game, old_b: Game, viewer: Str) {
+  about old_a.looks_like(old_b, viewer), a.is_after_quiet_turn(old_a), b.is_after_quiet_turn(old_b)
+
+  require old_a.looks_like(old_b, viewer)
+  require a.is_after_quiet_turn(old_a), b.is_after_quiet_turn(old_b)
+
+  claim a.allowance == b.allowance and a.quiet_turns == b.quiet_turns
 }
 
 // The last move ends the turn, unless the clay is now close enough to a card. That's any card in
@@ -163,7 +179,7 @@ pub fn Game.claim_card(edit self, name: Str, card: Card) {
 
   // It ends the turn, and sets the allowance back.
   claim if succeeds {
-    @is_next_turn(old self) and @allowance == least_allowance and @quiet_turns == 0
+    @is_next_turn(old self) and @allowance == least_allowance and @quiet_turns.is_empty()
   }
 
   @check_turn(name)
@@ -173,7 +189,7 @@ pub fn Game.claim_card(edit self, name: Str, card: Card) {
   edit player = @players[@turn]
   player.claimed.push(player.hand.remove(at))
   @allowance = least_allowance
-  @quiet_turns = 0
+  @quiet_turns.clear()
   @next_turn()
 }
 
@@ -224,9 +240,9 @@ fn Game.check_turn(self, name: Str) {
 }
 
 fn Game.end_turn_quietly(edit self) {
-  @quiet_turns += 1
-  if @quiet_turns >= rounds_to_loosen * @players.size {
-    @quiet_turns = 0
+  @quiet_turns.push(@current().name)
+  if @players.all(player => @quiet_turns.count(name => name == player.name) >= rounds_to_loosen) {
+    @quiet_turns.clear()
     if @allowance < most_allowance { @allowance += 1 }
   }
 
