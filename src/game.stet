@@ -1,4 +1,6 @@
 // The rules of one game: hands, turns and claims.
+part proofs/game
+
 import random
 import ./cards { Card, Difficulty }
 import ./fit { Fit }
@@ -100,7 +102,7 @@ spec fn is_close_to_a_card(clay: Lump, allowance: Int) -> Bool {
 }
 
 // The next player is to play, and has all of their moves.
-pub spec fn Game.is_next_turn(self, before: Game) -> Bool {
+spec fn Game.is_next_turn(self, before: Game) -> Bool {
   @turn == (before.turn + 1) % before.players.size and @moves_left == moves_per_turn
 }
 
@@ -116,14 +118,17 @@ spec fn Game.is_after_quiet_turn(self, before: Game) -> Bool {
   }
 }
 
-// How the allowance grows doesn't depend on anyone's cards. The proofs of secrecy apply this.
-pub proof fn loosening_hides_hands(a: Game, b: Game, old_a: Game, old_b: Game, viewer: Str) {
-  about old_a.looks_like(old_b, viewer), a.is_after_quiet_turn(old_a), b.is_after_quiet_turn(old_b)
-
-  require old_a.looks_like(old_b, viewer)
-  require a.is_after_quiet_turn(old_a), b.is_after_quiet_turn(old_b)
-
-  claim a.allowance == b.allowance and a.quiet_turns == b.quiet_turns
+// That one cube has moved, and everyone has kept their cards. It used up one of the turn's moves,
+// or else passed the turn on.
+pub spec fn Game.is_after_move(self, before: Game, from: Cell, to: Cell) -> Bool {
+  opaque
+  @clay.is_after_move(before.clay, from, to)
+    and @players == before.players
+    and if before.moves_left > 1 or is_close_to_a_card(@clay, before.allowance) {
+      identical(self, Game { ..before, clay: @clay, moves_left: before.moves_left - 1 })
+    } else {
+      @is_next_turn(before) and @is_after_quiet_turn(before)
+    }
 }
 
 // The last move ends the turn, unless the clay is now close enough to a card. That's any card in
@@ -134,19 +139,7 @@ pub fn Game.move(edit self, name: Str, from: Cell, to: Cell) {
 
   // A refused move changes nothing, and costs nothing.
   claim if fails { identical(self, old self) }
-
-  // Otherwise that one cube moves, and everyone keeps their cards.
-  claim if succeeds { @clay.is_after_move(old @clay, from, to) }
-  claim @players == old @players
-
-  // It uses up one of the turn's moves, or else passes the turn on.
-  claim if succeeds {
-    if old @moves_left > 1 or is_close_to_a_card(@clay, old @allowance) {
-      identical(self, Game { ..old self, clay: @clay, moves_left: old @moves_left - 1 })
-    } else {
-      @is_next_turn(old self) and @is_after_quiet_turn(old self)
-    }
-  }
+  claim if succeeds { @is_after_move(old self, from, to) }
 
   @check_turn(name)
   if @moves_left == 0 { fail Foul.no_moves_left }
@@ -155,32 +148,30 @@ pub fn Game.move(edit self, name: Str, from: Cell, to: Cell) {
   if @moves_left == 0 and not Card.all.any(card => @is_close_enough(card)) { @end_turn_quietly() }
 }
 
+// That card, and no other, has gone from its holder's hand to the cards that they've claimed. It
+// cost nobody else anything, ended the turn and set the allowance back.
+pub spec fn Game.is_after_claim(self, before: Game, card: Card) -> Bool {
+  opaque
+  holder = before.current()
+  @players.size == before.players.size
+    and @players[before.turn].name == holder.name
+    and @players[before.turn].claimed == holder.claimed + [card]
+    and holder.hand.find(card) is some(at)
+    and @players[before.turn].hand == holder.hand.without(at)
+    and (every i, player in before.players { i == before.turn or @players[i] == player })
+    and identical(@clay, before.clay)
+    and @is_next_turn(before)
+    and @allowance == least_allowance
+    and @quiet_turns.is_empty()
+}
+
 pub fn Game.claim_card(edit self, name: Str, card: Card) {
   claim succeeds
     == ((old self).current().name == name
       and (old self).current().hand.has(card)
       and can_be_laid_close(old @clay, card, old @allowance))
   claim if fails { identical(self, old self) }
-
-  // That card, and no other, goes from its holder's hand to the cards that they've claimed.
-  claim if succeeds {
-    before = (old self).current()
-    after = @players[old @turn]
-    after.name == before.name
-      and after.claimed == before.claimed + [card]
-      and before.hand.find(card) is some(at)
-      and after.hand == before.hand.without(at)
-  }
-
-  // It costs nobody else anything.
-  claim @players.size == (old @players).size
-  claim every i, player in old @players { i == old @turn or @players[i] == player }
-  claim identical(@clay, old @clay)
-
-  // It ends the turn, and sets the allowance back.
-  claim if succeeds {
-    @is_next_turn(old self) and @allowance == least_allowance and @quiet_turns.is_empty()
-  }
+  claim if succeeds { @is_after_claim(old self, card) }
 
   @check_turn(name)
   at = @current().hand.find(card) else fail Foul.not_your_card
@@ -193,11 +184,17 @@ pub fn Game.claim_card(edit self, name: Str, card: Card) {
   @next_turn()
 }
 
+pub spec fn Game.is_after_pass(self, before: Game) -> Bool {
+  @is_next_turn(before)
+    and @is_after_quiet_turn(before)
+    and identical(@clay, before.clay)
+    and @players == before.players
+}
+
 pub fn Game.end_turn(edit self, name: Str) {
   claim succeeds == ((old self).current().name == name)
   claim if fails { identical(self, old self) }
-  claim if succeeds { @is_next_turn(old self) and @is_after_quiet_turn(old self) }
-  claim identical(@clay, old @clay) and @players == old @players
+  claim if succeeds { @is_after_pass(old self) }
 
   @check_turn(name)
   @end_turn_quietly()

@@ -45,8 +45,14 @@ pub fn Room.leave(edit self, name: Str) {
   claim (@playing is none) == (old @playing is none or (old @seats).size == 1)
   claim if old @playing is some(before) and @playing is some(after) {
     identical(after.clay, before.clay)
+      and after.allowance == before.allowance
       and before.players.find_where(player => player.name == name) is some(at)
       and after.players == before.players.without(at)
+      // If it was the leaver's turn, the next player gets a whole one.
+      and if at == before.turn {
+        after.current() == before.players[(at + 1) % before.players.size]
+          and after.moves_left == moves_per_turn
+      }
   }
 
   // Nobody else's turn is cut short.
@@ -73,24 +79,15 @@ pub fn Room.act(edit self, name: Str, action: Action, edit rng: random.Rng) {
     identical(@playing, old @playing)
   }
 
-  // An allowed move is made, and nothing else changes the clay.
-  claim if old @playing is some(before) and @playing is some(after) {
-    if action is :move(from, to) and is_play(before, name, action) {
-      after.clay.is_after_move(before.clay, from, to)
-    } else {
-      identical(after.clay, before.clay)
-    }
-  }
-
-  // An allowed claim wins the card, and either that or a pass ends the turn.
+  // Any other is carried out, and nothing more happens.
   claim if old @playing is some(before)
       and @playing is some(after)
       and is_play(before, name, action) {
     match action {
-      :claim_card(card) => after.is_next_turn(before)
-        and after.players[before.turn].claimed == before.current().claimed + [card]
-      :done => after.is_next_turn(before) and after.players == before.players
-      else => after.players == before.players
+      :move(from, to) => after.is_after_move(before, from, to)
+      :claim_card(card) => after.is_after_claim(before, card)
+      :done => after.is_after_pass(before)
+      :start | :look | :hand | :fit(_) => false
     }
   }
 

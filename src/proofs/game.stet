@@ -1,0 +1,49 @@
+// Games that look alike still do after the same play. The prover applies these lemmas by itself,
+// and they keep its searches in secrecy.stet short.
+part of game
+
+pub proof fn loosening_hides_hands(a: Game, b: Game, old_a: Game, old_b: Game, viewer: Str) {
+  about old_a.looks_like(old_b, viewer), a.is_after_quiet_turn(old_a), b.is_after_quiet_turn(old_b)
+
+  require old_a.looks_like(old_b, viewer)
+  require a.is_after_quiet_turn(old_a), b.is_after_quiet_turn(old_b)
+
+  claim a.allowance == b.allowance and a.quiet_turns == b.quiet_turns
+}
+
+pub proof fn claiming_hides_hands(
+  a: Game,
+  b: Game,
+  old_a: Game,
+  old_b: Game,
+  card: Card,
+  viewer: Str,
+) {
+  about old_a.looks_like(old_b, viewer),
+    a.is_after_claim(old_a, card),
+    b.is_after_claim(old_b, card)
+
+  require old_a.looks_like(old_b, viewer)
+  require a.is_after_claim(old_a, card), b.is_after_claim(old_b, card)
+
+  claim a.looks_like(b, viewer)
+}
+
+pub proof fn moving_hides_hands(
+  a: Game,
+  b: Game,
+  old_a: Game,
+  old_b: Game,
+  from: Cell,
+  to: Cell,
+  viewer: Str,
+) {
+  about old_a.looks_like(old_b, viewer),
+    a.is_after_move(old_a, from, to),
+    b.is_after_move(old_b, from, to)
+
+  require old_a.looks_like(old_b, viewer), identical(a.clay, b.clay)
+  require a.is_after_move(old_a, from, to), b.is_after_move(old_b, from, to)
+
+  claim a.looks_like(b, viewer)
+}
