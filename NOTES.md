@@ -8,6 +8,9 @@
   down on it, and the lump has to keep its form in between too.
 - **How close is "close enough"?** At most 3 of the 24 cubes out of place. Players who pull toward
   different cards can hold the lump between them, so this loosens while nobody claims, up to 8.
+- **May a player pass?** The spec says that turns move a cube or two, but here they may move none.
+  So passing alone can earn a card: the untouched doughnut is 7 cubes from the ring, and 8 from the
+  key and the padlock. It can't win a game. Stopping the allowance at 6 would rule it out.
 - **Who wins?** The spec doesn't say. Each player holds three cards, and the first to claim two wins.
 - **Should a turn have a clock?** It has none. A player who doesn't play holds up their room until
   they've been silent for an hour of their turn, or for good if they send a line now and then.
@@ -25,7 +28,7 @@
 
 ## Other rules that a player would notice
 - The order of play is random, and each hand has one easy, one medium and one hard card.
-- A player may end a turn without moving, and may claim before, between or after their moves.
+- A player may claim before, between or after their moves.
 - The second move ends the turn, unless the clay is then close enough to any card in the deck. Then
   the player claims or types `done`, whether or not they hold that card.
 - A refused claim costs nothing, and only the claimant hears of it.
@@ -41,4 +44,6 @@
 - A client is disconnected after an hour's silence. That doesn't run during someone else's turn, and
   starts again when their own turn begins or the game ends.
 - A client is also disconnected once it's 64 KB behind in reading, or holds up a reply for a minute.
+- When the server is full, a newcomer takes the place of a client that hasn't sent anything yet, or
+  else is turned away. A client that starts by speaking HTTP or TLS is disconnected.
 - Nothing is saved, so a restart ends every game.
