@@ -67,8 +67,8 @@ Proved of claims and turns:
 - A turn's last move ends it, unless the clay is then close enough to a card, whoever holds it.
 - The allowance grows by one, as far as 8, just when a turn ends and everyone who is still playing
   has had two turns since the last claim or growth.
-- A game ends only when a claim wins it or its last player leaves. When anyone else leaves, the clay
-  and the others' cards stay as they were, and only the leaver's turn is cut short.
+- A game ends only when a claim wins it or its last player leaves. When anyone else leaves, the
+  clay, the allowance and the others' cards stay as they were, and only the leaver's turn is cut short.
 
 Proved of secrets, in src/secrecy.stet:
 - Nothing that a room tells you depends on the cards that others hold, whatever anyone does, and
@@ -89,6 +89,6 @@ Only tested:
 
 In src/, `grid`, `form` and `lump` are the clay, and `cards`, `rotation` and `fit` compare shapes.
 `game` has the turns and claims, `room` decides who is told what, and `wording` and `picture` say it.
-`command`, `lobby`, `silence`, `talk` and `main` are the server, which test/run.stet tries under load.
-`topology`, `secrecy` and src/proofs/ are only for the prover, which saves its longer searches in
-proofs/found/.
+`command`, `lobby`, `silence`, `talk` and `main` are the server. test/run.stet tries the built
+server under load. `topology`, `secrecy` and src/proofs/ are only for the prover, which saves its
+longer searches in proofs/found/.
