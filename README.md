@@ -65,10 +65,10 @@ Proved of claims and turns:
   is within the current allowance. The card then leaves your hand, your turn ends and the allowance
   is set back. Nobody else's cards change.
 - A turn's last move ends it, unless the clay is then close enough to a card, whoever holds it.
-- The allowance grows by one, as far as 8, just when a turn ends and everyone who is still playing
-  has had two turns since the last claim or growth.
-- A game ends only when a claim wins it or its last player leaves. When anyone else leaves, the
-  clay, the allowance and the others' cards stay as they were, and only the leaver's turn is cut short.
+- The allowance grows by one, as far as 8, just when a move or `done` ends a turn, and everyone who
+  is still playing has had two turns since the last claim or growth.
+- A game ends only when a claim wins it or its last player leaves. When anyone else leaves, only the
+  leaver's turn is cut short, and the clay, the allowance and the others' cards stay as they were.
 
 Proved of secrets, in src/secrecy.stet:
 - Nothing that a room tells you depends on the cards that others hold, whatever anyone does, and
@@ -83,7 +83,7 @@ Only tested:
 - Every card can be sculpted exactly, and simple bots finish games of one to four players.
 - The deal, and that a game's players are just the people in its room.
 - Reading commands, and what the replies and pictures say, including `fit`, a claim and a win.
-- The lobby, noticing that someone has disconnected or gone silent, and players who act at the same time.
+- The lobby, noticing that someone has disconnected or gone silent, and players who act at once.
 
 ## The code
 
