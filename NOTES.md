@@ -1,19 +1,7 @@
 # Notes
 
 ## Open questions about the spec
-- **Do cubes that meet only at an edge or a corner touch?** If they do, such a contact can close a
-  hole, and if they don't, a hole can hide in a crack of no width. The game refuses any move that
-  would make such a *pinch*, so the lump has one hole on either reading.
-- **How far may a cube go "along the surface"?** Any distance. It's lifted off the surface and set
-  down on it, and the lump has to keep its form in between too.
-- **How close is "close enough"?** At most 3 of the 24 cubes out of place. Players who pull toward
-  different cards can hold the lump between them, so this loosens while nobody claims, up to 8.
-- **May a player pass?** The spec says that turns move a cube or two, but here they may move none.
-  So passing alone can earn a card: the untouched doughnut is 7 cubes from the ring, and 8 from the
-  key and the padlock. It can't win a game. Stopping the allowance at 6 would rule it out.
-- **Who wins?** The spec doesn't say. Each player holds three cards, and the first to claim two wins.
-- **Should a turn have a clock?** It has none. A player who doesn't play holds up their room until
-  they've been silent for an hour of their turn, or for good if they send a line now and then.
+None.
 
 ## Rules that must always hold
 1. The clay always has the same number of cubes.
@@ -25,8 +13,19 @@
 6. The server tells nobody anything about my cards until I claim them.
 7. When a player disconnects, the game goes on for the others.
 8. Waiting for someone else's turn never costs me my place.
+9. Whatever the others do, none of them keeps me waiting for longer than one turn's time.
+10. I get the whole of my turn's time. The clock never ends a turn early, or ends any turn but the
+    one that it was timing.
+11. The clock tells nobody anything about my cards.
 
 ## Other rules that a player would notice
+- A move that would make a *pinch*, where cubes or air meet at only an edge or a corner, is refused.
+  So the lump has one hole whether or not such cubes are taken to touch.
+- A cube may go any distance. It's lifted off the surface and set down on it.
+- A claim may have 3 of the 24 cubes out of place. While nobody claims, that allowance grows to 8.
+  Stopping it at 6 lets some games drag.
+- A player may pass, even though passing alone can earn a card. It can't win a game.
+- Each player holds three cards, and the first to claim two wins.
 - The order of play is random, and each hand has one easy, one medium and one hard card.
 - A player may claim before, between or after their moves.
 - The second move ends the turn, unless the clay is then close enough to any card in the deck. Then
@@ -37,11 +36,24 @@
 - A card's best fit may stick out of the grid, and those cubes count as out of place. Of equal fits,
   `fit` shows one that sticks out least.
 - `card` and `fit` work for any card in the deck, so they don't tell who holds it.
-- Anyone who knows a room's name may join it between games, and anyone in it may start one.
-- A player who disconnects is out of that game, with their cards. The last one left may play on.
+- A room has no password. Anyone who knows its name may join it between games, and anyone in it may
+  start one.
+- A player who is disconnected is out of that game, with their cards. The last one left may play on.
+- `start` gives each turn 300 seconds. `start SECONDS` sets 10 to 1800, in digits, for that game
+  alone, and anything else after `start` is refused. Everyone is told the length as the game begins.
+- A turn's time runs from when it begins, also when that's because someone left. Nothing restarts
+  it, and it runs out within a second of when it should, whatever the player's client is doing.
+- If turns are 60 seconds or longer, the player whose turn it is is warned when 30 are left.
+- When time runs out, everyone is told, and the turn ends as `done` would end it. A move, a claim or
+  `done` that comes later is out of turn.
+- A turn is *missed* if it runs out with no cube moved. A player who misses two of their own turns
+  in a row is told so and disconnected, once the second has ended. Their place and their name are
+  free at once, even if they've stopped reading.
+- A game with one player has no clock, whether it began that way or the others have left.
 - Commands and names ignore case. A name is up to 16 letters (a to z) and digits.
-- A line of more than 256 bytes is refused, and the connection stays open.
-- A client is disconnected after an hour's silence. That doesn't run during someone else's turn, and
+- A line of more than 256 bytes is refused when it ends, and the connection stays open. News still
+  arrives in the meantime.
+- A lone player, or a client that isn't in a game, is disconnected after an hour's silence. The hour
   starts again when their own turn begins or the game ends.
 - A client is also disconnected once it's 64 KB behind in reading, or holds up a reply for a minute.
 - When the server is full, a newcomer takes the place of a client that hasn't sent anything yet, or
