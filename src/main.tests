@@ -175,6 +175,21 @@ test "a line that never ends doesn't hold up the game for good" with scenarios {
   })
 }
 
+test "news reaches someone who is halfway through a line, however long it is" with scenarios {
+  with_server(() => {
+    size = each(10, 252, 253, 257, 258, 5_000, 100_000)
+    _ = join("studio", "ann")
+    expect send("ann", " ".repeat(size)) == ""
+    _ = join("studio", "bob")
+    expect receive("ann") == "bob joined. In the room: ann, bob.\n"
+
+    // The end of a long line isn't taken for a command, and the next line is.
+    no_game = "Refused: there's no game yet. Type start when everyone is here.\n"
+    answer = if size + 4 > 256 { "Refused: that line is too long.\n" } else { no_game }
+    expect send("ann", "look{each("\n", "\r\n")}look\n") == answer + no_game
+  })
+}
+
 test "a visitor who isn't in a room has an hour from each line" with scenarios {
   with_server(() => {
     _ = receive("ann")

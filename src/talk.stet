@@ -20,7 +20,7 @@ pub const options: listener.Options = listener.Options {
 
 pub fn handle_connection(edit connection: listener.Connection) {
   connection.send(wording.welcome)
-  var member: Member? = none, quiet = silence.new(Clock.monotonic())
+  var member: Member? = none, quiet = silence.new(Clock.monotonic()), is_too_long = false
   loop {
     if member is some(seated) {
       output = seated.take_output()
@@ -28,7 +28,7 @@ pub fn handle_connection(edit connection: listener.Connection) {
       if output.is_last { return }
     }
 
-    line = next_line(edit connection, member, edit quiet) else continue
+    line = next_line(edit connection, member, edit quiet, edit is_too_long) else continue
     parsed = command.parse(line) catch e {
       connection.send(wording.refused(e.advice))
       continue
@@ -52,12 +52,14 @@ pub fn handle_connection(edit connection: listener.Connection) {
   }
 }
 
-// Returns none if there's news for the member first, or if the line was too long. A slip of the
-// keyboard shouldn't cost a player their game, so that doesn't end the connection.
+// Returns none if there's news for the member first, or if the line is too long. A slip of the
+// keyboard shouldn't cost a player their game, so that doesn't end the connection. Such a line is
+// dropped a piece at each call, with `is_too_long` set until it ends, so that news still gets out.
 fn next_line(
   edit connection: listener.Connection,
   member: Member?,
   edit quiet: Silence,
+  edit is_too_long: Bool,
 ) -> List<u8>? {
   if member is some(seated) { quiet.note_standing(seated.standing(), Clock.monotonic()) }
   connection.idle_timeout = quiet.limit()
@@ -67,15 +69,17 @@ fn next_line(
   } else {
     connection.read_line(max_line_size)
   }) catch :too_long {
-    connection.idle_timeout = max_silence  // News doesn't end this wait, so it needs a limit.
-    connection.skip_line()
-    connection.send(wording.refused("that line is too long"))
+    connection.skip(connection.buffered().find_or_end('\n'))
+    is_too_long = true
     quiet.note_line(Clock.monotonic())
     return none
   }
 
   quiet.note_line(Clock.monotonic())
-  line
+  if not is_too_long { return line }
+  is_too_long = false
+  connection.send(wording.refused("that line is too long"))
+  none
 }
 
 // The listener calls this whenever a connection ends, unless handle_connection returned normally.
