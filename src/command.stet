@@ -1,6 +1,7 @@
 // The lines that a player can send.
 import ./cards { Card }
 import ./grid { Cell }
+import ./turn_clock { TurnSeconds, least_seconds, most_seconds, usual_seconds }
 
 const max_name_size = 16
 
@@ -14,7 +15,7 @@ pub type Command =
 
 // What can only be done in a room.
 pub type Action =
-  | start
+  | start(TurnSeconds)
   | look
   | hand
   | fit(Card)
@@ -35,7 +36,11 @@ pub fn parse(line: [u8]) -> Command? {
     ["card", name] => :card(parse_card(name))
     ["join", room_name, name] => :join(parse_name(room_name), parse_name(name))
     ["join", ..] => fail BadCommand { advice: "give a room and your name, as in: join studio ann" }
-    ["start"] => :act(:start)
+    ["start"] => :act(:start(usual_seconds))
+    ["start", word] if parse_seconds(word) is some(seconds) => :act(:start(seconds))
+    ["start", ..] => fail BadCommand {
+      advice: "a turn may take from {least_seconds} to {most_seconds} seconds, as in: start 60",
+    }
     ["look"] => :act(:look)
     ["hand"] => :act(:hand)
     ["fit", name] => :act(:fit(parse_card(name)))
@@ -59,6 +64,8 @@ fn parse_name(name: Str) -> Text {
 
   name
 }
+
+fn parse_seconds(word: Str) -> TurnSeconds? { TurnSeconds.of(try word.to_u64()) }
 
 fn parse_cell(name: Str) -> Cell {
   Cell.from_name(name)

@@ -32,7 +32,7 @@ test "while players race and one leaves, all hear one story, in which turns are 
       () => bob.play(["move 4b2 3c3", "done", "move 4e6 3c5"]),
       () => {
         cy = join("studio", "cy")
-        cy.act(:start)
+        cy.act(:start(300))
         cy.play(["move 4e2 3d3"])
       },
     ),

@@ -117,14 +117,154 @@ test "players take turns, and both see each move" with scenarios {
   })
 }
 
-test "a player who waits over an hour for a slow one keeps their place" with scenarios {
+// A game's order of play, and the time of its `start` in the scene's milliseconds.
+data LineUp { names: List<Text>, started_at: Int }
+
+// Returns what has arrived already, and takes next to no time if that's nothing.
+fn heard_by(name: Str) -> Text { write_bytes(name, "", 1ms).bytes().utf8_lossy() }
+
+// Seats p0, p1 and so on. Connections are named after their players.
+fn seat_players(count: Int) {
+  for i in 0..count { _ = join("studio", "p{i}") }
+  for i in 0..count { _ = heard_by("p{i}") }
+}
+
+// Has p0 send this line, and checks what each player is told about time.
+fn start_with(line: Str, count: Int, seconds: Int?) -> LineUp {
+  started_at = checkpoint().at
+  openings = List.filled_by(count, i => send("p{i}", if i == 0 { "{line}\n" } else { "" }))
+  for opening in openings {
+    expect opening.lines().filter(each => each.contains("seconds")).join("")
+      == (seconds.map(n => "Each turn may take {n} seconds.") else "")
+  }
+
+  (_, order) = openings[0].cut_text("The order of play: ")
+  names = order?.cut('.').0.split_text(", ").map(name => copy name) else panic("no order")
+  LineUp { names, started_at }
+}
+
+fn timed_game(count: Int, seconds: Int) -> LineUp {
+  seat_players(count)
+  start_with("start {seconds}", count, if count > 1 { seconds } else { none })
+}
+
+fn LineUp.wait_until(self, time: Duration) {
+  left = time - Duration.from_ms(checkpoint().at - @started_at)
+  expect left >= 0s
+  wait(left)
+}
+
+// The player hears nothing until just before this time, and what's returned just after it.
+fn LineUp.news_at(self, time: Duration, name: Str) -> Text {
+  @wait_until(time - 100ms)
+  expect heard_by(name) == ""
+  @wait_until(time + 100ms)
+  heard_by(name)
+}
+
+fn runs_out(name: Str, next: Str, allowance: Int = 3) -> Text {
+  "{name} ran out of time.\n"
+    + "It's {next}'s turn. A claim may have {allowance} cubes out of place.\n"
+}
+
+test "a plain start gives each turn 300 seconds, and then the next player has it" with scenarios {
   with_server(() => {
-    (first, second) = start_game()
-    wait(40m)
-    _ = send(first, "move 4b2 5c3\n")
-    wait(40m)
-    _ = send(first, "done\n")
-    expect receive(second).ends_with("You have 2 moves left.\n")
+    seat_players(2)
+    game = start_with("start", 2, 300)
+    [first, second] = game.names else panic("two players")
+    news = game.news_at(300s, second)
+    expect news.starts_with(runs_out(first, second)) and news.ends_with("You have 2 moves left.\n")
+    expect heard_by(first) == runs_out(first, second)
+  })
+}
+
+test "start takes a whole number from 10 to 1800, and nothing else" with scenarios {
+  with_server(() => {
+    seat_players(2)
+    for rest in ["9", "1801", "soon", "10 20", "0", "-10", "+10", "10.0", "10s", "9".repeat(30)] {
+      expect send("p0", "start {rest}\n")
+        == "Refused: a turn may take from 10 to 1800 seconds, as in: start 60.\n"
+      expect send("p0", "look\n").starts_with("Refused: there's no game yet")
+    }
+
+    expect heard_by("p1") == ""
+    seconds = each(10, 1800)
+    _ = start_with("start {seconds}", 2, seconds)
+  })
+}
+
+test "questions, refusals and a move don't restart the time, and the cube stays" with scenarios {
+  with_server(() => {
+    game = timed_game(2, 10)
+    [first, second] = game.names else panic("two players")
+    for at in 1..10 {
+      game.wait_until(1s * at)
+      expect send(first, "look\n")
+        .ends_with("It's {first}'s turn. A claim may have 3 cubes out of place.\n")
+      if at == 6 {
+        expect send(first, "move 4b2 5c3\n").ends_with("You have 1 move left.\n")
+      }
+
+      if at == 7 {
+        expect send(first, "start 60\nmove 1a1 1a2\n").count("Refused") == 2
+      }
+    }
+
+    expect game.news_at(10s, first) == runs_out(first, second)
+    game.wait_until(12s)
+    for line in ["move 5c3 4b2\n", "claim mug\n", "done\n"] {
+      expect send(first, line) == "Refused: it isn't your turn.\n"
+    }
+
+    expect send(first, "look\n").contains("3 # # # # # # .    3 . . # . . . .\n")
+  })
+}
+
+test "a turn that follows a short one gets all of its time" with scenarios {
+  with_server(() => {
+    game = timed_game(2, 10)
+    [first, second] = game.names else panic("two players")
+    game.wait_until(8s)
+    _ = send(first, each("done\n", "move 4b2 5c3\nmove 4e2 5d3\n"))
+    expect game.news_at(18s, first).starts_with(runs_out(second, first))
+  })
+}
+
+test "a departure restarts the time only if it was the leaver's turn" with scenarios {
+  with_server(() => {
+    game = timed_game(3, 10)
+    [first, second, third] = game.names else panic("three players")
+    leaver = each(first, third)
+    game.wait_until(5s)
+    _ = send(leaver, "quit\n")
+    expect heard_by(second).starts_with("{leaver} left.\n")
+    if leaver == third {
+      expect game.news_at(10s, second).starts_with(runs_out(first, second))
+    } else {
+      expect game.news_at(15s, second) == runs_out(second, third)
+    }
+  })
+}
+
+test "a lone player has no clock" with scenarios {
+  with_server(() => {
+    game = timed_game(1, 10)
+    game.wait_until(30s)
+    expect heard_by("p0") == ""
+    expect send("p0", "move 4b2 5c3\n").ends_with("You have 1 move left.\n")
+  })
+}
+
+test "a player who waits over an hour for slow ones keeps their place" with scenarios {
+  with_server(() => {
+    game = timed_game(4, 1800)
+    _ = send(game.names[3], "x".repeat(each(0, 10, 5_000)))
+    for name in game.names[..3] {
+      wait(29m)
+      _ = send(name, "done\n")
+    }
+
+    expect receive(game.names[3]).ends_with("You have 2 moves left.\n")
   })
 }
 
@@ -135,43 +275,55 @@ type Minutes = Int where 0 <= it < 60
 data Pause { minutes: Minutes, passes: Bool }
 type Pauses = List<Pause> where it.size <= 8
 
-test "in a game, just those who leave their own turn for an hour are disconnected" (
+test "in a game, the hour of silence only disconnects a player who is left alone" (
   player_count: PlayerCount,
   before_start: Minutes,
   pauses: Pauses,
 ) with scenarios {
   with_server(() => {
-    for i in 0..player_count { _ = join("studio", "p{i}") }
+    seat_players(player_count)
     wait(1m * before_start, jumps: 2)
-    (_, order) = send("p0", "start\n").cut_text("The order of play: ")
-    var line_up = order?.cut('.').0.split_text(", ").map(name => copy name) else panic("no order")
+    var line_up =
+      start_with("start 1800", player_count, if player_count > 1 { 1800 } else { none }).names
 
+    // With others there, a pause is halved and ends in a pass, so that no turn runs out.
     for pause in pauses {
-      wait(1m * pause.minutes, jumps: 2)
-      _ = send(line_up[0], if pause.passes { "done\n" } else { "look\n" })
-      if pause.passes { line_up.push(line_up.remove(0)) }
+      thinking = if player_count > 1 { 30s * pause.minutes } else { 1m * pause.minutes }
+      wait(thinking, jumps: 2)
+      _ = send(line_up[0], "look\n")
+      if player_count > 1 or pause.passes { _ = send(line_up[0], "done\n") }
+      line_up.push(line_up.remove(0))
     }
 
-    // Then everyone walks away, and each in turn gets a whole hour.
-    wait(30s)
-    for at, name in line_up {
-      wait(59m, jumps: 2)
-      for staying in line_up[at..] { expect not write_bytes(staying, "", 100ms).is_closed() }
-      wait(1m, jumps: 2)
-      expect receive(name) == "You have been silent for an hour. Goodbye.\n"
-    }
+    // Then the others quit, and the last has a whole hour from when their turn begins.
+    for name in line_up { expect not write_bytes(name, "", 100ms).is_closed() }
+    last = line_up.pop() else panic("no players")
+    for name in line_up { _ = send(name, "quit\n") }
+    wait(59m, jumps: 2)
+    expect not write_bytes(last, "", 100ms).is_closed()
+    wait(90s, jumps: 2)
+    expect receive(last) == "You have been silent for an hour. Goodbye.\n"
   })
 }
 
-test "a line that never ends doesn't hold up the game for good" with scenarios {
+test "a line that never ends doesn't hold up the turn" with scenarios {
   with_server(() => {
-    (first, second) = start_game()
-    _ = send(second, "x".repeat(each(10, 5_000)))
-    _ = send(first, "done\n")
-    wait(59m)
-    expect receive(first) == ""
-    wait(2m)
-    expect receive(first).starts_with("{second} left.\nIt's {first}'s turn.")
+    game = timed_game(2, 10)
+    [first, second] = game.names else panic("two players")
+    _ = send(first, "x".repeat(each(10, 5_000)))
+    expect game.news_at(10s, second).starts_with(runs_out(first, second))
+    expect heard_by(first) == runs_out(first, second)
+  })
+}
+
+test "nor does it keep a lone player's place for good" with scenarios {
+  with_server(() => {
+    _ = timed_game(1, 10)
+    _ = send("p0", "x".repeat(each(10, 5_000)))
+    wait(59m, jumps: 2)
+    expect receive("p0") == ""
+    wait(2m, jumps: 2)
+    expect receive("p0") == "You have been silent for an hour. Goodbye.\n"
   })
 }
 

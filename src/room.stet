@@ -7,6 +7,7 @@ import ./command { Action }
 import ./game { Foul, Game, max_players, moves_per_turn }
 import ./grid { Cell }
 import ./lump { BadMove, Lump }
+import ./turn_clock { TurnClock, TurnSeconds }
 import ./wording
 
 // Someone who falls this far behind in reading is disconnected.
@@ -19,7 +20,11 @@ pub data Outbox { text: Text = "", is_last: Bool = false }
 data Seat { name: Text, outbox: Outbox = Outbox {} }
 
 // While there's a game, its players are just those who have seats.
-pub type Room { seats: List<Seat> = [], playing: Game? = none }
+pub type Room {
+  seats: List<Seat> = [],
+  playing: Game? = none,
+  clock: TurnClock = turn_clock.new(turn_clock.usual_seconds),  // Each game gets a new one.
+}
 
 pub type Refusal = name_taken | room_full | game_under_way | no_game
 
@@ -40,7 +45,7 @@ pub fn Room.join(edit self, name: Str) {
   @tell_everyone(wording.joined(name, @names()))
 }
 
-pub fn Room.leave(edit self, name: Str) {
+pub fn Room.leave(edit self, name: Str, now: MonotonicTime) {
   // The game goes on for as long as anyone is left, with the same clay and everyone else's cards.
   claim (@playing is none) == (old @playing is none or (old @seats).size == 1)
   claim if old @playing is some(before) and @playing is some(after) {
@@ -69,11 +74,11 @@ pub fn Room.leave(edit self, name: Str) {
   edit playing = @playing else return
   was_their_turn = playing.current().name == name
   playing.remove(name)
-  if was_their_turn { @announce_turn() }
+  if was_their_turn { @begin_turn(now) }
 }
 
 // Carries out an action, or tells just that player why it's refused.
-pub fn Room.act(edit self, name: Str, action: Action, edit rng: random.Rng) {
+pub fn Room.act(edit self, name: Str, action: Action, now: MonotonicTime, edit rng: random.Rng) {
   // An action that isn't allowed, or that only asks something, leaves the game untouched.
   claim if old @playing is some(before) and not is_play(before, name, action) {
     identical(@playing, old @playing)
@@ -87,7 +92,7 @@ pub fn Room.act(edit self, name: Str, action: Action, edit rng: random.Rng) {
       :move(from, to) => after.is_after_move(before, from, to)
       :claim_card(card) => after.is_after_claim(before, card)
       :done => after.is_after_pass(before)
-      :start | :look | :hand | :fit(_) => false
+      :start(_) | :look | :hand | :fit(_) => false
     }
   }
 
@@ -102,13 +107,13 @@ pub fn Room.act(edit self, name: Str, action: Action, edit rng: random.Rng) {
   claim if @playing is some(after) and (old @playing)?.winner() is none { after.winner() is none }
 
   match action {
-    :start => @start(name, edit rng)
+    :start(seconds) => @start(name, seconds, now, edit rng)
     :look => @tell(name, wording.overview(@game()))
     :hand => @tell(name, wording.hand(@game(), name))
     :fit(card) => @tell(name, wording.comparison(@game(), card))
-    :move(from, to) => @move(name, from, to)
-    :claim_card(card) => @claim_card(name, card)
-    :done => @end_turn(name)
+    :move(from, to) => @move(name, from, to, now)
+    :claim_card(card) => @claim_card(name, card, now)
+    :done => @end_turn(name, now)
   } catch e {
     @tell(name, match e {
       Refusal(refusal) => wording.room_refusal(refusal)
@@ -125,18 +130,45 @@ spec fn is_play(playing: Game, name: Str, action: Action) -> Bool {
     :claim_card(card) => playing.current().hand.has(card)
       and game.can_be_laid_close(playing.clay, card, playing.allowance)
     :done => true
-    :start | :look | :hand | :fit(_) => false
+    :start(_) | :look | :hand | :fit(_) => false
   }
+}
+
+// A game with one player has no clock.
+fn Room.is_timed(self) -> Bool { @playing is some(playing) and playing.players.size > 1 }
+
+// When run_clock will next have something to do, if nobody does anything first.
+pub fn Room.next_alarm(self) -> MonotonicTime? {
+  if @is_timed() { @clock.ends_at() } else { none }
+}
+
+// Ends the turn if its time has run out.
+pub fn Room.run_clock(edit self, now: MonotonicTime) {
+  if not @is_timed() or now < @clock.ends_at() { return }
+
+  edit playing = @playing else panic("only a game is timed")
+  name = copy playing.current().name
+  playing.end_turn(name) catch _ { panic("it's their turn") }
+  @tell_everyone("{name} ran out of time.\n")
+  @begin_turn(now)
 }
 
 fn Room.game(self) -> edit Game fails Refusal { @playing else fail Refusal.no_game }
 
-fn Room.start(edit self, name: Str, edit rng: random.Rng) {
+fn Room.start(
+  edit self,
+  name: Str,
+  seconds: TurnSeconds,
+  now: MonotonicTime,
+  edit rng: random.Rng,
+) {
   if @playing is not none { fail Refusal.game_under_way }
   @playing = game.deal(@names(), edit rng)
+  @clock = turn_clock.new(seconds)
   @tell_everyone(wording.started(@game(), name))
+  if @is_timed() { @tell_everyone(wording.turn_length(seconds)) }
   show_hands(edit @seats, @playing else panic("the game was just dealt"))
-  @announce_turn()
+  @begin_turn(now)
 }
 
 // This leaves out the first player, who is shown their cards when they're prompted.
@@ -148,26 +180,27 @@ fn show_hands(edit seats: List<Seat>, playing: Game) {
   }
 }
 
-fn Room.move(edit self, name: Str, from: Cell, to: Cell) {
+fn Room.move(edit self, name: Str, from: Cell, to: Cell, now: MonotonicTime) {
   @game().move(name, from, to)
   @tell_everyone(wording.moved(@game(), name, from, to))
-  if @game().moves_left == moves_per_turn { @announce_turn() } else { @prompt() }
+  if @game().moves_left == moves_per_turn { @begin_turn(now) } else { @prompt() }
 }
 
-fn Room.claim_card(edit self, name: Str, card: Card) {
+fn Room.claim_card(edit self, name: Str, card: Card, now: MonotonicTime) {
   @game().claim_card(name, card)
   @tell_everyone(wording.claimed(@game(), name, card))
-  winner = @game().winner() else return @announce_turn()
+  winner = @game().winner() else return @begin_turn(now)
   @tell_everyone(wording.won(winner))
   @playing = none
 }
 
-fn Room.end_turn(edit self, name: Str) {
+fn Room.end_turn(edit self, name: Str, now: MonotonicTime) {
   @game().end_turn(name)
-  @announce_turn()
+  @begin_turn(now)
 }
 
-fn Room.announce_turn(edit self) {
+fn Room.begin_turn(edit self, now: MonotonicTime) {
+  @clock.begin_turn(now)
   @tell_everyone(wording.whose_turn(@playing else panic("only a game has turns")))
   @prompt()
 }

@@ -1,12 +1,14 @@
 import ./grid
 
+const noon = MonotonicTime.distant_past() + 12h
+
 test "someone who never reads is cut off, and the others miss nothing" {
   var room = new()
   room.join("ann")
   room.join("bob")
   for _ in 0..2_000 {
     room.join("cy")
-    room.leave("cy")
+    room.leave("cy", noon)
     output = room.take_output("ann")
     expect output.text.ends_with("cy left.\n") and not output.is_last
   }
@@ -51,13 +53,13 @@ test "beginners finish a game, and nobody is told of another's card until it's c
   player_count = each(1..=max_players)
   var rng = random.new(player_count), room = new()
   for i in 0..player_count { room.join("p{i}") }
-  room.act("p0", :start, edit rng)
+  room.act("p0", :start(300), noon, edit rng)
 
   var actions = 0
   while copy room.playing is some(playing) {
     for player in playing.players {
-      room.act(player.name, :look, edit rng)
-      room.act(player.name, :hand, edit rng)
+      room.act(player.name, :look, noon, edit rng)
+      room.act(player.name, :hand, noon, edit rng)
       told = room.take_output(player.name).text
       expect player.hand.all(card => told.contains(card.name))
       for other in playing.players {
@@ -67,13 +69,13 @@ test "beginners finish a game, and nobody is told of another's card until it's c
       expect not told.contains("Refused")
     }
 
-    room.act(playing.current().name, beginners_action(playing, edit rng), edit rng)
+    room.act(playing.current().name, beginners_action(playing, edit rng), noon, edit rng)
     actions += 1
     expect actions < 80 * player_count  // That's forty rounds.
   }
 
   expect room.take_output("p0").text.ends_with("! Type start to play again.\n")
-  room.act("p0", :start, edit rng)
+  room.act("p0", :start(300), noon, edit rng)
   expect room.game().clay == lump.doughnut()
 }
 
@@ -85,9 +87,9 @@ test "whatever people do, the players are just those in the room" (steps: List<S
   for step in steps {
     match step {
       :join(person) => room.join("p{person}") catch _ {}
-      :leave(person) => if room.names().has("p{person}") { room.leave("p{person}") }
+      :leave(person) => if room.names().has("p{person}") { room.leave("p{person}", noon) }
       :act(person, action) => {
-        if room.names().has("p{person}") { room.act("p{person}", action, edit rng) }
+        if room.names().has("p{person}") { room.act("p{person}", action, noon, edit rng) }
       }
     }
 

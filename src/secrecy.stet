@@ -5,7 +5,9 @@ part of room
 
 // The rooms differ at most in other people's cards, and in what those people have been told.
 spec fn Room.looks_like(self, other: Room, viewer: Str) -> Bool {
-  seats_look_alike(@seats, other.seats, viewer) and @game_looks_like(other, viewer)
+  seats_look_alike(@seats, other.seats, viewer)
+    and @game_looks_like(other, viewer)
+    and @clock == other.clock
 }
 
 spec fn Room.game_looks_like(self, other: Room, viewer: Str) -> Bool {
@@ -41,6 +43,7 @@ pub fn acting_keeps_secrets(
   viewer: Str,
   name: Str,
   action: Action,
+  now: MonotonicTime,
   edit rng: random.Rng,
   edit other_rng: random.Rng,
 ) -> ProofOnly<Bool> {
@@ -49,11 +52,13 @@ pub fn acting_keeps_secrets(
 
   // One proof for them all would be too long a search.
   match action {
-    :start => starting_keeps_secrets(edit a, edit b, viewer, name, edit rng, edit other_rng)
-    :look | :hand | :fit(_) => asking_keeps_secrets(edit a, edit b, viewer, name, action, edit rng)
-    :move(from, to) => moving_keeps_secrets(edit a, edit b, viewer, name, from, to, edit rng)
-    :claim_card(card) => claiming_keeps_secrets(edit a, edit b, viewer, name, card, edit rng)
-    :done => passing_keeps_secrets(edit a, edit b, viewer, name, edit rng)
+    :start(seconds) =>
+      starting_keeps_secrets(edit a, edit b, viewer, name, seconds, now, edit rng, edit other_rng)
+    :look | :hand | :fit(_) =>
+      asking_keeps_secrets(edit a, edit b, viewer, name, action, now, edit rng)
+    :move(from, to) => moving_keeps_secrets(edit a, edit b, viewer, name, from, to, now, edit rng)
+    :claim_card(card) => claiming_keeps_secrets(edit a, edit b, viewer, name, card, now, edit rng)
+    :done => passing_keeps_secrets(edit a, edit b, viewer, name, now, edit rng)
   }
 }
 
@@ -63,14 +68,16 @@ fn starting_keeps_secrets(
   edit b: Room,
   viewer: Str,
   name: Str,
+  seconds: TurnSeconds,
+  now: MonotonicTime,
   edit rng: random.Rng,
   edit other_rng: random.Rng,
 ) -> ProofOnly<Bool> {
   proved require a.looks_like(b, viewer)
   claim result
 
-  a.act(name, :start, edit rng)
-  b.act(name, :start, edit other_rng)
+  a.act(name, :start(seconds), now, edit rng)
+  b.act(name, :start(seconds), now, edit other_rng)
   proof if a.game_looks_like(b, viewer) { compare_games(a, b, viewer) }
   proof_only(a.looks_like(b, viewer) or not a.game_looks_like(b, viewer))
 }
@@ -81,13 +88,14 @@ fn asking_keeps_secrets(
   viewer: Str,
   name: Str,
   action: Action,
+  now: MonotonicTime,
   edit rng: random.Rng,
 ) -> ProofOnly<Bool> {
   proved require a.looks_like(b, viewer), action is :look | :hand | :fit(_)
   claim result
 
-  a.act(name, action, edit rng)
-  b.act(name, action, edit rng)
+  a.act(name, action, now, edit rng)
+  b.act(name, action, now, edit rng)
   proof compare_games(a, b, viewer)
   proof_only(a.looks_like(b, viewer))
 }
@@ -99,13 +107,14 @@ fn moving_keeps_secrets(
   name: Str,
   from: Cell,
   to: Cell,
+  now: MonotonicTime,
   edit rng: random.Rng,
 ) -> ProofOnly<Bool> {
   proved require a.looks_like(b, viewer)
   claim result
 
-  a.act(name, :move(from, to), edit rng)
-  b.act(name, :move(from, to), edit rng)
+  a.act(name, :move(from, to), now, edit rng)
+  b.act(name, :move(from, to), now, edit rng)
 
   // These aren't needed, but they make the search much shorter.
   proof if a.playing is some(x) and b.playing is some(y) {
@@ -128,13 +137,14 @@ fn claiming_keeps_secrets(
   viewer: Str,
   name: Str,
   card: Card,
+  now: MonotonicTime,
   edit rng: random.Rng,
 ) -> ProofOnly<Bool> {
   proved require a.looks_like(b, viewer), not gives_away(a, b, name, :claim_card(card))
   claim result
 
-  a.act(name, :claim_card(card), edit rng)
-  b.act(name, :claim_card(card), edit rng)
+  a.act(name, :claim_card(card), now, edit rng)
+  b.act(name, :claim_card(card), now, edit rng)
   proof compare_games(a, b, viewer)
   proof_only(a.looks_like(b, viewer))
 }
@@ -144,13 +154,14 @@ fn passing_keeps_secrets(
   edit b: Room,
   viewer: Str,
   name: Str,
+  now: MonotonicTime,
   edit rng: random.Rng,
 ) -> ProofOnly<Bool> {
   proved require a.looks_like(b, viewer)
   claim result
 
-  a.act(name, :done, edit rng)
-  b.act(name, :done, edit rng)
+  a.act(name, :done, now, edit rng)
+  b.act(name, :done, now, edit rng)
   proof compare_games(a, b, viewer)
   proof_only(a.looks_like(b, viewer))
 }
@@ -160,6 +171,7 @@ pub fn leaving_keeps_secrets(
   edit b: Room,
   viewer: Str,
   name: Str,
+  now: MonotonicTime,
 ) -> ProofOnly<Bool> {
   proved require a.looks_like(b, viewer)
   claim result
@@ -170,8 +182,8 @@ pub fn leaving_keeps_secrets(
     prove seats_look_alike(a.seats.without(at), b.seats.without(at), viewer)
   }
 
-  a.leave(name)
-  b.leave(name)
+  a.leave(name, now)
+  b.leave(name, now)
   proof compare_games(a, b, viewer)
   proof_only(a.looks_like(b, viewer))
 }

@@ -109,6 +109,8 @@ pub fn started(game: Game, name: Str) -> Text {
     + "Type fit CARD to see how to get closer to a card.\n"
 }
 
+pub fn turn_length(seconds: Int) -> Text { "Each turn may take {seconds} seconds.\n" }
+
 pub fn overview(game: Game) -> Text {
   scores = game.players.map(player => score(player.name, player.claimed))
   picture.of_cubes(game.clay.cubes) + scores.join("") + whose_turn(game)
