@@ -167,14 +167,34 @@ fn runs_out(name: Str, next: Str, allowance: Int = 3) -> Text {
     + "It's {next}'s turn. A claim may have {allowance} cubes out of place.\n"
 }
 
-test "a plain start gives each turn 300 seconds, and then the next player has it" with scenarios {
+test "a plain start gives each turn 300 seconds, with a warning for that player alone"
+    with scenarios {
   with_server(() => {
     seat_players(2)
     game = start_with("start", 2, 300)
     [first, second] = game.names else panic("two players")
+    expect game.news_at(270s, first) == "You have 30 seconds left.\n"
     news = game.news_at(300s, second)
     expect news.starts_with(runs_out(first, second)) and news.ends_with("You have 2 moves left.\n")
     expect heard_by(first) == runs_out(first, second)
+  })
+}
+
+test "each turn of a minute or more has one warning, and a shorter turn has none" with scenarios {
+  with_server(() => {
+    seconds = each(30, 31, 59, 60, 61)
+    game = timed_game(2, seconds)
+    for turn, name in game.names {
+      ends = 1s * seconds * (turn + 1)
+      if seconds >= 60 {
+        expect game.news_at(ends - 30s, name) == "You have 30 seconds left.\n"
+        expect send(name, "move 1a1 1a2\n") == "Refused: there's no cube there to move.\n"
+      }
+
+      next = game.names[1 - turn]
+      expect game.news_at(ends, name) == runs_out(name, next)
+      expect heard_by(next).starts_with(runs_out(name, next))
+    }
   })
 }
 
@@ -248,8 +268,9 @@ test "a departure restarts the time only if it was the leaver's turn" with scena
 
 test "a lone player has no clock" with scenarios {
   with_server(() => {
-    game = timed_game(1, 10)
-    game.wait_until(30s)
+    seconds = each(10, 60)
+    game = timed_game(1, seconds)
+    game.wait_until(3s * seconds)
     expect heard_by("p0") == ""
     expect send("p0", "move 4b2 5c3\n").ends_with("You have 1 move left.\n")
   })

@@ -139,15 +139,20 @@ fn Room.is_timed(self) -> Bool { @playing is some(playing) and playing.players.s
 
 // When run_clock will next have something to do, if nobody does anything first.
 pub fn Room.next_alarm(self) -> MonotonicTime? {
-  if @is_timed() { @clock.ends_at() } else { none }
+  if @is_timed() { @clock.next_alarm() } else { none }
 }
 
-// Ends the turn if its time has run out.
+// Warns the player whose turn it is, or ends their turn, if it's time to.
 pub fn Room.run_clock(edit self, now: MonotonicTime) {
-  if not @is_timed() or now < @clock.ends_at() { return }
+  if not @is_timed() or now < @clock.next_alarm() { return }
 
   edit playing = @playing else panic("only a game is timed")
   name = copy playing.current().name
+  if now < @clock.ends_at() {
+    @clock.note_warning()
+    return @tell(name, "You have {turn_clock.warning_seconds} seconds left.\n")
+  }
+
   playing.end_turn(name) catch _ { panic("it's their turn") }
   @tell_everyone("{name} ran out of time.\n")
   @begin_turn(now)
