@@ -18,40 +18,62 @@ const longest_sleep = Duration.from_seconds(turn_clock.least_seconds)
 pub shared port Lobby = SharedState<Rooms>
 
 // A room lasts only while someone is in it, so the limit on connections also limits these.
-pub type Rooms { by_name: Table<Text, Room> = Table() }
+pub type Rooms {
+  by_name: Table<Text, Room> = Table(),
+  member_ids: Table<(Text, Text), Int> = Table(),  // by the names of the room and the member
+  last_id: Int = 0,
 
-fn Rooms.visit_tables(edit self, edit visitor: Visitor) { @by_name.visit(edit visitor) }
+  // What's left to send to each member whom the clock has put out, until their connection ends.
+  // That can take a while, and by then someone else may have their name, so this goes by id.
+  dismissed: Table<Int, Text> = Table(),
+}
+
+fn Rooms.visit_tables(edit self, edit visitor: Visitor) {
+  @by_name.visit(edit visitor)
+  @member_ids.visit(edit visitor)
+  @dismissed.visit(edit visitor)
+}
 
 pub fn new() -> SharedState<Rooms> { shared_state.new(Rooms {}, Rooms.visit_tables) }
 
 // A place in a room. However its connection ends, even in a panic, the cleanup gives it up.
-pub unique type Member { room_name: Text, name: Text } cleanup leave(room_name, name)
+pub unique type Member { id: Int, room_name: Text, name: Text } cleanup leave(id, room_name, name)
 
 pub fn join(room_name: Str, name: Str) -> Member {
-  shared_state.change(Lobby, (rooms, tx) => {
+  id = shared_state.change(Lobby, (rooms, tx) => {
     rooms.by_name.get_or_insert(room_name, room.new()).join(name)
+    rooms.last_id += 1
+    rooms.member_ids.put((room_name, name), rooms.last_id)
     tx.wake_all(news_of(room_name))
+    rooms.last_id
   })
 
-  Member { room_name, name }
+  Member { id, room_name, name }
 }
 
-fn leave(room_name: Str, name: Str) {
+fn leave(id: Int, room_name: Str, name: Str) {
   shared_state.change(Lobby, (rooms, tx) => {
-    edit left = rooms.by_name.at_to_edit(room_name)
-    left.leave(name, Clock.monotonic())
-    if left.is_empty() { rooms.by_name.remove(room_name) }
+    if rooms.dismissed.has(id) { return rooms.dismissed.remove(id) }
+    rooms.unseat(room_name, name, Clock.monotonic())
     tx.wake_all(news_of(room_name))
   })
+}
+
+fn Rooms.unseat(edit self, room_name: Str, name: Str, now: MonotonicTime) {
+  @member_ids.remove((room_name, name))
+  edit left = @by_name.at_to_edit(room_name)
+  left.leave(name, now)
+  if left.is_empty() { @by_name.remove(room_name) }
 }
 
 pub fn Member.act(self, action: Action) {
   shared_state.change(Lobby, (rooms, tx) => {
-    var rng = random.new(Random.bytes(8).load_le64(0))
+    // What comes too late is refused, even if keep_time hasn't got to this room yet.
     now = Clock.monotonic()
-
-    // What's too late is refused, even if keep_time lags.
     rooms.run_clock(edit tx, @room_name, now)
+    if rooms.dismissed.has(@id) { return }
+
+    var rng = random.new(Random.bytes(8).load_le64(0))
     rooms.by_name.at_to_edit(@room_name).act(@name, action, now, edit rng)
     tx.wake_all(@news())
   })
@@ -63,15 +85,24 @@ fn news_of(room_name: Str) -> tasks.Notify { room_changed.derive_from_text(room_
 pub fn Member.news(self) -> tasks.Notify { news_of(@room_name) }
 
 pub fn Member.standing(self) -> Standing {
-  shared_state.read(Lobby, rooms => rooms.by_name.at(@room_name).standing(@name))
+  shared_state.read(Lobby, rooms => {
+    if rooms.dismissed.has(@id) { return :between_games }
+    rooms.by_name.at(@room_name).standing(@name)
+  })
 }
 
 pub fn Member.has_output(self) -> Bool {
-  shared_state.read(Lobby, rooms => rooms.by_name.at(@room_name).has_output(@name))
+  shared_state.read(
+    Lobby,
+    rooms => rooms.dismissed.has(@id) or rooms.by_name.at(@room_name).has_output(@name),
+  )
 }
 
 pub fn Member.take_output(self) -> Outbox {
-  shared_state.change(Lobby, (rooms, _) => rooms.by_name.at_to_edit(@room_name).take_output(@name))
+  shared_state.change(Lobby, (rooms, _) => {
+    if rooms.dismissed.get(@id) is some(text) { return Outbox { text, is_last: true } }
+    rooms.by_name.at_to_edit(@room_name).take_output(@name)
+  })
 }
 
 // Runs every room's clock. This has a task of its own, since a player's may be stuck in a write.
@@ -107,6 +138,10 @@ fn ring_alarm(room_name: Str) {
 
 fn Rooms.run_clock(edit self, edit tx: Tx, room_name: Str, now: MonotonicTime) {
   edit timed = @by_name.get_to_edit(room_name) else return  // Everyone may have just left.
-  timed.run_clock(now)
+  if timed.run_clock(now) is some(name) {
+    @dismissed.put(@member_ids.at((room_name, name)), timed.take_output(name).text)
+    @unseat(room_name, name, now)
+  }
+
   tx.wake_all(news_of(room_name))
 }

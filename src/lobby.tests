@@ -56,3 +56,48 @@ test "while players race and one leaves, all hear one story, in which turns are 
     }
   }
 }
+
+// Seats ann and bob at a game of 10-second turns, and returns them in the order of play.
+fn start_timed_game() -> (Member, Member) {
+  ann = join("studio", "ann")
+  bob = join("studio", "bob")
+  ann.act(:start(10))
+  _ = bob.take_output()
+  if ann.take_output().text.contains("It's ann's turn") { (ann, bob) } else { (bob, ann) }
+}
+
+test "what comes too late is refused, even if no alarm has rung" with Lobby = new() {
+  (first, _second) = start_timed_game()
+  _ = tasks.sleep(10s)
+  first.play([each("move 4b2 5c3", "claim mug", "done")])
+  told = first.take_output().text
+  expect told.starts_with("{first.name} ran out of time.\n")
+  expect told.ends_with("Refused: it isn't your turn.\n")
+}
+
+test "a dismissed member can't act for their namesake, and leaves nothing behind"
+    with Lobby = new() {
+  (first, second) = start_timed_game()
+  _ = tasks.sleep(10s)
+  second.act(:done)
+  _ = tasks.sleep(10s)
+  first.act(:done)
+  drop(second)
+
+  heir = join("studio", first.name)
+  heir.act(:start(10))
+  _ = heir.take_output()
+  first.play(["hand", "done"])
+  last = first.take_output()
+  expect last.is_last and last.text.ends_with("You missed two turns in a row. Goodbye.\n")
+  drop(first)
+  expect not heir.has_output()
+  drop(heir)
+
+  expect shared_state.read(
+    Lobby,
+    rooms => rooms.by_name.is_empty()
+      and rooms.member_ids.is_empty()
+      and rooms.dismissed.is_empty(),
+  )
+}

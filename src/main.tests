@@ -1,7 +1,7 @@
 // These tests run the real main on a simulated network and clock, so a wait takes no time and a
 // race can be repeated.
 import tasks
-import server/scenarios { checkpoint, close, send_sigterm, wait, write_bytes }
+import server/scenarios { checkpoint, close, send_sigterm, wait, write_bytes, write_bytes_until }
 import ./cards { Card }
 import ./grid { Cell }
 import ./recipes
@@ -263,6 +263,69 @@ test "a departure restarts the time only if it was the leaver's turn" with scena
     } else {
       expect game.news_at(15s, second) == runs_out(second, third)
     }
+  })
+}
+
+const dismissal = "You missed two turns in a row. Goodbye.\n"
+
+test "two missed turns put a player out, and the one who is left has no clock" with scenarios {
+  with_server(() => {
+    game = timed_game(2, 10)
+    [first, second] = game.names else panic("two players")
+    _ = send(first, "x".repeat(each(0, 10, 5_000)))  // They may be halfway through a line.
+    game.wait_until(11s)
+    _ = send(second, "done\n")
+    expect heard_by(first).starts_with(runs_out(first, second))
+
+    news = game.news_at(21s, second)
+    expect news.starts_with(runs_out(first, second)) and news.ends_with("\n{first} left.\n")
+    last = write_bytes(first, "", 1s)
+    expect last.bytes() == runs_out(first, second) + dismissal and last.is_closed()
+
+    game.wait_until(81s)
+    expect heard_by(second) == ""
+    expect send(second, "look\n")
+      .ends_with("It's {second}'s turn. A claim may have 3 cubes out of place.\n")
+    expect send(second, "done\n").starts_with("It's {second}'s turn. A claim may have 4 cubes")
+  })
+}
+
+test "a move or a pass between two missed turns keeps a player in the game" with scenarios {
+  with_server(() => {
+    game = timed_game(2, 10)
+    [first, second] = game.names else panic("two players")
+    for line in ["", each("move 4b2 5c3\n", "done\n"), ""] {
+      _ = send(first, line)
+      wait(10s)
+      if line == "done\n" { continue }  // The second missed that one.
+      expect heard_by(second).contains("{first} ran out of time.\n")
+      _ = send(second, "done\n")
+    }
+
+    reply = write_bytes(first, "", 1s)
+    expect reply.bytes().ends_with("You have 2 moves left.\n") and not reply.is_closed()
+  })
+}
+
+test "a player who has stopped reading is put out on time, and frees their name" with scenarios {
+  with_server(() => {
+    game = timed_game(2, 10)
+    [first, second] = game.names else panic("two players")
+    _ = write_bytes_until(first, "help\n".repeat(500), 1s, _ => true)
+    expect game.news_at(10s, second).starts_with(runs_out(first, second))
+    game.wait_until(11s)
+    _ = send(second, "done\n")
+    expect game.news_at(21s, second).ends_with("\n{first} left.\n")
+
+    // Someone else takes that name, and the old connection has no part in their game.
+    _ = send(second, "quit\n")
+    expect send("heir", "join studio {first}\nstart\n").contains("Your cards")
+    last = write_bytes_until(first, "", 5s, _ => false)
+    expect last.bytes().ends_with(dismissal) and last.is_closed()
+    expect last.bytes().utf8_lossy().count("card CARD") < 500  // So the server was held up.
+    expect not last.bytes().contains("started a game")
+    wait(5s)
+    expect send("heir", "done\n").starts_with("It's {first}'s turn.")
   })
 }
 

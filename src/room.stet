@@ -142,20 +142,28 @@ pub fn Room.next_alarm(self) -> MonotonicTime? {
   if @is_timed() { @clock.next_alarm() } else { none }
 }
 
-// Warns the player whose turn it is, or ends their turn, if it's time to.
-pub fn Room.run_clock(edit self, now: MonotonicTime) {
-  if not @is_timed() or now < @clock.next_alarm() { return }
+// Warns the player whose turn it is, or ends their turn, if it's time to. Returns their name if
+// they've now missed two in a row. They've been told so, and the caller has to make them leave.
+pub fn Room.run_clock(edit self, now: MonotonicTime) -> Text? {
+  if not @is_timed() or now < @clock.next_alarm() { return none }
 
   edit playing = @playing else panic("only a game is timed")
   name = copy playing.current().name
   if now < @clock.ends_at() {
     @clock.note_warning()
-    return @tell(name, "You have {turn_clock.warning_seconds} seconds left.\n")
+    @tell(name, "You have {turn_clock.warning_seconds} seconds left.\n")
+    return none
   }
 
+  // A move takes a player off the list, so anyone who is on it has missed this turn too.
+  is_second_miss = @clock.absent.has(name)
+  if playing.moves_left == moves_per_turn { @clock.note_miss(name) }
   playing.end_turn(name) catch _ { panic("it's their turn") }
   @tell_everyone("{name} ran out of time.\n")
   @begin_turn(now)
+  if not is_second_miss { return none }
+  @tell(name, "You missed two turns in a row. Goodbye.\n")
+  name
 }
 
 fn Room.game(self) -> edit Game fails Refusal { @playing else fail Refusal.no_game }
@@ -187,12 +195,14 @@ fn show_hands(edit seats: List<Seat>, playing: Game) {
 
 fn Room.move(edit self, name: Str, from: Cell, to: Cell, now: MonotonicTime) {
   @game().move(name, from, to)
+  @clock.note_play(name)
   @tell_everyone(wording.moved(@game(), name, from, to))
   if @game().moves_left == moves_per_turn { @begin_turn(now) } else { @prompt() }
 }
 
 fn Room.claim_card(edit self, name: Str, card: Card, now: MonotonicTime) {
   @game().claim_card(name, card)
+  @clock.note_play(name)
   @tell_everyone(wording.claimed(@game(), name, card))
   winner = @game().winner() else return @begin_turn(now)
   @tell_everyone(wording.won(winner))
@@ -201,6 +211,7 @@ fn Room.claim_card(edit self, name: Str, card: Card, now: MonotonicTime) {
 
 fn Room.end_turn(edit self, name: Str, now: MonotonicTime) {
   @game().end_turn(name)
+  @clock.note_play(name)
   @begin_turn(now)
 }
 

@@ -14,6 +14,9 @@ pub type TurnClock {
   pub readonly seconds: TurnSeconds,  // for each turn
   pub readonly began_at: MonotonicTime = MonotonicTime.distant_past(),
   has_warned: Bool = false,
+
+  // Those who missed their last turn, and haven't played since.
+  pub readonly absent: List<Text> = [],
 }
 
 pub fn new(seconds: TurnSeconds) -> TurnClock { TurnClock { seconds } }
@@ -32,3 +35,7 @@ pub fn TurnClock.next_alarm(self) -> MonotonicTime {
 }
 
 pub fn TurnClock.note_warning(edit self) { @has_warned = true }
+
+pub fn TurnClock.note_miss(edit self, name: Str) { @absent.push(name) }
+
+pub fn TurnClock.note_play(edit self, name: Str) { @absent.retain(each => each != name) }
