@@ -28,8 +28,9 @@ pub type Room {
 
 pub type Refusal = name_taken | room_full | game_under_way | no_game
 
-// In a game, it's either this person's turn or they're waiting for someone else.
-pub type Standing = between_games | to_play | waiting
+// In a game, it's either this person's turn or they're waiting for someone else. The time tells one
+// of their turns from the next.
+pub type Standing = between_games | to_play(since: MonotonicTime) | waiting
 
 pub fn new() -> Room { Room {} }
 
@@ -230,7 +231,7 @@ fn Room.prompt(edit self) {
 
 pub fn Room.standing(self, name: Str) -> Standing {
   playing = @playing else return :between_games
-  if playing.current().name == name { :to_play } else { :waiting }
+  if playing.current().name == name { :to_play(@clock.began_at) } else { :waiting }
 }
 
 pub fn Room.has_output(self, name: Str) -> Bool { @seats[@seat_of(name)].outbox.text != "" }

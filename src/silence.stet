@@ -3,8 +3,8 @@ import ./room { Standing }
 
 pub const max_silence = 1h
 
-// The hour starts again with each line, and whenever the client's standing changes. So a player has
-// all of it for their turn, however long they waited for that.
+// The hour starts again with each line, and whenever the client's standing changes. It's longer
+// than any timed turn, so in a game it only ever runs out for a lone player.
 pub type Silence { last_line_at: MonotonicTime, since: MonotonicTime, standing: Standing }
 
 pub fn new(now: MonotonicTime) -> Silence {
@@ -25,6 +25,6 @@ pub fn Silence.note_standing(edit self, standing: Standing, now: MonotonicTime) 
 pub fn Silence.limit(self) -> Duration {
   match @standing {
     :waiting => forever
-    :to_play | :between_games => (@since - @last_line_at) + max_silence
+    :to_play(_) | :between_games => (@since - @last_line_at) + max_silence
   }
 }

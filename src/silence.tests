@@ -1,0 +1,17 @@
+import random
+import ./room
+
+test "the hour starts again with my turn, even if the one before it took no time" {
+  start = MonotonicTime.distant_past() + 12h
+  var rng = random.new(1), studio = room.new(), quiet = new(start)
+  for name in ["ann", "bob"] { studio.join(name) }
+  studio.act("ann", :start(1800), start, edit rng)
+  (first, second) = if studio.standing("ann") is :waiting { ("bob", "ann") } else { ("ann", "bob") }
+  quiet.note_standing(studio.standing(first), start)
+
+  // The second passes before the first's connection has seen that it was waiting.
+  _ = studio.run_clock(start + 30m)
+  studio.act(second, :done, start + 30m, edit rng)
+  quiet.note_standing(studio.standing(first), start + 30m)
+  expect quiet.limit() == 90m
+}
