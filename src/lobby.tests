@@ -57,11 +57,14 @@ test "while players race and one leaves, all hear one story, in which turns are 
   }
 }
 
-// Seats ann and bob at a game of 10-second turns, and returns them in the order of play.
-fn start_timed_game() -> (Member, Member) {
-  ann = join("studio", "ann")
-  bob = join("studio", "bob")
-  ann.act(:start(10))
+// Seats ann and bob at a game, and returns them in the order of play.
+fn start_timed_game(
+  room_name: Str = "studio",
+  seconds: turn_clock.TurnSeconds = 10,
+) -> (Member, Member) {
+  ann = join(room_name, "ann")
+  bob = join(room_name, "bob")
+  ann.act(:start(seconds))
   _ = bob.take_output()
   if ann.take_output().text.contains("It's ann's turn") { (ann, bob) } else { (bob, ann) }
 }
@@ -100,4 +103,50 @@ test "a dismissed member can't act for their namesake, and leaves nothing behind
       and rooms.member_ids.is_empty()
       and rooms.dismissed.is_empty(),
   )
+}
+
+// Returns how long it is until the member hears that this player has run out of time.
+fn Member.wait_for_time_out(self, name: Str) -> Duration {
+  since = Clock.monotonic()
+  while not @take_output().text.contains("{name} ran out of time.") {
+    expect @news().wait_until(1h, () => @has_output())
+  }
+
+  Clock.monotonic() - since
+}
+
+type Offset = Int where 0 <= it <= 25_000
+data Start { after_ms: Offset, seconds: turn_clock.TurnSeconds }
+type Starts = List<Start> where it.size <= 6
+
+test "each room's turn runs out on time, whenever the others began" (starts: Starts)
+    with Lobby = new() {
+  tasks.cancel_when(
+    () => tasks.each_index(starts.size, i => {
+      _ = tasks.sleep(1ms * starts[i].after_ms)
+      (first, second) = start_timed_game("room{i}", starts[i].seconds)
+      late_by = second.wait_for_time_out(first.name) - 1s * starts[i].seconds
+      expect 0s <= late_by <= 50ms
+    }),
+    keep_time,
+  )
+}
+
+test "when a pass and a question race the clock, the first's turn ends just once"
+    with Lobby = new() {
+  (first, second) = start_timed_game()
+  simulate(
+    only: [],
+    () => tasks.cancel_when(() => {
+      _ = tasks.sleep(each(9_998ms, 9_999ms, 10s))
+      tasks.all(() => first.play(["done"]), () => second.play(["hand"]))
+      _ = tasks.sleep(5s)
+    }, keep_time),
+  )
+
+  // Either the pass was in time, or the clock ended the turn and the pass was refused.
+  told = first.take_output().text
+  expect told.count("It's {second.name}'s turn") == 1
+  expect told.count("ran out of time") == told.count("Refused: it isn't your turn")
+  expect not told.contains("{second.name} ran out of time")
 }
