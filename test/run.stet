@@ -17,6 +17,7 @@ fn main() {
 
   play_in_many_rooms(port)
   send_a_flood(port)
+  run_out_of_time(port)
 
   // On Windows, :term is a kill.
   stopped = exec.stop(server, :term, 10s)
@@ -70,4 +71,24 @@ fn send_a_flood(port: net.Port) {
 
   client.add("{"hand\n".repeat(1_000)}quit\n".bytes)
   if read_through(client, "Goodbye.").count("Your cards") != 1_000 { panic("answers were lost") }
+}
+
+// On the real clock, the first player asks for 10 MB of help and reads none of it.
+fn run_out_of_time(port: net.Port) {
+  var players = List<net.Conn>()
+  for seat in 0..2 {
+    players.push(net.connect("127.0.0.1", port))
+    players[seat].add("join timed {seat}\n".bytes)
+    _ = read_through(players[seat], "{seat} joined.")
+  }
+
+  started_at = Clock.monotonic()
+  players[0].add("start 10\n".bytes)
+  (_, order) = read_through(players[0], "'s turn.").cut_text("The order of play: ")
+  first = order?.first_bytes(1).to_int() else panic("no order of play")
+  players[first].add("help\n".repeat(8_000).bytes)
+
+  _ = read_through(players[1 - first], "{first} ran out of time.\n")
+  elapsed = Clock.monotonic() - started_at
+  if not (10s <= elapsed <= 11s) { panic("a turn of 10 seconds took {elapsed}") }
 }
