@@ -37,7 +37,7 @@ pub fn new() -> Room { Room {} }
 pub fn Room.is_empty(self) -> Bool { @seats.is_empty() }
 
 pub fn Room.join(edit self, name: Str) {
-  claim identical(@playing, old @playing)
+  claim identical(@playing, old @playing) and @clock == old @clock
 
   if @seats.any(seat => seat.name == name) { fail Refusal.name_taken }
   if @seats.size >= max_players { fail Refusal.room_full }
@@ -66,6 +66,15 @@ pub fn Room.leave(edit self, name: Str, now: MonotonicTime) {
       and @playing is some(after)
       and before.current().name != name {
     after.current() == before.current() and after.moves_left == before.moves_left
+  }
+
+  // The time starts again just if it was the leaver's turn.
+  claim if old @playing is some(before) and @playing is not none {
+    @clock.absent == old @clock.absent
+      and @clock.runs_from(
+        if before.current().name == name { now } else { old @clock.began_at },
+        old @clock,
+      )
   }
 
   _ = @seats.remove(@seat_of(name))
@@ -107,6 +116,25 @@ pub fn Room.act(edit self, name: Str, action: Action, now: MonotonicTime, edit r
 
   claim if @playing is some(after) and (old @playing)?.winner() is none { after.winner() is none }
 
+  // A game's first turn is timed from its start, and nobody has missed one.
+  claim if old @playing is none and @playing is not none {
+    action is :start(seconds)
+      and @clock.seconds == seconds
+      and @clock.began_at == now
+      and @clock.absent.is_empty()
+  }
+
+  // The time starts again just when the action begins a new turn. Only playing makes up for a miss.
+  claim if old @playing is some(before) and @playing is some(after) {
+    if is_play(before, name, action) {
+      is_new_turn = after.moves_left == moves_per_turn
+      @clock.runs_from(if is_new_turn { now } else { old @clock.began_at }, old @clock)
+        and @clock.absent == (old @clock.absent).filter(each => each != name)
+    } else {
+      @clock == old @clock
+    }
+  }
+
   match action {
     :start(seconds) => @start(name, seconds, now, edit rng)
     :look => @tell(name, wording.overview(@game()))
@@ -138,14 +166,46 @@ spec fn is_play(playing: Game, name: Str, action: Action) -> Bool {
 // A game with one player has no clock.
 fn Room.is_timed(self) -> Bool { @playing is some(playing) and playing.players.size > 1 }
 
+// Someone is waiting for a turn that has had all of its time.
+spec fn Room.is_overdue(self, now: MonotonicTime) -> Bool {
+  @playing is some(playing)
+    and playing.players.size >= 2
+    and now >= @clock.began_at + @clock.seconds * 1s
+}
+
 // When run_clock will next have something to do, if nobody does anything first.
 pub fn Room.next_alarm(self) -> MonotonicTime? {
+  // No turn can outlast its time without an alarm.
+  claim every now: MonotonicTime {
+    if @is_overdue(now) { result is some(alarm) and alarm <= now }
+  }
+
   if @is_timed() { @clock.next_alarm() } else { none }
 }
 
 // Warns the player whose turn it is, or ends their turn, if it's time to. Returns their name if
 // they've now missed two in a row. They've been told so, and the caller has to make them leave.
 pub fn Room.run_clock(edit self, now: MonotonicTime) -> Text? {
+  // A turn that has time left goes on as it was, and so does a lone player's.
+  claim if not (old self).is_overdue(now) {
+    identical(@playing, old @playing)
+      and @clock.runs_from(old @clock.began_at, old @clock)
+      and @clock.absent == old @clock.absent
+      and result is none
+  }
+
+  // Any other ends as a pass would end it. However late this call is, the next one is whole.
+  claim if (old self).is_overdue(now) and old @playing is some(before) {
+    name = before.current().name
+    is_missed = before.moves_left == moves_per_turn
+    @playing is some(after)
+      and after.is_after_pass(before)
+      and @clock.runs_from(now, old @clock)
+      and @clock.absent == (if is_missed { old @clock.absent + [name] } else { old @clock.absent })
+      and (result is not none) == (is_missed and (old @clock.absent).has(name))
+      and (result is none or result == name)
+  }
+
   if not @is_timed() or now < @clock.next_alarm() { return none }
 
   edit playing = @playing else panic("only a game is timed")
@@ -156,9 +216,9 @@ pub fn Room.run_clock(edit self, now: MonotonicTime) -> Text? {
     return none
   }
 
-  // A move takes a player off the list, so anyone who is on it has missed this turn too.
-  is_second_miss = @clock.absent.has(name)
-  if playing.moves_left == moves_per_turn { @clock.note_miss(name) }
+  is_miss = playing.moves_left == moves_per_turn
+  is_second_miss = is_miss and @clock.absent.has(name)
+  if is_miss { @clock.note_miss(name) }
   playing.end_turn(name) catch _ { panic("it's their turn") }
   @tell_everyone("{name} ran out of time.\n")
   @begin_turn(now)
@@ -237,7 +297,7 @@ pub fn Room.standing(self, name: Str) -> Standing {
 pub fn Room.has_output(self, name: Str) -> Bool { @seats[@seat_of(name)].outbox.text != "" }
 
 pub fn Room.take_output(edit self, name: Str) -> Outbox {
-  claim identical(@playing, old @playing)
+  claim identical(@playing, old @playing) and @clock == old @clock
 
   at = @seat_of(name)
   replace(edit @seats[at].outbox, Outbox {})
@@ -251,7 +311,7 @@ fn Room.seat_of(self, name: Str) -> Int {
 
 fn Room.tell(edit self, name: Str, text: Str) {
   claim one_is_told(@seats, old @seats, name, text)
-  claim identical(@playing, old @playing)
+  claim identical(@playing, old @playing) and @clock == old @clock
 
   at = @seat_of(name)
   @seats[at].outbox.add(text)
@@ -259,7 +319,7 @@ fn Room.tell(edit self, name: Str, text: Str) {
 
 fn Room.tell_everyone(edit self, text: Str) {
   claim all_are_told(@seats, old @seats, text)
-  claim identical(@playing, old @playing)
+  claim identical(@playing, old @playing) and @clock == old @clock
 
   for edit seat in @seats { seat.outbox.add(text) }
 }

@@ -28,6 +28,11 @@ pub fn TurnClock.begin_turn(edit self, now: MonotonicTime) {
 
 pub fn TurnClock.ends_at(self) -> MonotonicTime { @began_at + Duration.from_seconds(@seconds) }
 
+// The game's turns are as long as they were, and this one is timed from that moment.
+pub spec fn TurnClock.runs_from(self, moment: MonotonicTime, before: TurnClock) -> Bool {
+  @began_at == moment and @seconds == before.seconds
+}
+
 // When to warn the player, or if there's no warning to come, when to end their turn.
 pub fn TurnClock.next_alarm(self) -> MonotonicTime {
   if @has_warned or @seconds < least_seconds_to_warn { return @ends_at() }
