@@ -32,7 +32,8 @@ Each player connects with a line-by-line client, such as `nc 127.0.0.1 9000`. To
 | Command | What it does |
 |-|-|
 | `join ROOM NAME` | Enters a room, which is made if it's new |
-| `start` | Deals the cards to everyone in the room |
+| `start` | Deals the cards to everyone in the room, with 300 seconds for each turn |
+| `start SECONDS` | The same, with 10 to 1800 seconds for each turn of that game |
 | `look` | Shows the clay, the score and whose turn it is |
 | `hand` | Shows how many cubes are out of place for each of your cards |
 | `fit CARD` | Lays a card over the clay at its best fit |
@@ -44,7 +45,12 @@ Each player connects with a line-by-line client, such as `nc 127.0.0.1 9000`. To
 
 A claim may have 3 cubes out of place. That goes up by one for every two rounds without a claim, as
 far as 8, and a claim sets it back. The clay may not be *pinched*, with cubes or air meeting at just
-an edge or a corner. NOTES.md has the finer rules.
+an edge or a corner.
+
+With two or more players, each turn has a clock, which nothing restarts. If turns are 60 seconds or
+longer, you're warned when 30 are left. When time runs out, your turn ends as `done` would end it.
+If two of your turns in a row run out with no cube moved, you're disconnected, and the others play
+on. A lone player has no clock. NOTES.md has the finer rules.
 
 ## What's proved, and what isn't
 
@@ -65,16 +71,28 @@ Proved of claims and turns:
   is within the current allowance. The card then leaves your hand, your turn ends and the allowance
   is set back. Nobody else's cards change.
 - A turn's last move ends it, unless the clay is then close enough to a card, whoever holds it.
-- The allowance grows by one, as far as 8, just when a move or `done` ends a turn, and everyone who
-  is still playing has had two turns since the last claim or growth.
+- The allowance grows by one, as far as 8, just when a move, `done` or the clock ends a turn, and
+  everyone who is still playing has had two turns since the last claim or growth.
 - A game ends only when a claim wins it or its last player leaves. When anyone else leaves, only the
   leaver's turn is cut short, and the clay, the allowance and the others' cards stay as they were.
 
+Proved of the clock, for whatever times a room is given:
+- A turn is timed from the start, move, claim, pass, departure or time-out that began it, for as
+  long as `start` set. Nothing else restarts it or changes its length.
+- When the clock is run, it ends the turn exactly if that time is up and two or more are playing.
+  The game then changes just as it would for `done`. The room's alarm is set for no later than that.
+- The clock names a player to be put out exactly when their turn runs out with no cube moved, and
+  they've missed another since they last moved, claimed or passed.
+- That the server runs the clock on time and before each action, and then disconnects that player,
+  is only tested. So are the warning and the words.
+
 Proved of secrets, in src/secrecy.stet:
 - Nothing that a room tells you depends on the cards that others hold, whatever anyone does, and
-  whoever is refused or leaves. The one exception is that you hear a claim that succeeds.
+  whoever is refused, leaves or runs out of time. The one exception is that you hear a claim that
+  succeeds. Nor do those cards affect when the clock's alarm is set for, or whom it puts out.
 - That starts from the deal, and stops at the text that a room hands over for you. That the deal is
-  random, and that the text goes to your connection alone, is only tested. Timing isn't covered.
+  random, and that the text goes to your connection alone, is only tested. How long the
+  server takes to work out a reply isn't covered.
 
 The proofs take the numbers in the rules, such as two moves a turn, from constants that tests check.
 They're about calls that return, so they don't rule out a panic.
@@ -88,7 +106,8 @@ Only tested:
 ## The code
 
 In src/, `grid`, `form` and `lump` are the clay, and `cards`, `rotation` and `fit` compare shapes.
-`game` has the turns and claims, `room` decides who is told what, and `wording` and `picture` say it.
-`command`, `lobby`, `silence`, `talk` and `main` are the server. test/run.stet tries the built
-server under load. `topology`, `secrecy` and src/proofs/ are only for the prover, which saves its
-longer searches in proofs/found/.
+`game` has the turns and claims, and `turn_clock` their time. `room` runs both and decides who is
+told what, and `wording` and `picture` say it. `command`, `lobby`, `silence`, `talk` and `main` are
+the server, in which `lobby` rings each room's alarm. test/run.stet tries the built server under
+load. `topology`, `secrecy` and src/proofs/ are only for the prover, which saves its longer searches
+in proofs/found/.

@@ -38,7 +38,11 @@ test "a visitor is greeted, may mistype, and can quit" with scenarios {
 
 test "anyone may read the help and study the deck" with scenarios {
   with_server(() => {
-    expect send("ann", "help\n").contains("card CARD")
+    help = send("ann", "help\n")
+    for words in ["card CARD", "start SECONDS", "300 seconds", "two of your turns in a row"] {
+      expect help.contains(words)
+    }
+
     expect send("ann", "cards\n").contains("medium: mug, needle, basket, hanger\n")
     expect send("ann", "card mug\n").contains("2 # # # . . . .    2 # . # . . # .\n")
     expect send("ann", "card spoon\n").starts_with("Refused: there's no such card")

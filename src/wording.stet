@@ -25,10 +25,16 @@ pub const help = """
   while a cube is lifted. It may not be pinched, with cubes or air meeting at just
   an edge or a corner. So to bend a thin part, first fill in the bend.
 
+  With two or more players, each turn may take 300 seconds, or what start sets. If
+  that's 60 or more, you're warned when 30 are left. When time runs out, your turn
+  ends as if you'd typed done. If two of your turns in a row run out with no cube
+  moved, you're disconnected and out of the game.
+
   The slices are stacked in order. Cell 4b2 is in slice 4, column b and row 2.
 
     join ROOM NAME   enter a room, which is made if it's new
     start            deal the cards to the one to four people in the room
+    start SECONDS    the same, with 10 to 1800 seconds for each turn
     look             show the clay, the score and whose turn it is
     hand             show how far the clay is from each of your cards
     fit CARD         lay a card over the clay, to see what to move where
