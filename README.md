@@ -84,7 +84,8 @@ Proved of the clock, for whatever times a room is given:
 - The clock names a player to be put out exactly when their turn runs out with no cube moved, and
   they've missed another since they last moved, claimed or passed.
 - That the server runs the clock on time and before each action, and then disconnects that player,
-  is only tested. So are the warning and the words.
+  is only tested. So are the warning and the words. Ending a turn takes about a millisecond, so if
+  over 700 or so run out in the same second, the last of them are more than a second late.
 
 Proved of secrets, in src/secrecy.stet:
 - Nothing that a room tells you depends on the cards that others hold, whatever anyone does, and

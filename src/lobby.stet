@@ -15,6 +15,9 @@ const shortest_sleep = 50ms
 // No alarm rings sooner than this after it's set, so keep_time never has to be woken for a new one.
 const longest_sleep = Duration.from_seconds(turn_clock.least_seconds)
 
+// News goes out between batches of this many, so a turn doesn't run for long before it's announced.
+const max_alarms_at_once = 64
+
 pub shared port Lobby = SharedState<Rooms>
 
 // A room lasts only while someone is in it, so the limit on connections also limits these.
@@ -110,9 +113,13 @@ pub fn keep_time() {
   while tasks.sleep(time_to_sleep()) is :woke {
     now = Clock.monotonic()
     due = shared_state.read(Lobby, rooms => rooms.due_at(now))
-    _ = tasks.map(due, room_name => tasks.isolated(() => ring_alarm(room_name)) catch why {
-      Log.line("a room's clock failed: {why}")
-    })
+    _ = tasks.map(
+      due,
+      max_tasks: max_alarms_at_once,
+      room_name => tasks.isolated(() => ring_alarm(room_name)) catch why {
+        Log.line("a room's clock failed: {why}")
+      },
+    )
   }
 }
 
