@@ -17,6 +17,11 @@ None.
 10. I get the whole of my turn's time. The clock never ends a turn early, or ends any turn but the
     one that it was timing.
 11. The clock tells nobody anything about my cards.
+12. A computer player can't cheat. It's bound by the same rules as I am, and nothing that it does
+    depends on the cards that others hold.
+13. A computer player never holds up a game, and never acts in any turn but its own.
+14. Computer players never keep a person out of a room between games, and never keep a room or a
+    game going without a person.
 
 ## Other rules that a player would notice
 - A move that would make a *pinch*, where cubes or air meet at only an edge or a corner, is refused.
@@ -38,7 +43,7 @@ None.
 - `card` and `fit` work for any card in the deck, so they don't tell who holds it.
 - A room has no password. Anyone who knows its name may join it between games, and anyone in it may
   start one.
-- A player who is disconnected is out of that game, with their cards. The last one left may play on.
+- A player who is disconnected is out of that game, with their cards. The last person may play on.
 - `start` gives each turn 300 seconds. `start SECONDS` sets 10 to 1800, in digits, for that game
   alone, and anything else after `start` is refused. Everyone is told the length as the game begins.
 - A turn's time runs from when it begins, also when that's because someone left. Nothing restarts
@@ -49,8 +54,9 @@ None.
 - A turn is *missed* if it runs out with no cube moved. A player who misses two of their own turns
   in a row is told so and disconnected, once the second has ended. Their place and their name are
   free at once, even if they've stopped reading.
-- A game with one player has no clock, whether it began that way or the others have left.
-- Commands and names ignore case. A name is up to 16 letters (a to z) and digits.
+- A game with one person has no clock, whether it began that way or the others have left. Computer
+  players don't count, so one person among them is a lone player.
+- Commands and names ignore case. A person's or a room's name is up to 16 letters (a to z) and digits.
 - A line of more than 256 bytes is refused when it ends, and the connection stays open. News still
   arrives in the meantime.
 - A lone player, or a client that isn't in a game, is disconnected after an hour's silence. The hour
@@ -59,3 +65,21 @@ None.
 - When the server is full, a newcomer takes the place of a client that hasn't sent anything yet, or
   else is turned away. A client that starts by speaking HTTP or TLS is disconnected.
 - Nothing is saved, so a restart ends every game.
+
+## Other rules, of computer players
+- Someone who enters an empty room is told about `bot`.
+- Between games, anyone in a room may add one to a free seat by `bot`, `bot easy` or `bot hard`, or
+  remove one by `drop NAME`. Any other words after those are refused. It stays from game to game.
+- It's named like `easybot-1` or `hardbot-2`, with the lowest number that none in that room has.
+- When a person joins a full room between games, the one with the highest number leaves first. A
+  refused join removes nobody. During a game, such a room's refusal says that a game is under way.
+- When the last person leaves, the game ends and the room goes. Nobody is replaced by one.
+- It's dealt in and announced like anyone else, and its turns count toward the allowance.
+- It claims whenever it can. Each move, claim or pass comes 0.5 to 1.5 seconds after its turn began
+  or it last acted, even with 50 rooms of three hard ones playing at once.
+- In a timed game its turns are timed too, but only a stalled server could make one run out. That
+  isn't a missed turn, so the clock never puts it out.
+- A *plain player* claims whenever they can, or else makes a random allowed x-to-o move for their
+  nearest card, or else passes. One to one against them, easy wins 15% to 40%, and hard at least 65%.
+- Against a player who only passes, either level wins within 30 rounds in at least 99% of games.
+- It plays toward its cards, and doesn't play every game of the same deal alike.
