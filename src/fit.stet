@@ -1,5 +1,5 @@
 // Lays a card over the clay in every rotation and at every shift, to find where it fits best.
-import ./grid { Cell, Shift }
+import ./grid { Cell, Shift, side }
 import ./rotation { Rotation }
 
 // A way to lay a shape over the grid, and how many of its cubes then land on clay.
@@ -59,17 +59,15 @@ pub fn best(clay: Set<Cell>, shape: [Cell]) -> Fit {
 
     votes = matches_by_shift(clay, shape, turning)
     spec before = found
-    for shift, matched in votes {
+    for i, shift in votes.shifts {
       invariant found.matched >= before.matched
       invariant found.matched > before.matched
         or overhang(shape, found.rotation, found.shift)
           <= overhang(shape, before.rotation, before.shift)
       invariant found.matched == 0 or found.is_real(clay, shape)
-      invariant every tried, _ in votes {
-        _rest.has(tried) or found.beats(clay, shape, turning, tried)
-      }
+      invariant every tried in votes.shifts[..i] { found.beats(clay, shape, turning, tried) }
 
-      fit = Fit { rotation: turning, shift, matched }
+      fit = Fit { rotation: turning, shift, matched: votes.count(shift) }
       if is_better(fit, found, shape) { found = fit }
     }
   }
@@ -88,28 +86,59 @@ pub fn Fit.count_outside(self, shape: [Cell]) -> Int {
   shape.count(cube => @place(cube) is none)
 }
 
+// A shift that leaves any cube in the grid goes no further than this along any axis.
+const reach = side - 1
+const span = 2 * reach + 1
+
+// This is counted in an array and not a Map, since the server spends most of its time here.
+type Votes {
+  counts: [[[i32; span]; span]; span] = [[[0; span]; span]; span],
+  shifts: List<Shift> = [],  // those with any votes, in the order of their first
+}
+
+fn Votes.count(self, shift: Shift) -> Int {
+  @counts[shift.x + reach][shift.y + reach][shift.z + reach]
+}
+
+fn Votes.add(edit self, shift: Shift) {
+  if @count(shift) == 0 { @shifts.push(shift) }
+  @counts[shift.x + reach][shift.y + reach][shift.z + reach] += 1
+}
+
+// The votes agree with `expected` on this shift.
+spec fn Votes.has_exactly(self, expected: Int, shift: Shift) -> Bool {
+  if -reach <= shift.x <= reach and -reach <= shift.y <= reach and -reach <= shift.z <= reach {
+    @counts[shift.x + reach][shift.y + reach][shift.z + reach] == expected
+      and @shifts.has(shift) == (expected > 0)
+  } else {
+    expected == 0 and not @shifts.has(shift)
+  }
+}
+
 // Each cube of the turned shape votes for every shift that would land it on clay. So a shift's
-// votes are the cubes that it matches, and the many shifts that match none cost nothing.
-fn matches_by_shift(clay: Set<Cell>, shape: [Cell], turning: Rotation) -> Map<Shift, Int> {
+// votes are the cubes that it matches, and the many shifts that match none aren't listed.
+fn matches_by_shift(clay: Set<Cell>, shape: [Cell], turning: Rotation) -> Votes {
   claim every shift: Shift {
-    (result.get(shift) else 0) == overlap(clay, shape, turning, shift)
+    result.has_exactly(overlap(clay, shape, turning, shift), shift)
   }
 
-  var votes = Map<Shift, Int>()
+  var votes = Votes {}
   for at, cube in shape {
     invariant every shift: Shift {
-      (votes.get(shift) else 0) == overlap(clay, shape[..at], turning, shift)
+      votes.has_exactly(overlap(clay, shape[..at], turning, shift), shift)
     }
 
     turned = turning.turn(cube)
     for target in clay {
       invariant every shift: Shift {
         has_voted = turned.shifted(shift) is some(cell) and clay.has(cell) and not _rest.has(cell)
-        (votes.get(shift) else 0)
-          == overlap(clay, shape[..at], turning, shift) + if has_voted { 1 } else { 0 }
+        votes.has_exactly(
+          overlap(clay, shape[..at], turning, shift) + if has_voted { 1 } else { 0 },
+          shift,
+        )
       }
 
-      votes.increment(turned.shift_to(target))
+      votes.add(turned.shift_to(target))
     }
   }
 
