@@ -6,7 +6,7 @@ import ./topology { fills_box, share_a_face }
 
 pub type Flaw = not_one_piece | hollow | pinch | no_hole | extra_hole
 
-const face_steps = [
+pub const face_steps = [
   Shift { x: 1 },
   Shift { x: -1 },
   Shift { y: 1 },

@@ -1,0 +1,129 @@
+// How a computer player chooses what to do. It's given a View and not the Game, so it can't see
+// anyone else's cards.
+import random
+import ./cards { Card }
+import ./command { Action }
+import ./fit
+import ./form
+import ./game { Allowance, Game, MovesLeft, moves_per_turn }
+import ./grid { Cell }
+import ./lump { Lump, cube_count }
+
+pub type Level = easy | hard
+
+// This sets how often an easy one wins. test/strength.stet measures that.
+const chance_to_stop_early = 0.17
+
+// What the player whose turn it is knows.
+pub data View {
+  clay: Lump,
+  allowance: Allowance,
+  moves_left: MovesLeft,
+  hand: List<Card>,
+  unseen: List<Card>,  // the cards that are neither in the hand nor claimed
+}
+
+pub fn view_of(playing: Game) -> View {
+  hand = playing.current().hand
+  View {
+    clay: playing.clay,
+    allowance: playing.allowance,
+    moves_left: playing.moves_left,
+    hand,
+    unseen: Card.all.filter(
+      card => not hand.has(card) and not playing.players.any(player => player.claimed.has(card))
+    ),
+  }
+}
+
+// A card at its best fit, as `fit` would show it.
+data Overlay { matched: Int, wanted: Set<Cell> }
+
+fn View.lay(self, card: Card) -> Overlay {
+  shape = card.shape().cubes.keys()
+  best = fit.best(@clay.cubes, shape)
+  Overlay { matched: best.matched, wanted: Set.of(shape.filter_map(cube => best.place(cube))) }
+}
+
+data Move { from: Cell, to: Cell }
+
+// Claims a card if it can, and otherwise works toward the nearest in its hand.
+pub fn choose(level: Level, view: View, seed: Int) -> Action {
+  var rng = random.new(seed)
+  held = view.hand.map(card => view.lay(card))
+  nearest = held.find_max_by(overlay => overlay.matched) else panic("a player always has a card")
+  if cube_count - held[nearest].matched <= view.allowance { return :claim_card(view.hand[nearest]) }
+  if view.moves_left == 0 { return :done }
+  if level is :easy and view.moves_left < moves_per_turn and rng.chance(chance_to_stop_early) {
+    return :done
+  }
+
+  wanted = held[nearest].wanted
+  var moves = every_move(view.clay)
+  rng.shuffle(edit moves)
+  var gains = moves.filter(move => not wanted.has(move.from) and wanted.has(move.to))
+
+  // Once the allowance can't grow, hard ones that went on thwarting each other might never finish.
+  if level is :hard and view.allowance < game.most_allowance {
+    pulls = pulls_on_cells(held, view.unseen.map(card => view.lay(card)), edit rng)
+    gains.sort_by_int(move => (pulls.get(move.from) else 0) - (pulls.get(move.to) else 0))
+  }
+
+  // A dead end is left at random, since a fixed choice could lead back into it every time.
+  move = first_allowed(view.clay, gains)
+    else first_allowed(view.clay, bend_fillers(moves, view.clay.cubes.difference(wanted)))
+    else first_allowed(view.clay, moves)
+    else return :done
+  :move(move.from, move.to)
+}
+
+// When no cube that's out of place can go where it's wanted, those cubes usually form a thin part
+// of the ring. Filling in one of its bends lets the corner be lifted.
+fn bend_fillers(moves: [Move], misplaced: Set<Cell>) -> List<Move> {
+  moves
+    .filter(move => beside(move.to).count(cell => cell != move.from and misplaced.has(cell)) >= 2)
+    .sorted_by(move => not misplaced.has(move.from))
+}
+
+fn beside(cell: Cell) -> List<Cell> { form.face_steps.filter_map(step => cell.shifted(step)) }
+
+// From each cube to each empty cell beside the clay, whether or not that's allowed.
+fn every_move(clay: Lump) -> List<Move> {
+  var moves = List<Move>()
+  for to in Set.of(clay.cubes.keys().flat_map(beside)).difference(clay.cubes) {
+    for from in clay.cubes { moves.push(Move { from, to }) }
+  }
+
+  moves
+}
+
+// How much a cube is worth in each cell. The cards in the hand pull the clay toward them, and those
+// that someone else may hold push it away. A card counts double for each cube that it's nearer, and
+// by a little more or less at random, so that games differ.
+fn pulls_on_cells(held: [Overlay], unseen: [Overlay], edit rng: random.Rng) -> Map<Cell, Int> {
+  var pulls = Map<Cell, Int>()
+  for (overlays, weight) in [(held, 2), (unseen, -1)] {
+    for overlay in overlays {
+      for cell in overlay.wanted {
+        pulls.get_or_insert(cell, 0) += weight * rng.between(2, 4) * (1 << overlay.matched)
+      }
+    }
+  }
+
+  pulls
+}
+
+fn first_allowed(clay: Lump, moves: [Move]) -> Move? {
+  var trial = copy clay, stuck = Set<Cell>()
+  for move in moves {
+    if stuck.has(move.from) { continue }
+    trial.move(move.from, move.to) catch why {
+      if why is :lifting(_) { stuck.add(move.from) }
+      continue
+    }
+
+    return move
+  }
+
+  none
+}

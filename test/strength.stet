@@ -1,0 +1,94 @@
+// Plays two-player games, and checks that the computer players are as strong as NOTES.md says. The
+// seeds are fixed, so each run gives the same figures. Pass a number to play that many games each.
+import random
+import /src/bot { Level }
+import /src/command { Action }
+import /src/game { Game }
+import /src/grid { Cell }
+
+const usual_games = 50
+
+// A game that goes on for longer than this has stalled.
+const most_rounds = 100
+
+type Opponent = plain | passer
+
+fn main() {
+  games = match Env.args() {
+    [] => usual_games
+    [count] if count.to_int() is some(number) and number > 0 => number
+    else => panic("give the number of games, or nothing")
+  }
+
+  check(:easy, :plain, games, most_rounds, 15, 40)
+  check(:hard, :plain, games, most_rounds, 65, 100)
+  for level in Level.all { check(level, :passer, games, 30, 99, 100) }
+}
+
+// The computer player has to win between these percentages of the games, within that many rounds.
+fn check(level: Level, opponent: Opponent, games: Int, rounds: Int, least: Int, most: Int) {
+  var wins = 0, longest = 0
+  for seed in 0..games {
+    outcome = play(level, opponent, seed)
+    if outcome.has_won and outcome.rounds <= rounds { wins += 1 }
+    longest = max(longest, outcome.rounds)
+  }
+
+  Console.print("{level} against {opponent}: won {wins} of {games}, in at most {longest} rounds")
+  if not (least * games <= 100 * wins <= most * games) { panic("that is out of bounds") }
+}
+
+data Outcome { has_won: Bool, rounds: Int }
+
+fn play(level: Level, opponent: Opponent, seed: Int) -> Outcome {
+  var rng = random.new(seed), playing = game.deal(["bot", "ann"], edit rng), turns = 0
+  while playing.winner() is none {
+    name = copy playing.current().name
+    action = if name == "bot" {
+      bot.choose(level, bot.view_of(playing), rng.below(1 << 60))
+    } else {
+      match opponent {
+        :plain => plain_action(playing, edit rng)
+        :passer => :done
+      }
+    }
+
+    match action {
+      :move(from, to) => playing.move(name, from, to)
+      :claim_card(card) => playing.claim_card(name, card)
+      :done => playing.end_turn(name)
+      else => panic("{name} didn't play")
+    } catch _ {
+      panic("{name} was refused in game {seed}")
+    }
+
+    if playing.current().name != name { turns += 1 }
+    if turns > 2 * most_rounds { panic("game {seed} of {level} against {opponent} stalled") }
+  }
+
+  Outcome { has_won: playing.winner()?.name == "bot", rounds: turns.ceil_div(2) }
+}
+
+// Claims whenever it can. Otherwise it makes a random allowed x-to-o move from `fit` for its
+// nearest card, or passes if there's none.
+fn plain_action(playing: Game, edit rng: random.Rng) -> Action {
+  card = playing.current().hand.min_by(held => playing.out_of_place(held)) else panic("no cards")
+  if playing.is_close_enough(card) { return :claim_card(card) }
+  if playing.moves_left == 0 { return :done }
+
+  fit = playing.best_fit(card)
+  wanted = Set.of(card.shape().cubes.filter_map(cube => fit.place(cube)))
+  var moves = List<(Cell, Cell)>()
+  for x in playing.clay.cubes.difference(wanted) {
+    for o in wanted.difference(playing.clay.cubes) { moves.push((x, o)) }
+  }
+
+  rng.shuffle(edit moves)
+  for (x, o) in moves {
+    var clay = copy playing.clay
+    clay.move(x, o) catch _ { continue }
+    return :move(x, o)
+  }
+
+  :done
+}
