@@ -10,6 +10,10 @@ import ./grid { Cell }
 import ./lump { Lump, cube_count }
 
 pub type Level = easy | hard
+pub data Bot { level: Level, number: Int } where number >= 1
+
+// A person's name can't have a hyphen, so it's never one of these.
+pub fn Bot.name(self) -> Text { "{@level.name}bot-{@number}" }
 
 // This sets how often an easy one wins. test/strength.stet measures that.
 const chance_to_stop_early = 0.17

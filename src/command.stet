@@ -1,4 +1,5 @@
 // The lines that a player can send.
+import ./bot { Level }
 import ./cards { Card }
 import ./grid { Cell }
 import ./turn_clock { TurnSeconds, least_seconds, most_seconds, usual_seconds }
@@ -15,6 +16,8 @@ pub type Command =
 
 // What can only be done in a room.
 pub type Action =
+  | add_bot(Level)
+  | drop_bot(name: Text)
   | start(TurnSeconds)
   | look
   | hand
@@ -36,6 +39,11 @@ pub fn parse(line: [u8]) -> Command? {
     ["card", name] => :card(parse_card(name))
     ["join", room_name, name] => :join(parse_name(room_name), parse_name(name))
     ["join", ..] => fail BadCommand { advice: "give a room and your name, as in: join studio ann" }
+    ["bot"] => :act(:add_bot(:easy))
+    ["bot", word] if Level.from_name(word) is some(level) => :act(:add_bot(level))
+    ["bot", ..] => fail BadCommand { advice: "a computer player is easy or hard, as in: bot hard" }
+    ["drop", name] => :act(:drop_bot(name))
+    ["drop", ..] => fail BadCommand { advice: "name one computer player, as in: drop easybot-1" }
     ["start"] => :act(:start(usual_seconds))
     ["start", word] if parse_seconds(word) is some(seconds) => :act(:start(seconds))
     ["start", ..] => fail BadCommand {

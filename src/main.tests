@@ -49,10 +49,12 @@ test "anyone may read the help and study the deck" with scenarios {
   })
 }
 
+const bot_hint = "Nobody else is here yet. Type bot to add a computer player.\n"
+
 test "those in a room hear who comes and goes, and other rooms don't" with scenarios {
   with_server(() => {
-    expect join("studio", "ann") == "ann joined. In the room: ann.\n"
-    expect join("attic", "cy") == "cy joined. In the room: cy.\n"
+    expect join("studio", "ann") == "ann joined. In the room: ann.\n{bot_hint}"
+    expect join("attic", "cy") == "cy joined. In the room: cy.\n{bot_hint}"
     expect join("studio", "bob") == "bob joined. In the room: ann, bob.\n"
     close("bob")
     expect receive("ann") == "bob joined. In the room: ann, bob.\nbob left.\n"
@@ -526,7 +528,7 @@ test "the game goes on when a player disconnects, and ends with the last" with s
     expect receive(second).starts_with("{first} left.\nIt's {second}'s turn.")
     expect send(second, "move 4b2 5c3\n").starts_with("{second} moved")
     _ = send(second, "quit\n")
-    expect join("studio", "cy") == "cy joined. In the room: cy.\n"
+    expect join("studio", "cy") == "cy joined. In the room: cy.\n{bot_hint}"
     expect send("cy", "look\n").starts_with("Refused: there's no game yet")
   })
 }
@@ -679,6 +681,93 @@ test "the second claim wins, and the room can play again" with scenarios {
     expect cards_in(send("cy", "start\n")).size == 3
     overview = send("cy", "look\n")
     expect overview.starts_with(doughnut) and overview.count("has claimed nothing") == 3
+  })
+}
+
+test "computer players take the free seats, and the lowest free numbers" with scenarios {
+  with_server(() => {
+    expect join("studio", "ann").ends_with(bot_hint)
+    expect send("ann", "bot\n") == "easybot-1 joined. In the room: ann, easybot-1.\n"
+    _ = send("ann", "bot hard\n")
+    expect send("ann", "BOT Hard\n")
+      == "hardbot-3 joined. In the room: ann, easybot-1, hardbot-2, hardbot-3.\n"
+    expect send("ann", "bot\n") == "Refused: that room is full.\n"
+    expect send("ann", "drop hardbot-2\n") == "hardbot-2 left.\n"
+    expect send("ann", "bot easy\n")
+      == "easybot-2 joined. In the room: ann, easybot-1, hardbot-3, easybot-2.\n"
+
+    // It's the highest number that makes way, and not the last to join. Anyone may drop another.
+    expect join("studio", "bob") == "bob joined. In the room: ann, easybot-1, easybot-2, bob.\n"
+    expect send("bob", "DROP EasyBot-1\n") == "easybot-1 left.\n"
+    expect receive("ann")
+      == "hardbot-3 left.\nbob joined. In the room: ann, easybot-1, easybot-2, bob.\n"
+        + "easybot-1 left.\n"
+  })
+}
+
+test "a bot or a drop that's refused changes nobody's seat" with scenarios {
+  with_server(() => {
+    _ = receive("ann")
+    for line in ["bot\n", "drop easybot-1\n"] {
+      expect send("ann", line).starts_with("Refused: join a room first")
+    }
+
+    expect send("ann", "join studio easybot-1\n").starts_with("Refused: a name is up to 16")
+    _ = send("ann", "join studio ann\nbot\n")
+    for (line, reason) in [
+      ("bot medium", "a computer player is easy or hard, as in: bot hard"),
+      ("bot hard hard", "a computer player is easy or hard, as in: bot hard"),
+      ("drop", "name one computer player, as in: drop easybot-1"),
+      ("drop easybot-1 now", "name one computer player, as in: drop easybot-1"),
+      ("drop ann", "name a computer player that's in this room, as in: drop easybot-1"),
+      ("drop hardbot-1", "name a computer player that's in this room, as in: drop easybot-1"),
+    ] {
+      expect send("ann", "{line}\n") == "Refused: {reason}.\n"
+    }
+
+    told = send("ann", "start\nbot\ndrop easybot-1\nlook\n")
+    expect told.count("Refused: a game is under way in that room.\n") == 2
+    expect told.count("has claimed nothing") == 2 and told.contains("easybot-1 has claimed")
+    expect not told.contains("joined") and not told.contains("-1 left")
+  })
+}
+
+test "a computer player makes way for a person, unless the join is refused" with scenarios {
+  with_server(() => {
+    _ = send("ann", "join studio ann\nbot\nbot hard\nbot hard\n")
+    _ = receive("bob")
+    expect send("bob", "join studio ann\n") == "Refused: someone in that room has that name.\n"
+    expect receive("ann") == ""
+    if each(true, false) {
+      _ = send("ann", "start\n")
+      expect join("studio", "bob") == "Refused: a game is under way in that room.\n"
+      told = send("ann", "look\n")
+      expect told.count("has claimed nothing") == 4 and not told.contains("-3 left")
+    } else {
+      news = "bob joined. In the room: ann, easybot-1, hardbot-2, bob.\n"
+      expect join("studio", "bob") == news
+      expect receive("ann") == "hardbot-3 left.\n{news}"
+    }
+  })
+}
+
+test "of four who join at once while bots are added, three get in" with scenarios {
+  with_server(() => {
+    _ = send("ann", "join studio ann\nbot\nbot\n")
+    replies = simulate(only: [], () => tasks.map_index(5, i => {
+      if i == 4 { send("ann", "bot hard\ndrop easybot-1\nbot\n") } else { join("studio", "p{i}") }
+    }))
+
+    expect replies[..4].count(reply => reply == "Refused: that room is full.\n") == 1
+    expect replies[..4].count(reply => reply.contains(" joined. ")) == 3
+  })
+}
+
+test "computer players go with the last person" with scenarios {
+  with_server(() => {
+    _ = send("ann", "join studio ann\nbot\nbot hard\n{each("", "start\n")}")
+    if each(true, false) { close("ann") } else { _ = send("ann", "quit\n") }
+    expect join("studio", "bob") == "bob joined. In the room: bob.\n{bot_hint}"
   })
 }
 

@@ -1,7 +1,8 @@
-// The people in one room, their game, and what each of them is told.
+// The people and computer players in one room, their game, and what each of them is told.
 part secrecy, proofs/telling
 
 import random
+import ./bot { Bot, Level }
 import ./cards { Card }
 import ./command { Action }
 import ./game { Foul, Game, max_players, moves_per_turn }
@@ -17,7 +18,7 @@ const farewell = "You fell too far behind. Goodbye.\n"
 // What someone has yet to be sent. If `is_last` is set, their connection ends after that.
 pub data Outbox { text: Text = "", is_last: Bool = false }
 
-data Seat { name: Text, outbox: Outbox = Outbox {} }
+data Seat { name: Text, outbox: Outbox = Outbox {}, bot: Bot? = none }
 
 // While there's a game, its players are just those who have seats.
 pub type Room {
@@ -26,7 +27,7 @@ pub type Room {
   clock: TurnClock = turn_clock.new(turn_clock.usual_seconds),  // Each game gets a new one.
 }
 
-pub type Refusal = name_taken | room_full | game_under_way | no_game
+pub type Refusal = name_taken | room_full | game_under_way | no_such_bot | no_game
 
 // In a game, it's either this person's turn or they're waiting for someone else. The time tells one
 // of their turns from the next.
@@ -36,19 +37,54 @@ pub fn new() -> Room { Room {} }
 
 pub fn Room.is_empty(self) -> Bool { @seats.is_empty() }
 
+fn Room.people(self) -> Int { @seats.count(seat => seat.bot is none) }
+
 pub fn Room.join(edit self, name: Str) {
   claim identical(@playing, old @playing) and @clock == old @clock
 
   if @seats.any(seat => seat.name == name) { fail Refusal.name_taken }
-  if @seats.size >= max_players { fail Refusal.room_full }
+  if @people() >= max_players { fail Refusal.room_full }
   if @playing is not none { fail Refusal.game_under_way }
-  @seats.push(Seat { name })
+  if @seats.size >= max_players {
+    @unseat(@seats.find_max_by(seat => seat.bot?.number else 0) else panic("the room is full"))
+  }
+
+  @seat(Seat { name })
+  if @seats.size == 1 { @tell(name, wording.bot_hint) }
+}
+
+fn Room.add_bot(edit self, level: Level) {
+  if @playing is not none { fail Refusal.game_under_way }
+  if @seats.size >= max_players { fail Refusal.room_full }
+  var number = 1
+  while @seats.any(seat => seat.bot?.number == number) { number += 1 }
+
+  // Nobody reads its outbox, so that starts out closed.
+  added = Bot { level, number }
+  @seat(Seat { name: added.name(), outbox: Outbox { is_last: true }, bot: added })
+}
+
+fn Room.drop_bot(edit self, name: Str) {
+  if @playing is not none { fail Refusal.game_under_way }
+  at = @seats.find_where(seat => seat.name == name and seat.bot is not none)
+    else fail Refusal.no_such_bot
+  @unseat(at)
+}
+
+fn Room.seat(edit self, take newcomer: Seat) {
+  name = copy newcomer.name
+  @seats.push(newcomer)
   @tell_everyone(wording.joined(name, @names()))
 }
 
+fn Room.unseat(edit self, at: Int) {
+  leaver = @seats.remove(at)
+  @tell_everyone("{leaver.name} left.\n")
+}
+
 pub fn Room.leave(edit self, name: Str, now: MonotonicTime) {
-  // The game goes on for as long as anyone is left, with the same clay and everyone else's cards.
-  claim (@playing is none) == (old @playing is none or (old @seats).size == 1)
+  // The game goes on for as long as a person is left, with the same clay and everyone else's cards.
+  claim (@playing is none) == (old @playing is none or @people() == 0)
   claim if old @playing is some(before) and @playing is some(after) {
     identical(after.clay, before.clay)
       and after.allowance == before.allowance
@@ -77,9 +113,11 @@ pub fn Room.leave(edit self, name: Str, now: MonotonicTime) {
       )
   }
 
-  _ = @seats.remove(@seat_of(name))
-  @tell_everyone("{name} left.\n")
-  if @is_empty() { @playing = none }
+  @unseat(@seat_of(name))
+  if @people() == 0 {
+    @seats.clear()
+    @playing = none
+  }
 
   edit playing = @playing else return
   was_their_turn = playing.current().name == name
@@ -102,7 +140,7 @@ pub fn Room.act(edit self, name: Str, action: Action, now: MonotonicTime, edit r
       :move(from, to) => after.is_after_move(before, from, to)
       :claim_card(card) => after.is_after_claim(before, card)
       :done => after.is_after_pass(before)
-      :start(_) | :look | :hand | :fit(_) => false
+      :add_bot(_) | :drop_bot(_) | :start(_) | :look | :hand | :fit(_) => false
     }
   }
 
@@ -136,6 +174,8 @@ pub fn Room.act(edit self, name: Str, action: Action, now: MonotonicTime, edit r
   }
 
   match action {
+    :add_bot(level) => @add_bot(level)
+    :drop_bot(bot_name) => @drop_bot(bot_name)
     :start(seconds) => @start(name, seconds, now, edit rng)
     :look => @tell(name, wording.overview(@game()))
     :hand => @tell(name, wording.hand(@game(), name))
@@ -159,7 +199,7 @@ spec fn is_play(playing: Game, name: Str, action: Action) -> Bool {
     :claim_card(card) => playing.current().hand.has(card)
       and game.can_be_laid_close(playing.clay, card, playing.allowance)
     :done => true
-    :start(_) | :look | :hand | :fit(_) => false
+    :add_bot(_) | :drop_bot(_) | :start(_) | :look | :hand | :fit(_) => false
   }
 }
 

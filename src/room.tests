@@ -80,19 +80,24 @@ test "beginners finish a game, and nobody is told of another's card until it's c
 }
 
 type Person = Int where 0 <= it < 5
-type Step = join(Person) | leave(Person) | act(Person, Action)
+type Step = join(Person) | leave(Person) | drop(Person, u8) | act(Person, Action)
 
 test "whatever people do, the players are just those in the room" (steps: List<Step>) {
   var rng = random.new(1), room = new()
   for step in steps {
     match step {
       :join(person) => room.join("p{person}") catch _ {}
+      :drop(person, number) => if room.names().has("p{person}") {
+        room.act("p{person}", :drop_bot("easybot-{number}"), noon, edit rng)
+      }
       :leave(person) => if room.names().has("p{person}") { room.leave("p{person}", noon) }
       :act(person, action) => {
         if room.names().has("p{person}") { room.act("p{person}", action, noon, edit rng) }
       }
     }
 
+    expect room.seats.size <= max_players and Set.of(room.names()).size == room.seats.size
+    expect room.is_empty() or room.names().any(name => name.starts_with("p"))
     if room.playing is some(playing) {
       expect playing.players.map(player => player.name).sorted() == room.names().sorted()
     }

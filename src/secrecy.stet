@@ -21,7 +21,9 @@ spec fn Room.game_looks_like(self, other: Room, viewer: Str) -> Bool {
 spec fn seats_look_alike(a: [Seat], b: [Seat], viewer: Str) -> Bool {
   opaque
   a.size == b.size and every i, seat in a {
-    seat.name == b[i].name and (seat.name != viewer or seat.outbox == b[i].outbox)
+    seat.name == b[i].name
+      and seat.bot == b[i].bot
+      and (seat.name != viewer or seat.outbox == b[i].outbox)
   }
 }
 
@@ -52,6 +54,8 @@ pub fn acting_keeps_secrets(
 
   // One proof for them all would be too long a search.
   match action {
+    :add_bot(_) | :drop_bot(_) =>
+      seating_keeps_secrets(edit a, edit b, viewer, name, action, now, edit rng)
     :start(seconds) =>
       starting_keeps_secrets(edit a, edit b, viewer, name, seconds, now, edit rng, edit other_rng)
     :look | :hand | :fit(_) =>
@@ -60,6 +64,23 @@ pub fn acting_keeps_secrets(
     :claim_card(card) => claiming_keeps_secrets(edit a, edit b, viewer, name, card, now, edit rng)
     :done => passing_keeps_secrets(edit a, edit b, viewer, name, now, edit rng)
   }
+}
+
+fn seating_keeps_secrets(
+  edit a: Room,
+  edit b: Room,
+  viewer: Str,
+  name: Str,
+  action: Action,
+  now: MonotonicTime,
+  edit rng: random.Rng,
+) -> ProofOnly<Bool> {
+  proved require a.looks_like(b, viewer), action is :add_bot(_) | :drop_bot(_)
+  claim result
+
+  a.act(name, action, now, edit rng)
+  b.act(name, action, now, edit rng)
+  proof_only(a.looks_like(b, viewer))
 }
 
 // The two rooms get deals of their own, which may be any that differ only in other people's cards.

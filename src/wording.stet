@@ -55,6 +55,7 @@ pub fn room_refusal(refusal: Refusal) -> Text {
     :name_taken => "someone in that room has that name"
     :room_full => "that room is full"
     :game_under_way => "a game is under way in that room"
+    :no_such_bot => "name a computer player that's in this room, as in: drop easybot-1"
     :no_game => "there's no game yet. Type start when everyone is here"
   })
 }
@@ -96,6 +97,8 @@ table harm_of_placing(flaw: Flaw) -> Str {
 pub fn joined(name: Str, everyone: [Text]) -> Text {
   "{name} joined. In the room: {everyone.join(", ")}.\n"
 }
+
+pub const bot_hint = "Nobody else is here yet. Type bot to add a computer player.\n"
 
 pub fn deck() -> Text {
   var text = ""

@@ -6,6 +6,7 @@ spec fn Seat.is_told(self, before: Seat, text: Str) -> Bool {
   was = before.outbox
   is_full = was.text.size + text.size > max_outbox_size
   @name == before.name
+    and @bot == before.bot
     and if was.is_last {
       @outbox == was
     } else {
