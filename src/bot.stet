@@ -15,6 +15,10 @@ pub data Bot { level: Level, number: Int } where number >= 1
 // A person's name can't have a hyphen, so it's never one of these.
 pub fn Bot.name(self) -> Text { "{@level.name}bot-{@number}" }
 
+// It waits this long before each action, so that people can follow. The rule is 0.5 to 1.5 seconds,
+// and a busy server is more likely to stretch a pause than to shorten it.
+pub const pause = 900ms
+
 // This sets how often an easy one wins. test/strength.stet measures that.
 const chance_to_stop_early = 0.17
 

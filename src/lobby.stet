@@ -3,9 +3,9 @@
 import random
 import shared_state { SharedState, Table, Tx, Visitor }
 import tasks
+import ./bot
 import ./command { Action }
 import ./room { Outbox, Room, Standing }
-import ./turn_clock
 
 const room_changed = tasks.Notify.new()
 
@@ -13,7 +13,7 @@ const room_changed = tasks.Notify.new()
 const shortest_sleep = 50ms
 
 // No alarm rings sooner than this after it's set, so keep_time never has to be woken for a new one.
-const longest_sleep = Duration.from_seconds(turn_clock.least_seconds)
+const longest_sleep = bot.pause
 
 // News goes out between batches of this many, so a turn doesn't run for long before it's announced.
 const max_alarms_at_once = 64
@@ -76,11 +76,13 @@ pub fn Member.act(self, action: Action) {
     rooms.run_clock(edit tx, @room_name, now)
     if rooms.dismissed.has(@id) { return }
 
-    var rng = random.new(Random.bytes(8).load_le64(0))
+    var rng = fresh_rng()
     rooms.by_name.at_to_edit(@room_name).act(@name, action, now, edit rng)
     tx.wake_all(@news())
   })
 }
+
+fn fresh_rng() -> random.Rng { random.new(Random.bytes(8).load_le64(0)) }
 
 fn news_of(room_name: Str) -> tasks.Notify { room_changed.derive_from_text(room_name) }
 
@@ -108,7 +110,8 @@ pub fn Member.take_output(self) -> Outbox {
   })
 }
 
-// Runs every room's clock. This has a task of its own, since a player's may be stuck in a write.
+// Runs every room's clock and its computer players. This has a task of its own, since a person's
+// may be stuck in a write.
 pub fn keep_time() {
   while tasks.sleep(time_to_sleep()) is :woke {
     now = Clock.monotonic()
@@ -140,7 +143,14 @@ fn Rooms.due_at(self, now: MonotonicTime) -> List<Text> {
 }
 
 fn ring_alarm(room_name: Str) {
-  shared_state.change(Lobby, (rooms, tx) => rooms.run_clock(edit tx, room_name, Clock.monotonic()))
+  shared_state.change(Lobby, (rooms, tx) => {
+    now = Clock.monotonic()
+    rooms.run_clock(edit tx, room_name, now)
+    edit rung = rooms.by_name.get_to_edit(room_name) else return
+    var rng = fresh_rng()
+    rung.run_bot(now, edit rng)
+    tx.wake_all(news_of(room_name))
+  })
 }
 
 fn Rooms.run_clock(edit self, edit tx: Tx, room_name: Str, now: MonotonicTime) {

@@ -1,4 +1,5 @@
 import ./command
+import ./turn_clock
 
 // Sends each line, and lets the other tasks run in between.
 fn Member.play(self, lines: [Str]) {
@@ -149,4 +150,19 @@ test "when a pass and a question race the clock, the first's turn ends just once
   expect told.count("It's {second.name}'s turn") == 1
   expect told.count("ran out of time") == told.count("Refused: it isn't your turn")
   expect not told.contains("{second.name} ran out of time")
+}
+
+test "when the last person leaves as a computer player acts, nothing is left" with Lobby = new() {
+  simulate(
+    only: [],
+    () => tasks.cancel_when(() => {
+      ann = join("studio", "ann")
+      ann.play(["bot", "start", "done"])
+      _ = tasks.sleep(bot.pause + each(-1ms, 0s, 1ms))
+      drop(ann)
+      _ = tasks.sleep(5s)
+    }, keep_time),
+  )
+
+  expect shared_state.read(Lobby, rooms => rooms.by_name.is_empty() and rooms.member_ids.is_empty())
 }

@@ -203,24 +203,49 @@ spec fn is_play(playing: Game, name: Str, action: Action) -> Bool {
   }
 }
 
-// A game with one player has no clock.
-fn Room.is_timed(self) -> Bool { @playing is some(playing) and playing.players.size > 1 }
+// A game with one person has no clock.
+fn Room.is_timed(self) -> Bool { @playing is not none and @people() > 1 }
 
-// Someone is waiting for a turn that has had all of its time.
+// Two or more people are playing, and the turn has had all of its time.
 spec fn Room.is_overdue(self, now: MonotonicTime) -> Bool {
-  @playing is some(playing)
-    and playing.players.size >= 2
+  @playing is not none
+    and @seats.count(seat => seat.bot is none) >= 2
     and now >= @clock.began_at + @clock.seconds * 1s
 }
 
-// When run_clock will next have something to do, if nobody does anything first.
+// When run_clock or run_bot will next have something to do, if nobody does anything first.
 pub fn Room.next_alarm(self) -> MonotonicTime? {
   // No turn can outlast its time without an alarm.
   claim every now: MonotonicTime {
     if @is_overdue(now) { result is some(alarm) and alarm <= now }
   }
 
-  if @is_timed() { @clock.next_alarm() } else { none }
+  if @bot_to_play() is none {
+    return if @is_timed() { @clock.next_alarm() } else { none }
+  }
+
+  if @is_timed() { min(@bot_due_at(), @clock.next_alarm()) } else { @bot_due_at() }
+}
+
+// The computer player whose turn it is, if it's one's.
+fn Room.bot_to_play(self) -> Bot? {
+  playing = try @playing
+  @seats.first_where(seat => seat.name == playing.current().name)?.bot
+}
+
+fn Room.bot_due_at(self) -> MonotonicTime { @clock.quiet_since + bot.pause }
+
+// If it's a computer player's turn and it has paused for long enough, it acts as a person would.
+pub fn Room.run_bot(edit self, now: MonotonicTime, edit rng: random.Rng) {
+  action = @bot_action(now, rng.below(Int.max_value())) else return
+  name = copy (@playing else panic("only a game has turns")).current().name
+  @act(name, action, now, edit rng)
+}
+
+fn Room.bot_action(self, now: MonotonicTime, seed: Int) -> Action? {
+  level = (try @bot_to_play()).level
+  if now < @bot_due_at() { return none }
+  bot.choose(level, bot.view_of(try @playing), seed)
 }
 
 // Warns the player whose turn it is, or ends their turn, if it's time to. Returns their name if
@@ -237,7 +262,7 @@ pub fn Room.run_clock(edit self, now: MonotonicTime) -> Text? {
   // Any other ends as a pass would end it. However late this call is, the next one is whole.
   claim if (old self).is_overdue(now) and old @playing is some(before) {
     name = before.current().name
-    is_missed = before.moves_left == moves_per_turn
+    is_missed = before.moves_left == moves_per_turn and (old self).bot_to_play() is none
     @playing is some(after)
       and after.is_after_pass(before)
       and @clock.runs_from(now, old @clock)
@@ -248,6 +273,8 @@ pub fn Room.run_clock(edit self, now: MonotonicTime) -> Text? {
 
   if not @is_timed() or now < @clock.next_alarm() { return none }
 
+  // A computer player can only be late if the server has stalled, which mustn't cost it its seat.
+  is_person = @bot_to_play() is none
   edit playing = @playing else panic("only a game is timed")
   name = copy playing.current().name
   if now < @clock.ends_at() {
@@ -256,7 +283,7 @@ pub fn Room.run_clock(edit self, now: MonotonicTime) -> Text? {
     return none
   }
 
-  is_miss = playing.moves_left == moves_per_turn
+  is_miss = is_person and playing.moves_left == moves_per_turn
   is_second_miss = is_miss and @clock.absent.has(name)
   if is_miss { @clock.note_miss(name) }
   playing.end_turn(name) catch _ { panic("it's their turn") }
@@ -296,14 +323,14 @@ fn show_hands(edit seats: List<Seat>, playing: Game) {
 
 fn Room.move(edit self, name: Str, from: Cell, to: Cell, now: MonotonicTime) {
   @game().move(name, from, to)
-  @clock.note_play(name)
+  @clock.note_play(name, now)
   @tell_everyone(wording.moved(@game(), name, from, to))
   if @game().moves_left == moves_per_turn { @begin_turn(now) } else { @prompt() }
 }
 
 fn Room.claim_card(edit self, name: Str, card: Card, now: MonotonicTime) {
   @game().claim_card(name, card)
-  @clock.note_play(name)
+  @clock.note_play(name, now)
   @tell_everyone(wording.claimed(@game(), name, card))
   winner = @game().winner() else return @begin_turn(now)
   @tell_everyone(wording.won(winner))
@@ -312,7 +339,7 @@ fn Room.claim_card(edit self, name: Str, card: Card, now: MonotonicTime) {
 
 fn Room.end_turn(edit self, name: Str, now: MonotonicTime) {
   @game().end_turn(name)
-  @clock.note_play(name)
+  @clock.note_play(name, now)
   @begin_turn(now)
 }
 

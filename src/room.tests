@@ -202,3 +202,54 @@ test "whatever players do and when, the clock agrees with a countdown" (events: 
     expect room.names().sorted() == model.line_up.sorted()
   }
 }
+
+fn room_with_bots(people: [Str], levels: [Level], edit rng: random.Rng) -> Room {
+  var room = new()
+  for name in people { room.join(name) }
+  for level in levels { room.act(people[0], :add_bot(level), noon, edit rng) }
+  room.act(people[0], :start(10), noon, edit rng)
+  room
+}
+
+test "computer players finish a game, act only when their alarm rings, and name no card early" {
+  levels: [Level; 3] = each([:easy, :easy, :easy], [:easy, :hard, :hard], [:hard, :hard, :hard])
+  var rng = random.new(1), room = room_with_bots(["ann"], levels, edit rng), now = noon
+  while copy room.playing is some(playing) {
+    told = room.take_output("ann").text
+    for player in playing.players {
+      if player.name != "ann" { expect not player.hand.any(card => told.contains(card.name)) }
+    }
+
+    before = copy room
+    if playing.current().name == "ann" {
+      room.run_bot(now + 1h, edit rng)
+      expect room == before and room.next_alarm() is none
+      room.act("ann", :done, now, edit rng)
+      continue
+    }
+
+    alarm = room.next_alarm() else panic("no alarm is set")
+    room.run_bot(alarm - 1ms, edit rng)
+    expect room == before and 500ms <= alarm - now <= 1500ms
+    now = alarm
+    room.run_bot(now, edit rng)
+    expect room.playing != before.playing and now < noon + 10m
+  }
+
+  expect room.take_output("ann").text.ends_with("! Type start to play again.\n")
+}
+
+test "a server that stalls doesn't put a computer player out" {
+  var rng = random.new(1), room = room_with_bots(["ann", "bob"], [:easy], edit rng), now = noon
+  for _ in 0..9 {
+    name = copy room.game().current().name
+    if name == "easybot-1" {
+      now += 10s
+      expect room.run_clock(now) is none
+    } else {
+      room.act(name, :done, now, edit rng)
+    }
+  }
+
+  expect room.take_output("ann").text.count("easybot-1 ran out of time.") == 3
+}
