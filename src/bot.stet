@@ -5,7 +5,7 @@ import ./cards { Card }
 import ./command { Action }
 import ./fit
 import ./form
-import ./game { Allowance, Game, MovesLeft, moves_per_turn }
+import ./game { Allowance, Game, MovesLeft, can_be_laid_close, moves_per_turn }
 import ./grid { Cell }
 import ./lump { Lump, cube_count }
 
@@ -38,16 +38,28 @@ pub fn view_of(playing: Game) -> View {
     allowance: playing.allowance,
     moves_left: playing.moves_left,
     hand,
-    unseen: Card.all.filter(
-      card => not hand.has(card) and not playing.players.any(player => player.claimed.has(card))
-    ),
+    unseen: unseen_cards(hand, playing.players.map(player => player.claimed)),
   }
+}
+
+fn unseen_cards(hand: [Card], claimed: [List<Card>]) -> List<Card> {
+  Card.all.filter(card => not hand.has(card) and not claimed.any(cards => cards.has(card)))
+}
+
+// The view is the same, whatever cards the other players hold.
+pub proof fn view_hides_hands(a: Game, b: Game) {
+  require a.looks_like(b, a.current().name)
+  claim identical(view_of(a), view_of(b))
+
+  prove a.players.map(player => player.claimed) == b.players.map(player => player.claimed)
 }
 
 // A card at its best fit, as `fit` would show it.
 data Overlay { matched: Int, wanted: Set<Cell> }
 
 fn View.lay(self, card: Card) -> Overlay {
+  claim (cube_count - result.matched <= @allowance) == can_be_laid_close(@clay, card, @allowance)
+
   shape = card.shape().cubes.keys()
   best = fit.best(@clay.cubes, shape)
   Overlay { matched: best.matched, wanted: Set.of(shape.filter_map(cube => best.place(cube))) }
@@ -57,6 +69,18 @@ data Move { from: Cell, to: Cell }
 
 // Claims a card if it can, and otherwise works toward the nearest in its hand.
 pub fn choose(level: Level, view: View, seed: Int) -> Action {
+  // It only does what the rules allow, and it claims whenever it can.
+  claim match result {
+    :move(from, to) => view.moves_left > 0 and view.clay.allows(from, to)
+    :claim_card(card) => view.hand.has(card) and can_be_laid_close(view.clay, card, view.allowance)
+    :done => true
+    else => false
+  }
+
+  claim every card in view.hand {
+    if can_be_laid_close(view.clay, card, view.allowance) { result is :claim_card(_) }
+  }
+
   var rng = random.new(seed)
   held = view.hand.map(card => view.lay(card))
   nearest = held.find_max_by(overlay => overlay.matched) else panic("a player always has a card")
@@ -122,8 +146,12 @@ fn pulls_on_cells(held: [Overlay], unseen: [Overlay], edit rng: random.Rng) -> M
 }
 
 fn first_allowed(clay: Lump, moves: [Move]) -> Move? {
+  claim if result is some(move) { clay.allows(move.from, move.to) }
+
   var trial = copy clay, stuck = Set<Cell>()
   for move in moves {
+    invariant identical(trial, clay)
+
     if stuck.has(move.from) { continue }
     trial.move(move.from, move.to) catch why {
       if why is :lifting(_) { stuck.add(move.from) }

@@ -42,26 +42,47 @@ fn Room.people(self) -> Int { @seats.count(seat => seat.bot is none) }
 pub fn Room.join(edit self, name: Str) {
   claim identical(@playing, old @playing) and @clock == old @clock
 
+  // Computer players never keep a person out between games, and a refused join removes nobody.
+  claim succeeds
+    == (old @playing is none
+      and (old @seats).count(seat => seat.bot is none) < max_players
+      and every seat in old @seats { seat.name != name })
+  claim if fails { identical(self, old self) }
+
+  // No person loses their seat to make way.
+  claim if succeeds { @people() == (old self).people() + 1 }
+
   if @seats.any(seat => seat.name == name) { fail Refusal.name_taken }
   if @people() >= max_players { fail Refusal.room_full }
   if @playing is not none { fail Refusal.game_under_way }
-  if @seats.size >= max_players {
-    @unseat(@seats.find_max_by(seat => seat.bot?.number else 0) else panic("the room is full"))
-  }
-
+  @make_way()
   @seat(Seat { name })
   if @seats.size == 1 { @tell(name, wording.bot_hint) }
+}
+
+// If the room is full, the computer player with the highest number leaves.
+fn Room.make_way(edit self) {
+  if @seats.size < max_players { return }
+  @unseat(@seats.find_max_by(seat => seat.bot?.number else 0) else panic("the room is full"))
 }
 
 fn Room.add_bot(edit self, level: Level) {
   if @playing is not none { fail Refusal.game_under_way }
   if @seats.size >= max_players { fail Refusal.room_full }
-  var number = 1
-  while @seats.any(seat => seat.bot?.number == number) { number += 1 }
 
   // Nobody reads its outbox, so that starts out closed.
-  added = Bot { level, number }
+  added = Bot { level, number: free_number(@seats) }
   @seat(Seat { name: added.name(), outbox: Outbox { is_last: true }, bot: added })
+}
+
+// The lowest that no computer player has.
+fn free_number(seats: [Seat]) -> Int {
+  claim result >= 1 and not seats.any(seat => seat.bot?.number == result)
+  claim every lower in 1..result { seats.any(seat => seat.bot?.number == lower) }
+
+  var number = 1
+  while seats.any(seat => seat.bot?.number == number) { number += 1 }
+  number
 }
 
 fn Room.drop_bot(edit self, name: Str) {
@@ -84,7 +105,11 @@ fn Room.unseat(edit self, at: Int) {
 
 pub fn Room.leave(edit self, name: Str, now: MonotonicTime) {
   // The game goes on for as long as a person is left, with the same clay and everyone else's cards.
-  claim (@playing is none) == (old @playing is none or @people() == 0)
+  claim (@playing is none) == (old @playing is none or @seats.is_empty())
+
+  // The room is emptied just when the leaver was its last person.
+  claim (old @seats).find_where(seat => seat.name == name) is some(at)
+    and @seats.is_empty() == every i, seat in old @seats { i == at or seat.bot is not none }
   claim if old @playing is some(before) and @playing is some(after) {
     identical(after.clay, before.clay)
       and after.allowance == before.allowance
@@ -136,12 +161,7 @@ pub fn Room.act(edit self, name: Str, action: Action, now: MonotonicTime, edit r
   claim if old @playing is some(before)
       and @playing is some(after)
       and is_play(before, name, action) {
-    match action {
-      :move(from, to) => after.is_after_move(before, from, to)
-      :claim_card(card) => after.is_after_claim(before, card)
-      :done => after.is_after_pass(before)
-      :add_bot(_) | :drop_bot(_) | :start(_) | :look | :hand | :fit(_) => false
-    }
+    is_after_play(after, before, action)
   }
 
   // A game ends just when a claim gives someone enough cards to win.
@@ -159,6 +179,7 @@ pub fn Room.act(edit self, name: Str, action: Action, now: MonotonicTime, edit r
     action is :start(seconds)
       and @clock.seconds == seconds
       and @clock.began_at == now
+      and @clock.quiet_since == now
       and @clock.absent.is_empty()
   }
 
@@ -167,6 +188,7 @@ pub fn Room.act(edit self, name: Str, action: Action, now: MonotonicTime, edit r
     if is_play(before, name, action) {
       is_new_turn = after.moves_left == moves_per_turn
       @clock.runs_from(if is_new_turn { now } else { old @clock.began_at }, old @clock)
+        and @clock.quiet_since == now
         and @clock.absent == (old @clock.absent).filter(each => each != name)
     } else {
       @clock == old @clock
@@ -203,6 +225,15 @@ spec fn is_play(playing: Game, name: Str, action: Action) -> Bool {
   }
 }
 
+spec fn is_after_play(after: Game, before: Game, action: Action) -> Bool {
+  match action {
+    :move(from, to) => after.is_after_move(before, from, to)
+    :claim_card(card) => after.is_after_claim(before, card)
+    :done => after.is_after_pass(before)
+    :add_bot(_) | :drop_bot(_) | :start(_) | :look | :hand | :fit(_) => false
+  }
+}
+
 // A game with one person has no clock.
 fn Room.is_timed(self) -> Bool { @playing is not none and @people() > 1 }
 
@@ -220,6 +251,11 @@ pub fn Room.next_alarm(self) -> MonotonicTime? {
     if @is_overdue(now) { result is some(alarm) and alarm <= now }
   }
 
+  // Nor can a computer player's pause.
+  claim if @bot_to_play() is not none {
+    result is some(alarm) and alarm <= @clock.quiet_since + bot.pause
+  }
+
   if @bot_to_play() is none {
     return if @is_timed() { @clock.next_alarm() } else { none }
   }
@@ -235,14 +271,43 @@ fn Room.bot_to_play(self) -> Bot? {
 
 fn Room.bot_due_at(self) -> MonotonicTime { @clock.quiet_since + bot.pause }
 
+// It's a computer player's turn, and it has paused for long enough.
+spec fn Room.is_bot_due(self, now: MonotonicTime) -> Bool {
+  @playing is some(playing)
+    and @seats.find_where(seat => seat.name == playing.current().name) is some(at)
+    and @seats[at].bot is not none
+    and now >= @clock.quiet_since + bot.pause
+}
+
 // If it's a computer player's turn and it has paused for long enough, it acts as a person would.
 pub fn Room.run_bot(edit self, now: MonotonicTime, edit rng: random.Rng) {
+  // It never acts in a person's turn, or before its pause is over.
+  claim if not (old self).is_bot_due(now) { identical(self, old self) }
+
+  // Otherwise it makes a move, a claim or a pass that the rules allow, and so the game goes on.
+  claim if (old self).is_bot_due(now) and old @playing is some(before) and @playing is some(after) {
+    @clock.quiet_since == now and any action: Action {
+      is_play(before, before.current().name, action) and is_after_play(after, before, action)
+    }
+  }
+
   action = @bot_action(now, rng.below(Int.max_value())) else return
   name = copy (@playing else panic("only a game has turns")).current().name
   @act(name, action, now, edit rng)
 }
 
 fn Room.bot_action(self, now: MonotonicTime, seed: Int) -> Action? {
+  claim (result is not none) == @is_bot_due(now)
+  claim if result is some(action) and @playing is some(playing) {
+    is_play(playing, playing.current().name, action)
+      // It claims whenever it can.
+      and every card in playing.current().hand {
+        if game.can_be_laid_close(playing.clay, card, playing.allowance) {
+          action is :claim_card(_)
+        }
+      }
+  }
+
   level = (try @bot_to_play()).level
   if now < @bot_due_at() { return none }
   bot.choose(level, bot.view_of(try @playing), seed)

@@ -78,6 +78,7 @@ fn seating_keeps_secrets(
   proved require a.looks_like(b, viewer), action is :add_bot(_) | :drop_bot(_)
   claim result
 
+  proof compare_seats(a.seats, b.seats, viewer)
   a.act(name, action, now, edit rng)
   b.act(name, action, now, edit rng)
   proof_only(a.looks_like(b, viewer))
@@ -225,6 +226,17 @@ pub fn timing_keeps_secrets(
   proof_only(is_same_alarm and is_same_dismissal and a.looks_like(b, viewer))
 }
 
+// A computer player does the same thing at the same time, whatever cards the others hold. Its
+// action then goes through Room.act, so acting_keeps_secrets covers what anyone is told of it.
+pub proof fn bots_play_blind(a: Room, b: Room, now: MonotonicTime, seed: Int) {
+  require a.playing is some(playing) and a.looks_like(b, playing.current().name)
+  claim a.bot_action(now, seed) == b.bot_action(now, seed)
+
+  prove a.bot_to_play() == b.bot_to_play()
+
+  if a.playing is some(x) and b.playing is some(y) { bot.view_hides_hands(x, y) }
+}
+
 // The refusals are compared too, since they go to someone who has no outbox.
 pub fn joining_keeps_secrets(
   edit a: Room,
@@ -234,6 +246,11 @@ pub fn joining_keeps_secrets(
 ) -> ProofOnly<Bool> {
   proved require a.looks_like(b, viewer)
   claim result
+
+  proof compare_seats(a.seats, b.seats, viewer)
+  proof if a.seats.find_max_by(seat => seat.bot?.number else 0) is some(at) {
+    prove seats_look_alike(a.seats.without(at), b.seats.without(at), viewer)
+  }
 
   is_same_answer = a.try_to_join(name) == b.try_to_join(name)
   proof_only(is_same_answer and a.looks_like(b, viewer))
@@ -264,4 +281,12 @@ proof fn compare_games(a: Room, b: Room, viewer: Str) {
   claim if a.playing is some(x) and b.playing is some(y) { wording.reads_alike(x, y, viewer) }
 
   if a.playing is some(x) and b.playing is some(y) { wording.hides_hands(x, y, viewer) }
+}
+
+proof fn compare_seats(a: [Seat], b: [Seat], viewer: Str) {
+  require seats_look_alike(a, b, viewer)
+  claim a.count(seat => seat.bot is none) == b.count(seat => seat.bot is none)
+  claim a.find_max_by(seat => seat.bot?.number else 0)
+    == b.find_max_by(seat => seat.bot?.number else 0)
+  claim free_number(a) == free_number(b)
 }

@@ -105,3 +105,19 @@ proof fn showing_hands(
 
   claim seats_look_alike(a, b, viewer)
 }
+
+proof fn telling_all_keeps_people(seats: [Seat], before: [Seat], text: Str) {
+  about all_are_told(seats, before, text)
+
+  require all_are_told(seats, before, text)
+
+  claim seats.count(seat => seat.bot is none) == before.count(seat => seat.bot is none)
+}
+
+proof fn telling_one_keeps_people(seats: [Seat], before: [Seat], name: Str, text: Str) {
+  about one_is_told(seats, before, name, text)
+
+  require one_is_told(seats, before, name, text)
+
+  claim seats.count(seat => seat.bot is none) == before.count(seat => seat.bot is none)
+}
