@@ -10,9 +10,11 @@ first to claim two cards wins.
     stet build
     tmp/main --listen 127.0.0.1:9000
 
-Each player connects with a line-by-line client, such as `nc 127.0.0.1 9000`. To try it alone, type:
+Each player connects with a line-by-line client, such as `nc 127.0.0.1 9000`. To play against the
+computer, type:
 
     join studio ann
+    bot
     start
     fit mug
     move 4b2 3a3
@@ -32,6 +34,8 @@ Each player connects with a line-by-line client, such as `nc 127.0.0.1 9000`. To
 | Command | What it does |
 |-|-|
 | `join ROOM NAME` | Enters a room, which is made if it's new |
+| `bot`, `bot easy`, `bot hard` | Adds a computer player, between games. Plain `bot` is easy |
+| `drop NAME` | Removes a computer player, between games |
 | `start` | Deals the cards to everyone in the room, with 300 seconds for each turn |
 | `start SECONDS` | The same, with 10 to 1800 seconds for each turn of that game |
 | `look` | Shows the clay, the score and whose turn it is |
@@ -47,10 +51,38 @@ A claim may have 3 cubes out of place. That goes up by one for every two rounds 
 far as 8, and a claim sets it back. The clay may not be *pinched*, with cubes or air meeting at just
 an edge or a corner.
 
-With two or more players, each turn has a clock, which nothing restarts. If turns are 60 seconds or
+With two or more people, each turn has a clock, which nothing restarts. If turns are 60 seconds or
 longer, you're warned when 30 are left. When time runs out, your turn ends as `done` would end it.
 If two of your turns in a row run out with no cube moved, you're disconnected, and the others play
-on. A lone player has no clock. NOTES.md has the finer rules.
+on. One person has no clock, alone or among computer players. NOTES.md has the finer rules.
+
+## Computer players
+
+A computer player takes one of the four seats, under a name like `easybot-1`, and stays from game to
+game. It plays by your rules and sees only its own cards. It claims whenever it can, and pauses for
+about a second before each move, claim or pass. If a person joins a full room between games, the one
+with the highest number makes way. They all go when the last person does.
+
+Both levels move cubes from x to o for their nearest card, and fill in a bend when they're stuck.
+Easy sometimes stops after one move. Hard picks the moves that also take the clay away from cards
+that others may hold, until the allowance reaches 8.
+
+Each of these was measured in 2,000 two-player games. A *plain player* claims whenever they can, or
+else makes a random allowed x-to-o move for their nearest card, or else passes.
+
+| Level | Wins against a plain player | Wins within 30 rounds against one who only passes |
+|-|-|-|
+| easy | 27.9% (558) | 100%, in at most 17 rounds |
+| hard | 85.6% (1,711) | 100%, in at most 21 rounds |
+
+To repeat that, which takes about ten minutes:
+
+    stet build test/strength.stet -o tmp/strength
+    tmp/strength 2000
+
+With three hard ones playing in each of 50 rooms for a minute, pauses took 0.8 to 1.2 seconds, and a
+`look` in another room at most 0.2. They all think on the server's one core. If 100 such rooms start
+together the pauses stay under 1.5 seconds, but with 200 some reach 2.
 
 ## What's proved, and what isn't
 
@@ -73,25 +105,40 @@ Proved of claims and turns:
 - A turn's last move ends it, unless the clay is then close enough to a card, whoever holds it.
 - The allowance grows by one, as far as 8, just when a move, `done` or the clock ends a turn, and
   everyone who is still playing has had two turns since the last claim or growth.
-- A game ends only when a claim wins it or its last player leaves. When anyone else leaves, only the
+- A game ends only when a claim wins it or its last person leaves. When anyone else leaves, only the
   leaver's turn is cut short, and the clay, the allowance and the others' cards stay as they were.
 
 Proved of the clock, for whatever times a room is given:
 - A turn is timed from the start, move, claim, pass, departure or time-out that began it, for as
   long as `start` set. Nothing else restarts it or changes its length.
-- When the clock is run, it ends the turn exactly if that time is up and two or more are playing.
-  The game then changes just as it would for `done`. The room's alarm is set for no later than that.
-- The clock names a player to be put out exactly when their turn runs out with no cube moved, and
-  they've missed another since they last moved, claimed or passed.
+- When the clock is run, it ends the turn exactly if that time is up and two or more people are in
+  the room. The game then changes just as it would for `done`. The room's alarm is set for no later
+  than that.
+- The clock names a person to be put out exactly when their turn runs out with no cube moved, and
+  they've missed another since they last moved, claimed or passed. It never names a computer player.
 - That the server runs the clock on time and before each action, and then disconnects that player,
-  is only tested. So are the warning and the words. Ending a turn takes about a millisecond, so if
-  over 700 or so run out in the same second, the last of them are more than a second late.
+  is only tested. So are the warning and the words. Ending a turn takes under a millisecond, but if
+  thousands run out in the same second, the last of them are more than a second late.
+
+Proved of computer players:
+- One acts just when it's run in its own turn and its pause is over, and the room's alarm is set for
+  no later than that. What it does is a move, a claim or a pass that the rules allow, and is a claim
+  whenever it holds a card that's close enough.
+- Given the same random seed, it chooses the same action at the same time, whatever cards the others
+  hold.
+- A join succeeds exactly when there's no game, the name is free and fewer than four people are in
+  the room. The room then has one more person. A refused join changes nothing.
+- When the last person leaves, any game ends and the room is emptied.
+- Their strength, their pace on a real clock, `bot`, `drop`, which one makes way, and that the lobby
+  runs them and removes an empty room, are only tested.
 
 Proved of secrets, in src/secrecy.stet:
 - Nothing that a room tells you depends on the cards that others hold, whatever anyone does, and
   whoever is refused, leaves or runs out of time. The one exception is that you hear a claim that
   succeeds. Nor do those cards affect when the clock's alarm is set for, or whom it puts out.
-- That starts from the deal, and stops at the text that a room hands over for you. That the deal is
+- A computer player's actions go the same way as a person's, and that rule takes them as given. You
+  may guess at its cards from its moves, as you may with anyone.
+- The proof starts from the deal, and stops at the text that a room hands over for you. That the deal is
   random, and that the text goes to your connection alone, is only tested. How long the
   server takes to work out a reply isn't covered.
 
@@ -100,15 +147,16 @@ They're about calls that return, so they don't rule out a panic.
 
 Only tested:
 - Every card can be sculpted exactly, and simple bots finish games of one to four players.
-- The deal, and that a game's players are just the people in its room.
+- The deal, and that a game's players are just those in its room.
 - Reading commands, and what the replies and pictures say, including `fit`, a claim and a win.
 - The lobby, noticing that someone has disconnected or gone silent, and players who act at once.
 
 ## The code
 
 In src/, `grid`, `form` and `lump` are the clay, and `cards`, `rotation` and `fit` compare shapes.
-`game` has the turns and claims, and `turn_clock` their time. `room` runs both and decides who is
-told what, and `wording` and `picture` say it. `command`, `lobby`, `silence`, `talk` and `main` are
-the server, in which `lobby` rings each room's alarm. test/run.stet tries the built server under
-load. `topology`, `secrecy` and src/proofs/ are only for the prover, which saves its longer searches
-in proofs/found/.
+`game` has the turns and claims, `turn_clock` their time, and `bot` a computer player's choices.
+`room` runs those and decides who is told what, and `wording` and `picture` say it. `command`,
+`lobby`, `silence`, `talk` and `main` are the server, in which `lobby` rings each room's alarm.
+test/run.stet and test/many_bots.stet try the built server under load, and test/strength.stet checks
+the win rates. `topology`, `secrecy` and src/proofs/ are only for the prover, which saves its longer
+searches in proofs/found/.

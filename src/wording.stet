@@ -25,15 +25,22 @@ pub const help = """
   while a cube is lifted. It may not be pinched, with cubes or air meeting at just
   an edge or a corner. So to bend a thin part, first fill in the bend.
 
-  With two or more players, each turn may take 300 seconds, or what start sets. If
+  With two or more people, each turn may take 300 seconds, or what start sets. If
   that's 60 or more, you're warned when 30 are left. When time runs out, your turn
   ends as if you'd typed done. If two of your turns in a row run out with no cube
   moved, you're disconnected and out of the game.
 
+  Between games, anyone in a room may add computer players, up to four seats in
+  all. They play by your rules, and can't see your cards. One leaves a full room
+  to make way for a person, and all of them go when the last person does.
+
   The slices are stacked in order. Cell 4b2 is in slice 4, column b and row 2.
 
     join ROOM NAME   enter a room, which is made if it's new
-    start            deal the cards to the one to four people in the room
+    bot easy         add a computer player, as plain bot does
+    bot hard         add a stronger one
+    drop NAME        remove a computer player, as in: drop easybot-1
+    start            deal the cards to the one to four players in the room
     start SECONDS    the same, with 10 to 1800 seconds for each turn
     look             show the clay, the score and whose turn it is
     hand             show how far the clay is from each of your cards
