@@ -117,8 +117,8 @@ Proved of the clock, for whatever times a room is given:
 - The clock names a person to be put out exactly when their turn runs out with no cube moved, and
   they've missed another since they last moved, claimed or passed. It never names a computer player.
 - That the server runs the clock on time and before each action, and then disconnects that player,
-  is only tested. So are the warning and the words. Ending a turn takes under a millisecond, but if
-  thousands run out in the same second, the last of them are more than a second late.
+  is only tested. So are the warning and the words. Ending a turn takes nearly a millisecond, so if
+  over 1,000 or so run out in the same second, the last of them are more than a second late.
 
 Proved of computer players:
 - One acts just when it's run in its own turn and its pause is over, and the room's alarm is set for
