@@ -56,7 +56,8 @@ None.
   free at once, even if they've stopped reading.
 - A game with one person has no clock, whether it began that way or the others have left. Computer
   players don't count, so one person among them is a lone player.
-- Commands and names ignore case. A person's or a room's name is up to 16 letters (a to z) and digits.
+- Commands and names ignore case. A person's or a room's name is up to 16 letters (a to z) and
+  digits.
 - A line of more than 256 bytes is refused when it ends, and the connection stays open. News still
   arrives in the meantime.
 - A lone player, or a client that isn't in a game, is disconnected after an hour's silence. The hour
@@ -80,6 +81,7 @@ None.
 - In a timed game its turns are timed too, but only a stalled server could make one run out. That
   isn't a missed turn, so the clock never puts it out.
 - A *plain player* claims whenever they can, or else makes a random allowed x-to-o move for their
-  nearest card, or else passes. One to one against them, easy wins 15% to 40%, and hard at least 65%.
+  nearest card, or else passes. One to one against them, easy wins 15% to 40%, and hard at least
+  65%.
 - Against a player who only passes, either level wins within 30 rounds in at least 99% of games.
 - It plays toward its cards, and doesn't play every game of the same deal alike.

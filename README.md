@@ -138,8 +138,8 @@ Proved of secrets, in src/secrecy.stet:
   succeeds. Nor do those cards affect when the clock's alarm is set for, or whom it puts out.
 - A computer player's actions go the same way as a person's, and that rule takes them as given. You
   may guess at its cards from its moves, as you may with anyone.
-- The proof starts from the deal, and stops at the text that a room hands over for you. That the deal is
-  random, and that the text goes to your connection alone, is only tested. How long the
+- The proof starts from the deal, and stops at the text that a room hands over for you. That the
+  deal is random, and that the text goes to your connection alone, is only tested. How long the
   server takes to work out a reply isn't covered.
 
 The proofs take the numbers in the rules, such as two moves a turn, from constants that tests check.
