@@ -1,7 +1,12 @@
 # Notes
 
 ## Open questions about the spec
-None.
+- **Should `undo` reach a move whose turn has ended?** It was asked to take back the sender's last
+  move "in this game", but that clashes with rule 5, so such an `undo` is refused. In someone else's
+  turn it would move a cube out of turn. In the sender's own later turn it would move a cube and
+  leave them three moves. If the clay has changed since, it could also break rules 1 and 2. So a
+  mistyped second move usually can't be taken back, even by a lone player, since it ends the turn.
+  Having every turn wait for `done` would mend that, but would change games without `undo`.
 
 ## Rules that must always hold
 1. The clay always has the same number of cubes.
@@ -9,7 +14,7 @@ None.
 3. A refused move leaves the lump untouched, and costs me nothing.
 4. My claim is judged by the card's best fit over all rotations and shifts.
 5. Nobody moves or claims out of turn, moves more than two cubes in a turn, or claims a card that
-   they don't hold.
+   they don't hold. A move that's taken back in its own turn isn't one of the two.
 6. The server tells nobody anything about my cards until I claim them.
 7. When a player disconnects, the game goes on for the others.
 8. Waiting for someone else's turn never costs me my place.
@@ -22,6 +27,9 @@ None.
 13. A computer player never holds up a game, and never acts in any turn but its own.
 14. Computer players never keep a person out of a room between games, and never keep a room or a
     game going without a person.
+15. A move and then its `undo` leave the clay exactly as it was.
+16. Nobody can take back my move but me, and nobody takes back more than three in a game.
+17. A refused `undo` changes nothing.
 
 ## Other rules that a player would notice
 - A move that would make a *pinch*, where cubes or air meet at only an edge or a corner, is refused.
@@ -35,6 +43,11 @@ None.
 - A player may claim before, between or after their moves.
 - The second move ends the turn, unless the clay is then close enough to any card in the deck. Then
   the player claims or types `done`, whether or not they hold that card.
+- `undo` takes back the sender's last move of this turn that still stands, and they have that move
+  to make again. Everyone is told of the move as it was made, and sees the returned cube marked. The
+  sender is then prompted, as after a move. Each game gives each player three.
+- `undo` is refused outside a game, with any words after it, with no such move, or once the three
+  are used. Only the sender hears of that, and it doesn't use one up.
 - A refused claim costs nothing, and only the claimant hears of it.
 - A claim leaves the clay as it is. A new game starts from the doughnut.
 - A mirror image isn't a rotation.
@@ -49,11 +62,11 @@ None.
 - A turn's time runs from when it begins, also when that's because someone left. Nothing restarts
   it, and it runs out within a second of when it should, whatever the player's client is doing.
 - If turns are 60 seconds or longer, the player whose turn it is is warned when 30 are left.
-- When time runs out, everyone is told, and the turn ends as `done` would end it. A move, a claim or
-  `done` that comes later is out of turn.
-- A turn is *missed* if it runs out with no cube moved. A player who misses two of their own turns
-  in a row is told so and disconnected, once the second has ended. Their place and their name are
-  free at once, even if they've stopped reading.
+- When time runs out, everyone is told, and the turn ends as `done` would end it. A move, a claim,
+  `undo` or `done` that comes later is out of turn.
+- A turn is *missed* if it runs out with no cube moved, not even one that was taken back. A player
+  who misses two of their own turns in a row is told so and disconnected, once the second has ended.
+  Their place and their name are free at once, even if they've stopped reading.
 - A game with one person has no clock, whether it began that way or the others have left. Computer
   players don't count, so one person among them is a lone player.
 - Commands and names ignore case. A person's or a room's name is up to 16 letters (a to z) and
@@ -76,6 +89,7 @@ None.
   refused join removes nobody. During a game, such a room's refusal says that a game is under way.
 - When the last person leaves, the game ends and the room goes. Nobody is replaced by one.
 - It's dealt in and announced like anyone else, and its turns count toward the allowance.
+- It never takes back a move.
 - It claims whenever it can. Each move, claim or pass comes 0.5 to 1.5 seconds after its turn began
   or it last acted, even with 50 rooms of three hard ones playing at once.
 - In a timed game its turns are timed too, but only a stalled server could make one run out. That
