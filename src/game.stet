@@ -11,6 +11,7 @@ import ./rotation { Rotation }
 pub const max_players = 4  // The deck has four cards of each difficulty.
 pub const moves_per_turn = 2
 pub const cards_to_win = 2
+pub const undos_per_game = 3
 
 // The allowance is how many cubes may be out of place in a claim. Players who pull toward different
 // cards can hold the clay between them, so it grows while nobody claims.
@@ -20,14 +21,23 @@ pub const rounds_to_loosen = 2
 
 pub type Allowance = Int where least_allowance <= it <= most_allowance
 pub type MovesLeft = Int where 0 <= it <= moves_per_turn
+pub type UndosLeft = Int where 0 <= it <= undos_per_game
 
-pub data Player { name: Text, hand: List<Card>, claimed: List<Card> = [] }
+pub data Player {
+  name: Text,
+  hand: List<Card>,
+  claimed: List<Card> = [],
+  undos_left: UndosLeft = undos_per_game,
+}
+
+pub data MadeMove { from: Cell, to: Cell, clay_before: Lump }
 
 pub type Game {
   pub readonly clay: Lump,
   pub readonly players: List<Player>,  // in the order of their turns
   pub readonly turn: Size = 0,
   pub readonly moves_left: MovesLeft = moves_per_turn,
+  pub readonly moves_made: List<MadeMove> = [],  // in this turn, and not taken back
   pub readonly allowance: Allowance = least_allowance,
 
   // Whose turns have ended since the last claim, or since the allowance last grew. A mere count
@@ -36,7 +46,13 @@ pub type Game {
 }
   claim @turn < @players.size
 
-pub type Foul = not_your_turn | no_moves_left | not_your_card | too_far(out_of_place: Int)
+pub type Foul =
+  | not_your_turn
+  | no_moves_left
+  | not_your_card
+  | too_far(out_of_place: Int)
+  | nothing_to_undo
+  | no_undos_left
 
 // The two games differ at most in the cards that other players hold.
 pub spec fn Game.looks_like(self, other: Game, viewer: Str) -> Bool {
@@ -143,9 +159,24 @@ pub fn Game.move(edit self, name: Str, from: Cell, to: Cell) {
 
   @check_turn(name)
   if @moves_left == 0 { fail Foul.no_moves_left }
+  clay_before = copy @clay
   @clay.move(from, to)
+  @moves_made.push(MadeMove { from, to, clay_before })
   @moves_left -= 1
   if @moves_left == 0 and not Card.all.any(card => @is_close_enough(card)) { @end_turn_quietly() }
+}
+
+// Takes back the player's last move, and returns it. A move stands once its turn has ended, since
+// putting its cube back would then be a move out of turn, or a third cube in a later one.
+pub fn Game.undo(edit self, name: Str) -> MadeMove {
+  if @current().name != name or @moves_made.is_empty() { fail Foul.nothing_to_undo }
+  if @current().undos_left == 0 { fail Foul.no_undos_left }
+
+  last = @moves_made.remove(@moves_made.size - 1)
+  @clay = last.clay_before
+  @moves_left += 1
+  @players[@turn].undos_left -= 1
+  last
 }
 
 // That card, and no other, has gone from its holder's hand to the cards that they've claimed. It
@@ -227,7 +258,11 @@ pub fn Game.remove(edit self, name: Str) {
 
   at = @players.find_where(player => player.name == name) else panic("no such player")
   _ = @players.remove(at)
-  if at == @turn { @moves_left = moves_per_turn }
+  if at == @turn {
+    @moves_left = moves_per_turn
+    @moves_made.clear()
+  }
+
   if at < @turn { @turn -= 1 }
   if @turn == @players.size { @turn = 0 }
 }
@@ -249,4 +284,5 @@ fn Game.end_turn_quietly(edit self) {
 fn Game.next_turn(edit self) {
   @turn = (@turn + 1) % @players.size
   @moves_left = moves_per_turn
+  @moves_made.clear()
 }

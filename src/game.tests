@@ -153,3 +153,62 @@ test "when a player leaves, only their own turn is cut short" {
     expect game.current().name == names[turn] and game.moves_left == 1
   }
 }
+
+test "a player takes back their own moves, last first, and has them to make again" {
+  var game = three_players(pipe_with_a_tail(four_off))
+  start = copy game.clay
+  game.move("ann", cell("1g2"), cell("3c2"))
+  midway = copy game.clay
+  game.move("ann", cell("1f2"), cell("3c3"))
+  expect game.undo("bob") fails Foul.nothing_to_undo
+
+  expect game.undo("ann").from == cell("1f2")
+  expect game.clay == midway and game.moves_left == 1
+  expect game.undo("ann").from == cell("1g2")
+  expect game.clay.cubes.keys() == start.cubes.keys() and game.moves_left == 2
+  expect game.undo("ann") fails Foul.nothing_to_undo
+  expect game.players.map(player => player.undos_left) == [1, 3, 3]
+}
+
+test "a player's three undos have to last the whole game" {
+  var game = three_players()
+  for _ in 0..3 {
+    game.move("ann", cell("4b2"), cell("5c3"))
+    _ = game.undo("ann")
+    game.pass_turns(3)
+  }
+
+  game.move("ann", cell("4b2"), cell("5c3"))
+  before = copy game
+  expect game.undo("ann") fails Foul.no_undos_left
+  expect game == before
+}
+
+test "however a turn ends, nobody can take back its moves, then or later" {
+  var game = three_players()
+  ending = each("move", "pass", "claim", "leave")
+  if ending == "claim" { game.pass_turns(30) }
+  game.move("ann", cell("4b2"), cell("5c3"))
+  match ending {
+    "move" => game.move("ann", cell("4e2"), cell("5d3"))
+    "pass" => game.end_turn("ann")
+    "claim" => game.claim_card("ann", :key)
+    else => game.remove("ann")
+  }
+
+  for _ in 0..3 {
+    before = copy game
+    for name in ["ann", "bob", "cy"] { expect game.undo(name) fails Foul.nothing_to_undo }
+    expect game == before
+    game.pass_turns(1)
+  }
+}
+
+test "someone else's leaving doesn't cost a player their undo" {
+  var game = three_players()
+  game.pass_turns(1)
+  game.move("bob", cell("4b2"), cell("5c3"))
+  game.remove(each("ann", "cy"))
+  _ = game.undo("bob")
+  expect game.clay == lump.doughnut() and game.current().undos_left == 2
+}

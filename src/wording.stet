@@ -3,7 +3,7 @@ part proofs/wording
 
 import ./cards { Card, Difficulty }
 import ./form { Flaw }
-import ./game { Foul, Game, Player }
+import ./game { Foul, Game, Player, undos_per_game }
 import ./grid { Cell }
 import ./lump { BadMove }
 import ./picture
@@ -73,6 +73,8 @@ pub fn foul(committed: Foul) -> Text {
     :no_moves_left => "you have no moves left. Claim a card, or type done"
     :not_your_card => "you don't hold that card"
     :too_far(out_of_place) => "even at its best fit, {out_of_place} cubes are out of place"
+    :nothing_to_undo => "you have no move to take back. A move stands once its turn has ended"
+    :no_undos_left => "you've taken back {undos_per_game} moves, which is all that a game allows"
   })
 }
 
