@@ -23,6 +23,7 @@ pub type Action =
   | hand
   | fit(Card)
   | move(from: Cell, to: Cell)
+  | undo
   | claim_card(Card)
   | done
 
@@ -54,6 +55,8 @@ pub fn parse(line: [u8]) -> Command? {
     ["fit", name] => :act(:fit(parse_card(name)))
     ["move", from, to] => :act(:move(parse_cell(from), parse_cell(to)))
     ["move", ..] => fail BadCommand { advice: "give two cells, as in: move 4b2 5c3" }
+    ["undo"] => :act(:undo)
+    ["undo", ..] => fail BadCommand { advice: "type undo by itself, to take back your last move" }
     ["claim", name] => :act(:claim_card(parse_card(name)))
     ["card" | "fit" | "claim", ..] => fail BadCommand {
       advice: "name one card. Type cards to see them",

@@ -166,6 +166,28 @@ pub fn Game.move(edit self, name: Str, from: Cell, to: Cell) {
   if @moves_left == 0 and not Card.all.any(card => @is_close_enough(card)) { @end_turn_quietly() }
 }
 
+// The clay is just as it was before the last move, which the player has to make again. It cost them
+// one undo, and nothing else has changed.
+pub spec fn Game.is_after_undo(self, before: Game) -> Bool {
+  opaque
+  player = before.current()
+  before.moves_made.last() is some(last)
+    and identical(@clay, last.clay_before)
+    and identical(@moves_made, before.moves_made[..before.moves_made.size - 1])
+    and @moves_left == before.moves_left + 1
+    and @players.size == before.players.size
+    and @players[before.turn].undos_left == player.undos_left - 1
+    and @players[before.turn] == Player { ..player, undos_left: @players[before.turn].undos_left }
+    and (every i, other in before.players { i == before.turn or @players[i] == other })
+    and identical(self, Game {
+      ..before,
+      clay: @clay,
+      players: @players,
+      moves_left: @moves_left,
+      moves_made: @moves_made,
+    })
+}
+
 // Takes back the player's last move, and returns it. A move stands once its turn has ended, since
 // putting its cube back would then be a move out of turn, or a third cube in a later one.
 pub fn Game.undo(edit self, name: Str) -> MadeMove {

@@ -586,6 +586,12 @@ fn what_ann_learns(deal: Deal) -> Text {
     seen.add(deal.send("ann", lines))
   }
 
+  for _ in 0..2 {
+    lines = "undo\nmove 4e6 5c5\nundo\ndone\n"
+    _ = deal.send("bob", lines)
+    seen.add(deal.send("ann", lines))
+  }
+
   _ = deal.send("bob", "quit\n")
   seen + deal.send("ann", tries)
 }
@@ -598,6 +604,8 @@ test "ann is sent the same bytes, whatever cards bob holds" with scenarios {
     for words in ["bob moved", "bob left", "isn't your turn", "don't hold", "even at its best"] {
       expect seen.contains(words)
     }
+
+    expect ["ann took back", "bob took back", "no move to take"].all(words => seen.contains(words))
   })
 }
 
@@ -684,6 +692,136 @@ test "the second claim wins, and the room can play again" with scenarios {
     expect cards_in(send("cy", "start\n")).size == 3
     overview = send("cy", "look\n")
     expect overview.starts_with(doughnut) and overview.count("has claimed nothing") == 3
+  })
+}
+
+const there_and_back = "move 4b2 5c3\nundo\n"
+
+const nothing_to_undo =
+  "Refused: you have no move to take back. A move stands once its turn has ended.\n"
+
+fn took_back_4b2(name: Str) -> Text {
+  """
+    {name} took back 4b2 to 5c3.
+      slice 4
+      a b c d e f g
+    1 . . . . . . .
+    2 . @ # # # . .
+    3 # # # # # # .
+    4 # # . . # # .
+    5 # # # # # # .
+    6 . # # # # . .
+    7 . . . . . . .
+
+    """
+}
+
+test "undo returns the cube, and the cards stand as they did" with scenarios {
+  with_server(() => {
+    _ = send("ann", "join studio ann\nstart\n")
+    hand = send("ann", "hand\n")
+    _ = send("ann", "move 4b2 5c3\n")
+    expect send("ann", "undo\n") == "{took_back_4b2("ann")}{hand}You have 2 moves left.\n"
+  })
+}
+
+test "others see an undo but not the cards, and the move can be made again" with scenarios {
+  with_server(() => {
+    (first, second) = start_game()
+    _ = send(first, "move 4b2 5c3\n")
+    _ = receive(second)
+    expect send(first, "UNDO\n").starts_with(took_back_4b2(first))
+    expect receive(second) == took_back_4b2(first)
+    expect send(first, "move 4b2 5c3\n").ends_with("You have 1 move left.\n")
+    expect send(first, "move 4e2 5d3\n").contains("It's {second}'s turn.")
+  })
+}
+
+test "undo needs a game, a move of one's own, and no other words" with scenarios {
+  with_server(() => {
+    _ = receive("cy")
+    expect send("cy", "undo\n").starts_with("Refused: join a room first")
+    _ = join("attic", "cy")
+    expect send("cy", "undo\n").starts_with("Refused: there's no game yet")
+
+    (first, second) = start_game()
+    for name in [first, second] { expect send(name, "undo\n") == nothing_to_undo }
+    _ = send(first, "move 4b2 5c3\n")
+    _ = receive(second)
+    expect send(first, "undo 5c3\n")
+      == "Refused: type undo by itself, to take back your last move.\n"
+    expect send(second, "undo\n") == nothing_to_undo
+    expect receive(first) == "" and receive(second) == ""
+    expect send(first, "look\n").contains("3 # # # # # # .    3 . . # . . . .\n")
+    expect send(first, "undo\n").starts_with(took_back_4b2(first))
+    expect send(first, "undo\n") == nothing_to_undo
+  })
+}
+
+test "each player has three undos in each game, and a refusal isn't one of them" with scenarios {
+  with_server(() => {
+    (first, second) = start_game()
+    expect send(first, "undo\n") == nothing_to_undo
+    for _ in 0..3 {
+      expect send(first, there_and_back).contains(took_back_4b2(first))
+    }
+
+    expect send(first, "move 4b2 5c3\n").ends_with("You have 1 move left.\n")
+    _ = receive(second)
+    expect send(first, "undo\n")
+      == "Refused: you've taken back 3 moves, which is all that a game allows.\n"
+    expect receive(second) == ""
+    expect send(first, "look\n").contains("3 # # # # # # .    3 . . # . . . .\n")
+    _ = send(first, "done\n")
+    expect send(second, "move 4e2 5d3\nundo\n").contains("{second} took back 4e2 to 5d3.\n")
+
+    // The second player wins, and they start again.
+    [easy, medium, _] = cards_in(send(second, "hand\n")) else panic("a hand has three cards")
+    _ = send(second, "move 5c3 4b2\ndone\n")
+    for (card, moves) in [
+      (easy, recipes.moves_to(easy)),
+      (medium, recipes.moves_from(easy) + recipes.moves_to(medium)),
+    ] {
+      _ = send(first, "done\n")
+      _ = sculpt(second, first, moves)
+      _ = send(second, "claim {card.name}\n")
+    }
+
+    expect send(second, "undo\n").starts_with("Refused: there's no game yet")
+    _ = send(second, "start\ndone\n")  // If they aren't first, the pass is refused.
+    expect send(first, there_and_back.repeat(4)).count(took_back_4b2(first)) == 3
+  })
+}
+
+test "both moves can be taken back while the turn lasts" with scenarios {
+  with_server(() => {
+    _ = send("ann", "join studio ann\nstart\n")
+    (doughnut, _) = send("ann", "look\n").cut_text("ann")
+    _ = send("ann", "done\n".repeat(10))
+    expect send("ann", "move 4b2 5c3\nmove 4e2 5d3\n").contains("You have 0 moves left.")
+    for (move, left) in [("4e2 to 5d3", "1 move"), ("4b2 to 5c3", "2 moves")] {
+      reply = send("ann", "undo\n")
+      expect reply.starts_with("ann took back {move}.\n") and reply.contains("have {left} left.")
+    }
+
+    overview = send("ann", "look\n")
+    expect overview.starts_with(doughnut) and overview.contains("may have 8 cubes out of place")
+  })
+}
+
+test "undo can't move a cube out of turn, or give a turn a third move" with scenarios {
+  with_server(() => {
+    (first, second) = start_game()
+    _ = send(first, "move 4b2 5c3\n{each("done", "move 4e2 5d3")}\n")
+    expect send(first, "undo\n") == nothing_to_undo
+
+    // The other player may leave the cube, move it on, or fill the cell that it came from.
+    expect not send(second, "{each("", "move 5c3 5c5", "move 4e6 4b2")}\ndone\n")
+      .contains("Refused")
+    _ = receive(first)
+    before = send(first, "look\n")
+    expect send(first, "undo\n") == nothing_to_undo
+    expect send(first, "look\n") == before
   })
 }
 

@@ -186,7 +186,7 @@ pub fn Room.act(edit self, name: Str, action: Action, now: MonotonicTime, edit r
   // The time starts again just when the action begins a new turn. Only playing makes up for a miss.
   claim if old @playing is some(before) and @playing is some(after) {
     if is_play(before, name, action) {
-      is_new_turn = after.moves_left == moves_per_turn
+      is_new_turn = action is not :undo and after.moves_left == moves_per_turn
       @clock.runs_from(if is_new_turn { now } else { old @clock.began_at }, old @clock)
         and @clock.quiet_since == now
         and @clock.absent == (old @clock.absent).filter(each => each != name)
@@ -203,6 +203,7 @@ pub fn Room.act(edit self, name: Str, action: Action, now: MonotonicTime, edit r
     :hand => @tell(name, wording.hand(@game(), name))
     :fit(card) => @tell(name, wording.comparison(@game(), card))
     :move(from, to) => @move(name, from, to, now)
+    :undo => @undo(name, now)
     :claim_card(card) => @claim_card(name, card, now)
     :done => @end_turn(name, now)
   } catch e {
@@ -214,10 +215,11 @@ pub fn Room.act(edit self, name: Str, action: Action, now: MonotonicTime, edit r
   }
 }
 
-// The action is a move, a claim or a pass that the rules allow.
+// The action is a move, an undo, a claim or a pass that the rules allow.
 spec fn is_play(playing: Game, name: Str, action: Action) -> Bool {
   playing.current().name == name and match action {
     :move(from, to) => playing.moves_left > 0 and playing.clay.allows(from, to)
+    :undo => playing.moves_left < moves_per_turn and playing.current().undos_left > 0
     :claim_card(card) => playing.current().hand.has(card)
       and game.can_be_laid_close(playing.clay, card, playing.allowance)
     :done => true
@@ -228,6 +230,7 @@ spec fn is_play(playing: Game, name: Str, action: Action) -> Bool {
 spec fn is_after_play(after: Game, before: Game, action: Action) -> Bool {
   match action {
     :move(from, to) => after.is_after_move(before, from, to)
+    :undo => after.is_after_undo(before)
     :claim_card(card) => after.is_after_claim(before, card)
     :done => after.is_after_pass(before)
     :add_bot(_) | :drop_bot(_) | :start(_) | :look | :hand | :fit(_) => false
@@ -391,6 +394,13 @@ fn Room.move(edit self, name: Str, from: Cell, to: Cell, now: MonotonicTime) {
   @clock.note_play(name, now)
   @tell_everyone(wording.moved(@game(), name, from, to))
   if @game().moves_left == moves_per_turn { @begin_turn(now) } else { @prompt() }
+}
+
+fn Room.undo(edit self, name: Str, now: MonotonicTime) {
+  undone = @game().undo(name)
+  @clock.note_play(name, now)
+  @tell_everyone(wording.took_back(@game(), name, undone.from, undone.to))
+  @prompt()
 }
 
 fn Room.claim_card(edit self, name: Str, card: Card, now: MonotonicTime) {

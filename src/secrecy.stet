@@ -61,6 +61,7 @@ pub fn acting_keeps_secrets(
     :look | :hand | :fit(_) =>
       asking_keeps_secrets(edit a, edit b, viewer, name, action, now, edit rng)
     :move(from, to) => moving_keeps_secrets(edit a, edit b, viewer, name, from, to, now, edit rng)
+    :undo => undoing_keeps_secrets(edit a, edit b, viewer, name, now, edit rng)
     :claim_card(card) => claiming_keeps_secrets(edit a, edit b, viewer, name, card, now, edit rng)
     :done => passing_keeps_secrets(edit a, edit b, viewer, name, now, edit rng)
   }
@@ -149,6 +150,23 @@ fn moving_keeps_secrets(
     }
   }
 
+  proof compare_games(a, b, viewer)
+  proof_only(a.looks_like(b, viewer))
+}
+
+fn undoing_keeps_secrets(
+  edit a: Room,
+  edit b: Room,
+  viewer: Str,
+  name: Str,
+  now: MonotonicTime,
+  edit rng: random.Rng,
+) -> ProofOnly<Bool> {
+  proved require a.looks_like(b, viewer)
+  claim result
+
+  a.act(name, :undo, now, edit rng)
+  b.act(name, :undo, now, edit rng)
   proof compare_games(a, b, viewer)
   proof_only(a.looks_like(b, viewer))
 }

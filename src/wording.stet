@@ -180,6 +180,10 @@ pub fn moved(game: Game, name: Str, from: Cell, to: Cell) -> Text {
   "{name} moved {from.name()} to {to.name()}.\n{picture.after_move(game.clay.cubes, to)}"
 }
 
+pub fn took_back(game: Game, name: Str, from: Cell, to: Cell) -> Text {
+  "{name} took back {from.name()} to {to.name()}.\n{picture.after_move(game.clay.cubes, from)}"
+}
+
 pub fn claimed(game: Game, name: Str, card: Card) -> Text {
   "{name} claimed the {card.name}, with {cubes(game.out_of_place(card))} out of place!\n"
 }
