@@ -38,6 +38,7 @@ pub type Game {
   pub readonly turn: Size = 0,
   pub readonly moves_left: MovesLeft = moves_per_turn,
   pub readonly moves_made: List<MadeMove> = [],  // in this turn, and not taken back
+  pub readonly has_moved: Bool = false,          // in this turn, even if that was taken back
   pub readonly allowance: Allowance = least_allowance,
 
   // Whose turns have ended since the last claim, or since the allowance last grew. A mere count
@@ -163,6 +164,7 @@ pub fn Game.move(edit self, name: Str, from: Cell, to: Cell) {
   @clay.move(from, to)
   @moves_made.push(MadeMove { from, to, clay_before })
   @moves_left -= 1
+  @has_moved = true
   if @moves_left == 0 and not Card.all.any(card => @is_close_enough(card)) { @end_turn_quietly() }
 }
 
@@ -280,11 +282,7 @@ pub fn Game.remove(edit self, name: Str) {
 
   at = @players.find_where(player => player.name == name) else panic("no such player")
   _ = @players.remove(at)
-  if at == @turn {
-    @moves_left = moves_per_turn
-    @moves_made.clear()
-  }
-
+  if at == @turn { @reset_moves() }
   if at < @turn { @turn -= 1 }
   if @turn == @players.size { @turn = 0 }
 }
@@ -305,6 +303,11 @@ fn Game.end_turn_quietly(edit self) {
 
 fn Game.next_turn(edit self) {
   @turn = (@turn + 1) % @players.size
+  @reset_moves()
+}
+
+fn Game.reset_moves(edit self) {
   @moves_left = moves_per_turn
   @moves_made.clear()
+  @has_moved = false
 }

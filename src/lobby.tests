@@ -166,3 +166,26 @@ test "when the last person leaves as a computer player acts, nothing is left" wi
 
   expect shared_state.read(Lobby, rooms => rooms.by_name.is_empty() and rooms.member_ids.is_empty())
 }
+
+test "when undos race each other and the clock, a move is taken back once at most, by its maker"
+    with Lobby = new() {
+  (first, second) = start_timed_game()
+  first.play(["move 4b2 5c3"])
+  simulate(
+    only: [],
+    () => tasks.cancel_when(() => {
+      _ = tasks.sleep(each(9_996ms, 9_997ms, 9_998ms, 10s))
+      tasks.all(() => first.play(["undo", "undo"]), () => second.play(["undo", "undo"]))
+      _ = tasks.sleep(5s)
+    }, keep_time),
+  )
+
+  // Either the undo was in time, or the move stands.
+  (in_turn, later) = second.take_output().text.cut_text("{first.name} ran out of time.")
+  undos = in_turn.count(" took back ")
+  expect undos <= 1 and undos == in_turn.count("{first.name} took back 4b2 to 5c3.")
+  expect later?.contains(" took back ") == false
+  expect first.take_output().text.count("Refused") == 2 - undos
+  second.act(:look)
+  expect second.take_output().text.contains("slice 5") == (undos == 0)
+}

@@ -825,6 +825,31 @@ test "undo can't move a cube out of turn, or give a turn a third move" with scen
   })
 }
 
+test "a turn with a move that was taken back isn't missed, and gets no more time" with scenarios {
+  with_server(() => {
+    game = timed_game(2, 10)
+    [first, second] = game.names else panic("two players")
+    for turn in 0..3 {
+      if turn == 1 {
+        game.wait_until(16s)
+        expect send(first, there_and_back).contains(took_back_4b2(first))
+      }
+
+      game.wait_until(11s * turn + 9s)
+      _ = heard_by(second)
+      expect game.news_at(11s * turn + 10s, second)
+        .starts_with(runs_out(first, second, 3 + turn / 2))
+      expect send(first, "undo\n").ends_with(nothing_to_undo)
+      game.wait_until(11s * (turn + 1))
+      expect not send(second, "done\n").contains("{first} left.")
+    }
+
+    expect game.news_at(43s, second).ends_with("\n{first} left.\n")
+    last = write_bytes(first, "", 1s)
+    expect last.bytes().ends_with(dismissal) and last.is_closed()
+  })
+}
+
 test "computer players take the free seats, and the lowest free numbers" with scenarios {
   with_server(() => {
     expect join("studio", "ann").ends_with(bot_hint)

@@ -330,7 +330,7 @@ pub fn Room.run_clock(edit self, now: MonotonicTime) -> Text? {
   // Any other ends as a pass would end it. However late this call is, the next one is whole.
   claim if (old self).is_overdue(now) and old @playing is some(before) {
     name = before.current().name
-    is_missed = before.moves_left == moves_per_turn and (old self).bot_to_play() is none
+    is_missed = not before.has_moved and (old self).bot_to_play() is none
     @playing is some(after)
       and after.is_after_pass(before)
       and @clock.runs_from(now, old @clock)
@@ -351,7 +351,7 @@ pub fn Room.run_clock(edit self, now: MonotonicTime) -> Text? {
     return none
   }
 
-  is_miss = is_person and playing.moves_left == moves_per_turn
+  is_miss = is_person and not playing.has_moved
   is_second_miss = is_miss and @clock.absent.has(name)
   if is_miss { @clock.note_miss(name) }
   playing.end_turn(name) catch _ { panic("it's their turn") }

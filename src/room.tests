@@ -110,6 +110,8 @@ type Countdown {
   seconds: Int,
   left: Int,
   cubes_moved: Int = 0,
+  taken_back: Int = 0,  // how many of those
+  undos_used: Map<Text, Int> = Map(),
   misses: Map<Text, Int> = Map(),
 }
 
@@ -119,6 +121,18 @@ fn Countdown.end_turn(edit self, is_missed: Bool) {
   if @misses.get(name) != 2 { @line_up.push(name) }
   @left = @seconds
   @cubes_moved = 0
+  @taken_back = 0
+}
+
+// Returns whether the move is taken back.
+fn Countdown.undo(edit self, name: Str) -> Bool {
+  if name != @line_up[0] or @taken_back == @cubes_moved or @undos_used.get(name) == 3 {
+    return false
+  }
+
+  @taken_back += 1
+  @undos_used.increment(name)
+  true
 }
 
 // Returns what this second has to tell the player whose turn it was.
@@ -134,7 +148,7 @@ fn Countdown.tick(edit self) -> List<Text> {
   ["{name} ran out of time.", "You missed two turns in a row. Goodbye."]
 }
 
-type Deed = looks | moves | passes | leaves
+type Deed = looks | moves | undoes | passes | leaves
 type Delay = Int where 0 <= it <= 130
 type Place = Int where 0 <= it < max_players
 
@@ -185,6 +199,11 @@ test "whatever players do and when, the clock agrees with a countdown" (events: 
         room.act(name, if is_home { :move(home, away) } else { :move(away, home) }, now, edit rng)
         if place == 0 { model.cubes_moved += 1 }
         if place == 0 and room.game().moves_left == 2 { model.end_turn(false) }
+      }
+      :undoes => {
+        _ = room.take_output(name)
+        room.act(name, :undo, now, edit rng)
+        expect room.take_output(name).text.starts_with("{name} took back") == model.undo(name)
       }
       :passes => {
         room.act(name, :done, now, edit rng)
