@@ -47,6 +47,21 @@ pub type Game {
 }
   claim @turn < @players.size
 
+  // An undo gives back only a move that this turn has used, so no turn has more than its two.
+  claim @moves_made.size + @moves_left == moves_per_turn
+  claim @has_moved or @moves_left == moves_per_turn
+  claim lead_to(@moves_made, @clay)
+
+// Each move was allowed, and made the clay that the next began with. The last made this clay.
+spec fn lead_to(moves: [MadeMove], clay: Lump) -> Bool {
+  opaque
+  every i, move in moves {
+    after = if i + 1 < moves.size { moves[i + 1].clay_before } else { clay }
+    move.clay_before.allows(move.from, move.to)
+      and after.is_after_move(move.clay_before, move.from, move.to)
+  }
+}
+
 pub type Foul =
   | not_your_turn
   | no_moves_left
@@ -60,12 +75,15 @@ pub spec fn Game.looks_like(self, other: Game, viewer: Str) -> Bool {
   identical(@clay, other.clay)
     and @turn == other.turn
     and @moves_left == other.moves_left
+    and identical(@moves_made, other.moves_made)
+    and @has_moved == other.has_moved
     and @allowance == other.allowance
     and @quiet_turns == other.quiet_turns
     and @players.size == other.players.size
     and every i, player in @players {
       player.name == other.players[i].name
         and player.claimed == other.players[i].claimed
+        and player.undos_left == other.players[i].undos_left
         and (player.name != viewer or player.hand == other.players[i].hand)
     }
 }
@@ -74,6 +92,8 @@ pub spec fn Game.looks_like(self, other: Game, viewer: Str) -> Bool {
 pub fn deal(names: [Text], edit rng: random.Rng) -> Game {
   require 1 <= names.size <= max_players
   claim every player in result.players { player.claimed.is_empty() }
+  claim every player in result.players { player.undos_left == undos_per_game }
+  claim not result.has_moved
 
   var players = names.map(name => Player { name, hand: [] })
   rng.shuffle(edit players)
@@ -120,7 +140,9 @@ spec fn is_close_to_a_card(clay: Lump, allowance: Int) -> Bool {
 
 // The next player is to play, and has all of their moves.
 spec fn Game.is_next_turn(self, before: Game) -> Bool {
-  @turn == (before.turn + 1) % before.players.size and @moves_left == moves_per_turn
+  @turn == (before.turn + 1) % before.players.size
+    and @moves_left == moves_per_turn
+    and not @has_moved
 }
 
 // One more turn has gone by without a claim. The allowance loosens by one, unless someone who is
@@ -142,7 +164,15 @@ pub spec fn Game.is_after_move(self, before: Game, from: Cell, to: Cell) -> Bool
   @clay.is_after_move(before.clay, from, to)
     and @players == before.players
     and if before.moves_left > 1 or is_close_to_a_card(@clay, before.allowance) {
-      identical(self, Game { ..before, clay: @clay, moves_left: before.moves_left - 1 })
+      identical(@moves_made, before.moves_made + [MadeMove { from, to, clay_before: before.clay }])
+        and @moves_left == before.moves_left - 1
+        and identical(self, Game {
+          ..before,
+          clay: @clay,
+          moves_left: @moves_left,
+          moves_made: @moves_made,
+          has_moved: true,
+        })
     } else {
       @is_next_turn(before) and @is_after_quiet_turn(before)
     }
@@ -193,6 +223,21 @@ pub spec fn Game.is_after_undo(self, before: Game) -> Bool {
 // Takes back the player's last move, and returns it. A move stands once its turn has ended, since
 // putting its cube back would then be a move out of turn, or a third cube in a later one.
 pub fn Game.undo(edit self, name: Str) -> MadeMove {
+  claim succeeds
+    == ((old self).current().name == name
+      and old @moves_left < moves_per_turn
+      and (old self).current().undos_left > 0)
+  claim if fails { identical(self, old self) }
+  claim if succeeds {
+    @is_after_undo(old self) and identical((old @moves_made).last(), some(result))
+  }
+
+  // Just that cube goes back, by a way that keeps the clay's form while it's lifted.
+  claim if succeeds {
+    (old @clay).is_after_move(@clay, result.from, result.to)
+      and @clay.allows(result.from, result.to)
+  }
+
   if @current().name != name or @moves_made.is_empty() { fail Foul.nothing_to_undo }
   if @current().undos_left == 0 { fail Foul.no_undos_left }
 
@@ -203,6 +248,15 @@ pub fn Game.undo(edit self, name: Str) -> MadeMove {
   last
 }
 
+// A move and then its undo leave the clay exactly as it was, and cost the turn nothing.
+pub proof fn undo_reverses_move(before: Game, moved: Game, undone: Game, from: Cell, to: Cell) {
+  require moved.is_after_move(before, from, to), undone.is_after_undo(moved)
+
+  claim identical(undone.clay, before.clay)
+  claim undone.turn == before.turn and undone.moves_left == before.moves_left
+  claim identical(undone.moves_made, before.moves_made)
+}
+
 // That card, and no other, has gone from its holder's hand to the cards that they've claimed. It
 // cost nobody else anything, ended the turn and set the allowance back.
 pub spec fn Game.is_after_claim(self, before: Game, card: Card) -> Bool {
@@ -211,6 +265,7 @@ pub spec fn Game.is_after_claim(self, before: Game, card: Card) -> Bool {
   @players.size == before.players.size
     and @players[before.turn].name == holder.name
     and @players[before.turn].claimed == holder.claimed + [card]
+    and @players[before.turn].undos_left == holder.undos_left
     and holder.hand.find(card) is some(at)
     and @players[before.turn].hand == holder.hand.without(at)
     and (every i, player in before.players { i == before.turn or @players[i] == player })
@@ -267,22 +322,28 @@ pub fn Game.remove(edit self, name: Str) {
     players: @players,
     turn: @turn,
     moves_left: @moves_left,
+    moves_made: @moves_made,
+    has_moved: @has_moved,
   })
 
   // If it was the leaver's turn, the next player gets a whole one.
   claim if (old @players).find_where(player => player.name == name) == old @turn {
     @current() == (old @players)[(old @turn + 1) % (old @players).size]
       and @moves_left == moves_per_turn
+      and not @has_moved
   }
 
   // Someone else's leaving doesn't take my turn away, or give me more moves.
   claim if (old self).current().name != name {
-    @current() == (old self).current() and @moves_left == old @moves_left
+    @current() == (old self).current()
+      and @moves_left == old @moves_left
+      and identical(@moves_made, old @moves_made)
+      and @has_moved == old @has_moved
   }
 
   at = @players.find_where(player => player.name == name) else panic("no such player")
-  _ = @players.remove(at)
   if at == @turn { @reset_moves() }
+  _ = @players.remove(at)
   if at < @turn { @turn -= 1 }
   if @turn == @players.size { @turn = 0 }
 }

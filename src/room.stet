@@ -119,6 +119,7 @@ pub fn Room.leave(edit self, name: Str, now: MonotonicTime) {
       and if at == before.turn {
         after.current() == before.players[(at + 1) % before.players.size]
           and after.moves_left == moves_per_turn
+          and not after.has_moved
       }
   }
 
@@ -126,7 +127,10 @@ pub fn Room.leave(edit self, name: Str, now: MonotonicTime) {
   claim if old @playing is some(before)
       and @playing is some(after)
       and before.current().name != name {
-    after.current() == before.current() and after.moves_left == before.moves_left
+    after.current() == before.current()
+      and after.moves_left == before.moves_left
+      and identical(after.moves_made, before.moves_made)
+      and after.has_moved == before.has_moved
   }
 
   // The time starts again just if it was the leaver's turn.
@@ -290,7 +294,9 @@ pub fn Room.run_bot(edit self, now: MonotonicTime, edit rng: random.Rng) {
   // Otherwise it makes a move, a claim or a pass that the rules allow, and so the game goes on.
   claim if (old self).is_bot_due(now) and old @playing is some(before) and @playing is some(after) {
     @clock.quiet_since == now and any action: Action {
-      is_play(before, before.current().name, action) and is_after_play(after, before, action)
+      action is not :undo
+        and is_play(before, before.current().name, action)
+        and is_after_play(after, before, action)
     }
   }
 
@@ -303,6 +309,7 @@ fn Room.bot_action(self, now: MonotonicTime, seed: Int) -> Action? {
   claim (result is not none) == @is_bot_due(now)
   claim if result is some(action) and @playing is some(playing) {
     is_play(playing, playing.current().name, action)
+      and action is not :undo
       // It claims whenever it can.
       and every card in playing.current().hand {
         if game.can_be_laid_close(playing.clay, card, playing.allowance) {

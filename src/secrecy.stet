@@ -99,9 +99,19 @@ fn starting_keeps_secrets(
   proved require a.looks_like(b, viewer)
   claim result
 
+  proof compare_seats(a.seats, b.seats, viewer)
   a.act(name, :start(seconds), now, edit rng)
   b.act(name, :start(seconds), now, edit other_rng)
-  proof if a.game_looks_like(b, viewer) { compare_games(a, b, viewer) }
+  prove a.clock == b.clock
+  proof if a.game_looks_like(b, viewer) {
+    compare_games(a, b, viewer)
+    prove if a.playing is some(x) and b.playing is some(y) {
+      if wording.started(x, name) returns one and wording.started(y, name) returns other {
+        one == other
+      }
+    }
+  }
+
   proof_only(a.looks_like(b, viewer) or not a.game_looks_like(b, viewer))
 }
 

@@ -47,3 +47,12 @@ pub proof fn moving_hides_hands(
 
   claim a.looks_like(b, viewer)
 }
+
+pub proof fn undoing_hides_hands(a: Game, b: Game, old_a: Game, old_b: Game, viewer: Str) {
+  about old_a.looks_like(old_b, viewer), a.is_after_undo(old_a), b.is_after_undo(old_b)
+
+  require old_a.looks_like(old_b, viewer)
+  require a.is_after_undo(old_a), b.is_after_undo(old_b)
+
+  claim a.looks_like(b, viewer)
+}
