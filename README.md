@@ -42,6 +42,7 @@ computer, type:
 | `hand` | Shows how many cubes are out of place for each of your cards |
 | `fit CARD` | Lays a card over the clay at its best fit |
 | `move FROM TO` | Moves a cube. Cell `4b2` is in slice 4, column b and row 2 |
+| `undo` | Takes back your last move of this turn, up to three times in a game |
 | `claim CARD` | Claims a card, which ends your turn |
 | `done` | Ends your turn |
 | `cards`, `card CARD` | Lists the deck, or shows a card's shape |
@@ -51,6 +52,11 @@ A claim may have 3 cubes out of place. That goes up by one for every two rounds 
 far as 8, and a claim sets it back. The clay may not be *pinched*, with cubes or air meeting at just
 an edge or a corner.
 
+If you mistype a move, `undo` returns the cube for all to see, and you have that move to make again.
+A second `undo` takes back the move before it. A move stands once its turn has ended, and your
+second move ends it unless the clay is then close enough to a card. A refused `undo` isn't one of
+your three, and a turn in which you took back a move still counts as one in which you moved a cube.
+
 With two or more people, each turn has a clock, which nothing restarts. If turns are 60 seconds or
 longer, you're warned when 30 are left. When time runs out, your turn ends as `done` would end it.
 If two of your turns in a row run out with no cube moved, you're disconnected, and the others play
@@ -59,9 +65,10 @@ on. One person has no clock, alone or among computer players. NOTES.md has the f
 ## Computer players
 
 A computer player takes one of the four seats, under a name like `easybot-1`, and stays from game to
-game. It plays by your rules and sees only its own cards. It claims whenever it can, and pauses for
-about a second before each move, claim or pass. If a person joins a full room between games, the one
-with the highest number makes way. They all go when the last person does.
+game. It plays by your rules and sees only its own cards. It claims whenever it can, never takes
+back a move, and pauses for about a second before each move, claim or pass. If a person joins a full
+room between games, the one with the highest number makes way. They all go when the last person
+does.
 
 Both levels move cubes from x to o for their nearest card, and fill in a bend when they're stuck.
 Easy sometimes stops after one move. Hard picks the moves that also take the clay away from cards
@@ -92,8 +99,15 @@ Proved of the clay:
   them. That the formula counts holes is a known theorem, which is only tested, against homology.
 - A move is accepted exactly when it's your turn, you have a move left, it takes a cube to an empty
   cell, and the clay has that form both while the cube is lifted and once it's set down. Then that
-  cube moves and no other does. Nothing else in a game changes the clay.
-- A refused move, claim or `done` changes nothing in the game.
+  cube moves and no other does. Nothing else in a game changes the clay, except `undo`.
+- A refused move, `undo`, claim or `done` changes nothing in the game.
+
+Proved of `undo`:
+- It succeeds exactly when it's your turn, a move that you made in this turn still stands, and you
+  have an undo left. So nobody else can take back your move.
+- The clay is then exactly as it was before the last such move, and you have one more move and one
+  less undo. Nothing else in the game changes, and no turn has more than two moves that stand.
+- The deal gives each player three undos, and nothing in a game gives one back.
 
 Proved of claims and turns:
 - A card's fit is a real one, and no rotation or shift matches more cubes, or matches as many and
@@ -114,16 +128,17 @@ Proved of the clock, for whatever times a room is given:
 - When the clock is run, it ends the turn exactly if that time is up and two or more people are in
   the room. The game then changes just as it would for `done`. The room's alarm is set for no later
   than that.
-- The clock names a person to be put out exactly when their turn runs out with no cube moved, and
-  they've missed another since they last moved, claimed or passed. It never names a computer player.
+- The clock names a person to be put out exactly when their turn runs out with no cube moved, not
+  even one that was taken back, and they've missed another since they last played. It never names a
+  computer player.
 - That the server runs the clock on time and before each action, and then disconnects that player,
   is only tested. So are the warning and the words. Ending a turn takes nearly a millisecond, so if
   over 1,000 or so run out in the same second, the last of them are more than a second late.
 
 Proved of computer players:
 - One acts just when it's run in its own turn and its pause is over, and the room's alarm is set for
-  no later than that. What it does is a move, a claim or a pass that the rules allow, and is a claim
-  whenever it holds a card that's close enough.
+  no later than that. What it does is a move, a claim or a pass that the rules allow, never an
+  `undo`, and is a claim whenever it holds a card that's close enough.
 - Given the same random seed, it chooses the same action at the same time, whatever cards the others
   hold.
 - A join succeeds exactly when there's no game, the name is free and fewer than four people are in
@@ -148,13 +163,14 @@ They're about calls that return, so they don't rule out a panic.
 Only tested:
 - Every card can be sculpted exactly, and simple bots finish games of one to four players.
 - The deal, and that a game's players are just those in its room.
-- Reading commands, and what the replies and pictures say, including `fit`, a claim and a win.
+- Reading commands, and what the replies and pictures say, including `fit`, `undo`, a claim and a
+  win.
 - The lobby, noticing that someone has disconnected or gone silent, and players who act at once.
 
 ## The code
 
 In src/, `grid`, `form` and `lump` are the clay, and `cards`, `rotation` and `fit` compare shapes.
-`game` has the turns and claims, `turn_clock` their time, and `bot` a computer player's choices.
+`game` has turns, undos and claims, `turn_clock` their time, and `bot` a computer player's choices.
 `room` runs those and decides who is told what, and `wording` and `picture` say it. `command`,
 `lobby`, `silence`, `talk` and `main` are the server, in which `lobby` rings each room's alarm.
 test/run.stet and test/many_bots.stet try the built server under load, and test/strength.stet checks

@@ -46,6 +46,7 @@ test "anyone may read the help and study the deck" with scenarios {
     expect ["computer players", "bot easy", "bot hard", "drop NAME"].all(
       words => help.contains(words)
     )
+    expect help.contains("take back your last move") and help.contains("three times in a game")
     expect send("ann", "cards\n").contains("medium: mug, needle, basket, hanger\n")
     expect send("ann", "card mug\n").contains("2 # # # . . . .    2 # . # . . # .\n")
     expect send("ann", "card spoon\n").starts_with("Refused: there's no such card")

@@ -25,10 +25,15 @@ pub const help = """
   while a cube is lifted. It may not be pinched, with cubes or air meeting at just
   an edge or a corner. So to bend a thin part, first fill in the bend.
 
+  If you mistype a move, undo takes it back, and you have it to make again. You
+  may do that three times in a game. A move stands once its turn has ended, and
+  your second move usually ends it.
+
   With two or more people, each turn may take 300 seconds, or what start sets. If
   that's 60 or more, you're warned when 30 are left. When time runs out, your turn
   ends as if you'd typed done. If two of your turns in a row run out with no cube
-  moved, you're disconnected and out of the game.
+  moved, you're disconnected and out of the game. A move that you took back still
+  shows that you're there.
 
   Between games, anyone in a room may add computer players, up to four seats in
   all. They play by your rules, and can't see your cards. One leaves a full room
@@ -46,6 +51,7 @@ pub const help = """
     hand             show how far the clay is from each of your cards
     fit CARD         lay a card over the clay, to see what to move where
     move FROM TO     move a cube, as in: move 4b2 5c3
+    undo             take back your last move of this turn
     claim CARD       claim a card, which ends your turn
     done             end your turn
     cards            list the deck
