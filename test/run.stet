@@ -16,6 +16,7 @@ fn main() {
   if Exec.stream(server, :output)?.next() is none { panic("the server didn't start") }
 
   play_in_many_rooms(port)
+  undo_in_a_flood(port)
   send_a_flood(port)
   run_out_of_time(port)
 
@@ -61,6 +62,15 @@ fn play_in_many_rooms(port: net.Port) {
   for players in rooms {
     for client in players { _ = read_through(client, "3 . . # @ . . .") }
   }
+}
+
+// Tries to take back a move a thousand times, without waiting for the answers.
+fn undo_in_a_flood(port: net.Port) {
+  client = net.connect("127.0.0.1", port)
+  client.add("join undoing ann\nstart\n{"move 4b2 5c3\nundo\n".repeat(1_000)}quit\n".bytes)
+  told = read_through(client, "Goodbye.")
+  if told.count("ann took back 4b2 to 5c3.") != 3 { panic("a game allows three undos") }
+  if told.count("Refused") != 2_000 - 7 { panic("answers were lost") }
 }
 
 // Sends a huge line, and then many of the costliest command without waiting for the answers.
