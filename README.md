@@ -107,65 +107,67 @@ Proved of `undo`:
   have an undo left. So nobody else can take back your move.
 - The clay is then exactly as it was before the last such move, and you have one more move and one
   less undo. Nothing else in the game changes, and no turn has more than two moves that stand.
-- The deal gives each player three undos, and nothing in a game gives one back.
+- Each player is dealt three undos, and nothing in a game gives one back.
 
 Proved of claims and turns:
-- A card's fit is a real one, and no rotation or shift matches more cubes, or matches as many and
-  sticks out of the grid less. Turning a card doesn't bend, stretch or mirror it. That none of the
-  24 rotations is missing is only tested.
+- A card is judged by its best fit: no other rotation or shift matches more cubes, or matches as
+  many and sticks out of the grid less. Turning a card doesn't bend, stretch or mirror it. That none
+  of the 24 rotations is missing is only tested.
 - A claim succeeds exactly when it's your turn, you hold the card, and some rotation and shift of it
-  is within the current allowance. The card then leaves your hand, your turn ends and the allowance
-  is set back. Nobody else's cards change.
-- A turn's last move ends it, unless the clay is then close enough to a card, whoever holds it.
-- The allowance grows by one, as far as 8, just when a move, `done` or the clock ends a turn, and
-  everyone who is still playing has had two turns since the last claim or growth.
+  has no more cubes out of place than a claim may have, which is the *allowance*. The card then
+  leaves your hand, your turn ends and the allowance goes back to 3. Nobody else's cards change.
+- Your second move ends your turn, unless the clay is then close enough to any card in the deck.
+- The allowance grows by one, as far as 8, when a turn ends by a move, `done` or the clock and
+  everyone still playing has had two turns since the last claim or growth. Nothing else raises it.
 - A game ends only when a claim wins it or its last person leaves. When anyone else leaves, only the
   leaver's turn is cut short, and the clay, the allowance and the others' cards stay as they were.
 
-Proved of the clock, for whatever times a room is given:
-- A turn is timed from the start, move, claim, pass, departure or time-out that began it, for as
-  long as `start` set. Nothing else restarts it or changes its length.
-- When the clock is run, it ends the turn exactly if that time is up and two or more people are in
-  the room. The game then changes just as it would for `done`. The room's alarm is set for no later
-  than that.
-- The clock names a person to be put out exactly when their turn runs out with no cube moved, not
-  even one that was taken back, and they've missed another since they last played. It never names a
-  computer player.
-- That the server runs the clock on time and before each action, and then disconnects that player,
-  is only tested. So are the warning and the words. Ending a turn takes nearly a millisecond, so if
-  over 1,000 or so run out in the same second, the last of them are more than a second late.
+Proved of the clock:
+- Each turn gets the time that `start` set, counted from when it began. Nothing restarts that or
+  changes its length.
+- When the server checks the clock, the turn ends exactly if its time is up and two or more people
+  are in the room. The game then changes just as it would for `done`. A check is scheduled for no
+  later than the moment that the time is up.
+- You're picked to be disconnected exactly when your turn runs out with no cube moved, not even one
+  that was taken back, and you've missed another turn since you last played. A computer player is
+  never picked.
+- That the server checks the clock on time and before each action, and then disconnects that player,
+  is only tested. So is the warning. A busy server can be more than a second late: if over 1,000 or
+  so turns run out in the same second, or if about 500 or more rooms each have three hard computer
+  players. With 1,000 such rooms, a 10-second turn in another room took nearly 14.
 
 Proved of computer players:
-- One acts just when it's run in its own turn and its pause is over, and the room's alarm is set for
-  no later than that. What it does is a move, a claim or a pass that the rules allow, never an
-  `undo`, and is a claim whenever it holds a card that's close enough.
-- Given the same random seed, it chooses the same action at the same time, whatever cards the others
-  hold.
-- A join succeeds exactly when there's no game, the name is free and fewer than four people are in
-  the room. The room then has one more person. A refused join changes nothing.
-- When the last person leaves, any game ends and the room is emptied.
-- Their strength, their pace on a real clock, `bot`, `drop`, which one makes way, and that the lobby
-  runs them and removes an empty room, are only tested.
+- One acts only in its own turn, once its pause is over, and is scheduled to act by then.
+- It chooses a move, a claim or a pass that the rules allow, never an `undo`, and chooses a claim
+  whenever it holds a card that's close enough.
+- Its choice and its pause don't depend on the cards that others hold.
+- They never keep you out between games. You can join exactly when there's no game, your name is
+  free and fewer than four people are in the room. A refused join changes nothing.
+- When the last person leaves, any game ends and the computer players go too.
+- It's only tested that the room handles a computer player's choice as it would a person's command.
+  When one acts, the rules here about the clock, a game's end and secrets rely on that.
+- Their strength, their pace on a real clock, `bot`, `drop` and which one makes way are only tested
+  too.
 
 Proved of secrets, in src/secrecy.stet:
 - Nothing that a room tells you depends on the cards that others hold, whatever anyone does, and
   whoever is refused, leaves or runs out of time. The one exception is that you hear a claim that
-  succeeds. Nor do those cards affect when the clock's alarm is set for, or whom it puts out.
-- A computer player's actions go the same way as a person's, and that rule takes them as given. You
-  may guess at its cards from its moves, as you may with anyone.
-- The proof starts from the deal, and stops at the text that a room hands over for you. That the
-  deal is random, and that the text goes to your connection alone, is only tested. How long the
-  server takes to work out a reply isn't covered.
+  succeeds. Nor do those cards affect when a turn runs out, or who is disconnected for missing it.
+- That doesn't stop you from guessing at someone's cards from the moves that they choose, whether
+  they're a person or a computer player.
+- That the deal is random, and that what's meant for you goes to your connection alone, is only
+  tested. How long the server takes to work out a reply isn't covered.
 
 The proofs take the numbers in the rules, such as two moves a turn, from constants that tests check.
 They're about calls that return, so they don't rule out a panic.
 
 Only tested:
 - Every card can be sculpted exactly, and simple bots finish games of one to four players.
-- The deal, and that a game's players are just those in its room.
+- The rest of the deal, and that a game's players are just those in its room.
 - Reading commands, and what the replies and pictures say, including `fit`, `undo`, a claim and a
   win.
-- The lobby, noticing that someone has disconnected or gone silent, and players who act at once.
+- That each command counts as its sender's, and what happens when players act at once.
+- Making and removing rooms, and noticing that someone has disconnected or gone silent.
 
 ## The code
 
