@@ -59,3 +59,20 @@ test "it finds its way out of a dead end" {
 
   expect view.out_of_place() == 8
 }
+
+// People pulled the clay toward 1a1, and it was left like this.
+const cornered =
+  "1a2 1a3 2a2 2a3 3a3 4b1 4f1 4b2 4c2 4d2 4f2 4g2 4a3 4b3 4c3 4d3 4e3 4f3 4b4 4d4 4e4 4b5 4c5 4d5"
+
+test "it gets to a card, though the way out of a dead end begins with a step back" {
+  level = each(Level.all)
+  cubes = Set.of(cornered.words().filter_map(name => Cell.from_name(name)))
+  clay = Lump.of(cubes) else panic("not a lump")
+  var view = View { ..view_with(clay, [:hanger, each(:chair, :frame)]), allowance: 8 }
+  for seed in 0..20 {
+    :move(from, to) = choose(level, view, seed) else break
+    view.clay.move(from, to)
+  }
+
+  expect view.out_of_place() == 8
+}
