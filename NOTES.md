@@ -30,6 +30,7 @@
 15. A move and then its `undo` leave the clay exactly as it was.
 16. Nobody can take back my move but me, and nobody takes back more than three in a game.
 17. A refused `undo` changes nothing.
+18. A computer player that nobody pulls against doesn't go round in circles for good.
 
 ## Other rules that a player would notice
 - A move that would make a *pinch*, where cubes or air meet at only an edge or a corner, is refused.
@@ -97,5 +98,6 @@
 - A *plain player* claims whenever they can, or else makes a random allowed x-to-o move for their
   nearest card, or else passes. One to one against them, easy wins 15% to 40%, and hard at least
   65%.
-- Against a player who only passes, either level wins within 30 rounds in at least 99% of games.
+- However people have shaped the clay, once they only pass, either level wins within 30 rounds in at
+  least 99% of games.
 - It plays toward its cards, and doesn't play every game of the same deal alike.

@@ -70,7 +70,9 @@ back a move, and pauses for about a second before each move, claim or pass. If a
 room between games, the one with the highest number makes way. They all go when the last person
 does.
 
-Both levels move cubes from x to o for their nearest card, and fill in a bend when they're stuck.
+Both levels move cubes from x to o for their nearest card. When no such move is allowed, they look
+for a route of several moves to a nearer clay, and keep to it unless someone else moves a cube. If
+they find none, they pass when the allowance will grow to be enough, and otherwise move at random.
 Easy sometimes stops after one move. Hard picks the moves that also take the clay away from cards
 that others may hold, until the allowance reaches 8.
 

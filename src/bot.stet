@@ -8,6 +8,7 @@ import ./form
 import ./game { Allowance, Game, MovesLeft, can_be_laid_close, moves_per_turn }
 import ./grid { Cell }
 import ./lump { Lump, cube_count }
+import ./route { Move, Route }
 
 pub type Level = easy | hard
 pub data Bot { level: Level, number: Int } where number >= 1
@@ -65,10 +66,9 @@ fn View.lay(self, card: Card) -> Overlay {
   Overlay { matched: best.matched, wanted: Set.of(shape.filter_map(cube => best.place(cube))) }
 }
 
-data Move { from: Cell, to: Cell }
-
-// Claims a card if it can, and otherwise works toward the nearest in its hand.
-pub fn choose(level: Level, view: View, seed: Int) -> Action {
+// Claims a card if it can, and otherwise works toward the nearest in its hand. `plan` is its way
+// out of a dead end, which the caller keeps from one choice to the next.
+pub fn choose(level: Level, view: View, edit plan: Route, seed: Int) -> Action {
   // It only does what the rules allow, and it claims whenever it can.
   claim match result {
     :move(from, to) => view.moves_left > 0 and view.clay.allows(from, to)
@@ -84,11 +84,18 @@ pub fn choose(level: Level, view: View, seed: Int) -> Action {
   var rng = random.new(seed)
   held = view.hand.map(card => view.lay(card))
   nearest = held.find_max_by(overlay => overlay.matched) else panic("a player always has a card")
-  if cube_count - held[nearest].matched <= view.allowance { return :claim_card(view.hand[nearest]) }
+  out_of_place = cube_count - held[nearest].matched
+  if out_of_place <= view.allowance {
+    plan = route.empty()
+    return :claim_card(view.hand[nearest])
+  }
+
   if view.moves_left == 0 { return :done }
   if level is :easy and view.moves_left < moves_per_turn and rng.chance(chance_to_stop_early) {
     return :done
   }
+
+  if next_on_route(view.clay, plan) is some(move) { return :move(move.from, move.to) }
 
   wanted = held[nearest].wanted
   var moves = every_move(view.clay)
@@ -101,20 +108,19 @@ pub fn choose(level: Level, view: View, seed: Int) -> Action {
     gains.sort_by_int(move => (pulls.get(move.from) else 0) - (pulls.get(move.to) else 0))
   }
 
-  // A dead end is left at random, since a fixed choice could lead back into it every time.
-  move = first_allowed(view.clay, gains)
-    else first_allowed(view.clay, bend_fillers(moves, view.clay.cubes.difference(wanted)))
-    else first_allowed(view.clay, moves)
-    else return :done
+  if first_allowed(view.clay, gains) is some(move) { return :move(move.from, move.to) }
+
+  plan = route.find(view.clay, view.hand, held[nearest].matched, edit rng)
+  if next_on_route(view.clay, plan) is some(move) { return :move(move.from, move.to) }
+
+  // With no way in sight, it waits for the allowance if that's enough, or else stirs the clay.
+  if out_of_place <= game.most_allowance { return :done }
+  move = first_allowed(view.clay, moves) else return :done
   :move(move.from, move.to)
 }
 
-// When no cube that's out of place can go where it's wanted, those cubes usually form a thin part
-// of the ring. Filling in one of its bends lets the corner be lifted.
-fn bend_fillers(moves: [Move], misplaced: Set<Cell>) -> List<Move> {
-  moves
-    .filter(move => beside(move.to).count(cell => cell != move.from and misplaced.has(cell)) >= 2)
-    .sorted_by(move => not misplaced.has(move.from))
+fn next_on_route(clay: Lump, plan: Route) -> Move? {
+  first_allowed(clay, [try plan.next_move(clay)])
 }
 
 fn beside(cell: Cell) -> List<Cell> { form.face_steps.filter_map(step => cell.shifted(step)) }

@@ -10,12 +10,14 @@ fn View.out_of_place(self) -> Int {
 
 test "it claims before, between or after its moves, and otherwise makes no third" (seed: Int) {
   level = each(Level.all)
+  var plan = route.empty()
   for moves_left in 0..=2 {
     view = view_with(Card.mug.shape(), [:key, :mug, :pipe], moves_left)
-    expect choose(level, view, seed) == :claim_card(:mug)
+    expect choose(level, view, edit plan, seed) == :claim_card(:mug)
   }
 
-  expect choose(level, view_with(Card.mug.shape(), [:key, :needle, :pipe], 0), seed) == :done
+  view = view_with(Card.mug.shape(), [:key, :needle, :pipe], 0)
+  expect choose(level, view, edit plan, seed) == :done
 }
 
 test "it heads for its nearest card, and doesn't open the same way each time" {
@@ -24,9 +26,9 @@ test "it heads for its nearest card, and doesn't open the same way each time" {
     each([:key, :mug, :chair], [:ring, :needle, :anchor], [:padlock, :basket, :pipe])
   var openings = List<Action>()
   for seed in 0..8 {
-    var view = view_with(lump.doughnut(), hand)
+    var view = view_with(lump.doughnut(), hand), plan = route.empty()
     before = view.out_of_place()
-    action = choose(level, view, seed)
+    action = choose(level, view, edit plan, seed)
     :move(from, to) = action else panic("it didn't move")
     view.clay.move(from, to)
     expect view.out_of_place() == before - 1
@@ -50,9 +52,10 @@ test "it finds its way out of a dead end" {
   level = each(Level.all)
   clay = Lump.of(grid.from_drawing(thin_ring, Cell { x: 0, y: 0, z: 3 })) else panic("not a lump")
   var view = View { ..view_with(clay, [:needle]), allowance: 8 }
+  var plan = route.empty()
   expect view.out_of_place() == 9
   for seed in 0..20 {
-    :move(from, to) = choose(level, view, seed) else break
+    :move(from, to) = choose(level, view, edit plan, seed) else break
     view.clay.move(from, to)
     if seed == 0 { expect view.out_of_place() >= 9 }
   }
@@ -60,19 +63,31 @@ test "it finds its way out of a dead end" {
   expect view.out_of_place() == 8
 }
 
+// Returns how far it is from a card after that many moves at most, with nobody pulling against it.
+fn left_alone(level: Level, cells: Str, hand: [Card], moves: Int) -> Int {
+  cubes = Set.of(cells.words().filter_map(name => Cell.from_name(name)))
+  var view = View { ..view_with(Lump.of(cubes) else panic("not a lump"), hand), allowance: 8 }
+  var plan = route.empty()
+  for seed in 0..moves {
+    :move(from, to) = choose(level, view, edit plan, seed) else break
+    view.clay.move(from, to)
+  }
+
+  view.out_of_place()
+}
+
 // People pulled the clay toward 1a1, and it was left like this.
 const cornered =
   "1a2 1a3 2a2 2a3 3a3 4b1 4f1 4b2 4c2 4d2 4f2 4g2 4a3 4b3 4c3 4d3 4e3 4f3 4b4 4d4 4e4 4b5 4c5 4d5"
 
 test "it gets to a card, though the way out of a dead end begins with a step back" {
-  level = each(Level.all)
-  cubes = Set.of(cornered.words().filter_map(name => Cell.from_name(name)))
-  clay = Lump.of(cubes) else panic("not a lump")
-  var view = View { ..view_with(clay, [:hanger, each(:chair, :frame)]), allowance: 8 }
-  for seed in 0..20 {
-    :move(from, to) = choose(level, view, seed) else break
-    view.clay.move(from, to)
-  }
+  expect left_alone(each(Level.all), cornered, [:hanger, each(:chair, :frame)], 20) == 8
+}
 
-  expect view.out_of_place() == 8
+// Slice 6 is much like the key, but the hole is in slice 4.
+const false_key =
+  "3b4 4b3 4b4 4b5 4c3 4c5 4d3 4d4 4d5 5c5 6a4 6a5 6b5 6b6 6b7 6c3 6c4 6c5 6c7 6d3 6d4 6d5 6d7 6e7"
+
+test "it starts over at the hole, if the nearest fits are all dead ends" {
+  expect left_alone(each(Level.all), false_key, [:key, :hanger], 30) == 8
 }

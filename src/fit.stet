@@ -75,6 +75,14 @@ pub fn best(clay: Set<Cell>, shape: [Cell]) -> Fit {
   found
 }
 
+// Every way to lay the shape so that some of its cubes land on clay.
+pub fn all_touching(clay: Set<Cell>, shape: [Cell]) -> List<Fit> {
+  rotation.all().flat_map(turning => {
+    votes = matches_by_shift(clay, shape, turning)
+    votes.shifts.map(shift => Fit { rotation: turning, shift, matched: votes.count(shift) })
+  })
+}
+
 fn is_better(fit: Fit, other: Fit, shape: [Cell]) -> Bool {
   if fit.matched != other.matched { return fit.matched > other.matched }
   fit.count_outside(shape) < other.count_outside(shape)

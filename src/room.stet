@@ -8,6 +8,7 @@ import ./command { Action }
 import ./game { Foul, Game, max_players, moves_per_turn }
 import ./grid { Cell }
 import ./lump { BadMove, Lump }
+import ./route { Route }
 import ./turn_clock { TurnClock, TurnSeconds }
 import ./wording
 
@@ -25,6 +26,7 @@ pub type Room {
   seats: List<Seat> = [],
   playing: Game? = none,
   clock: TurnClock = turn_clock.new(turn_clock.usual_seconds),  // Each game gets a new one.
+  plans: Map<Text, Route> = Map(),  // by the computer player's name, and as secret as its cards
 }
 
 pub type Refusal = name_taken | room_full | game_under_way | no_such_bot | no_game
@@ -300,14 +302,16 @@ pub fn Room.run_bot(edit self, now: MonotonicTime, edit rng: random.Rng) {
     }
   }
 
-  action = @bot_action(now, rng.below(Int.max_value())) else return
+  (action, plan) = @bot_action(now, rng.below(Int.max_value())) else return
   name = copy (@playing else panic("only a game has turns")).current().name
+  @plans[name] = plan
   @act(name, action, now, edit rng)
 }
 
-fn Room.bot_action(self, now: MonotonicTime, seed: Int) -> Action? {
+// What it does, and its plan after that.
+fn Room.bot_action(self, now: MonotonicTime, seed: Int) -> (Action, Route)? {
   claim (result is not none) == @is_bot_due(now)
-  claim if result is some(action) and @playing is some(playing) {
+  claim if result is some((action, _)) and @playing is some(playing) {
     is_play(playing, playing.current().name, action)
       and action is not :undo
       // It claims whenever it can.
@@ -320,7 +324,10 @@ fn Room.bot_action(self, now: MonotonicTime, seed: Int) -> Action? {
 
   level = (try @bot_to_play()).level
   if now < @bot_due_at() { return none }
-  bot.choose(level, bot.view_of(try @playing), seed)
+  playing = try @playing
+  var plan = @plans.get(playing.current().name) else route.empty()
+  action = bot.choose(level, bot.view_of(playing), edit plan, seed)
+  (action, plan)
 }
 
 // Warns the player whose turn it is, or ends their turn, if it's time to. Returns their name if
@@ -381,6 +388,7 @@ fn Room.start(
   if @playing is not none { fail Refusal.game_under_way }
   @playing = game.deal(@names(), edit rng)
   @clock = turn_clock.new(seconds)
+  @plans.clear()
   @tell_everyone(wording.started(@game(), name))
   if @is_timed() { @tell_everyone(wording.turn_length(seconds)) }
   show_hands(edit @seats, @playing else panic("the game was just dealt"))

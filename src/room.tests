@@ -1,4 +1,5 @@
 import ./grid
+import ./recipes
 
 const noon = MonotonicTime.distant_past() + 12h
 
@@ -256,6 +257,37 @@ test "computer players finish a game, act only when their alarm rings, and name 
   }
 
   expect room.take_output("ann").text.ends_with("! Type start to play again.\n")
+}
+
+test "a computer player keeps to its plan through other players' turns" {
+  var followed = 0
+  for seed in 0..8 {
+    var rng = random.new(seed), room = room_with_bots(["ann"], [:hard], edit rng), now = noon
+
+    // The frame is a thin ring, which it takes several moves to draw in.
+    for (from, to) in recipes.moves_to(:frame) {
+      name = copy room.game().current().name
+      room.game().move(name, from, to)
+      room.game().end_turn(name)
+    }
+
+    while copy room.playing is some(playing) {
+      planned = room.plans.get("hardbot-1")?.next_move(playing.clay)
+      _ = room.take_output("ann")
+      now += 1s
+      room.act("ann", :done, now, edit rng)
+      room.run_bot(now, edit rng)
+      told = room.take_output("ann").text
+      if planned is some(move) and told.contains(" moved ") {
+        expect told.contains("hardbot-1 moved {move.from.name()} to {move.to.name()}.")
+        followed += 1
+      }
+
+      expect now < noon + 2m
+    }
+  }
+
+  expect followed > 0
 }
 
 test "a server that stalls doesn't put a computer player out" {

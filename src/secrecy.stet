@@ -3,11 +3,12 @@
 // and claims that they still do. Nothing calls them, so add one for any new way to change a room.
 part of room
 
-// The rooms differ at most in other people's cards, and in what those people have been told.
+// The rooms differ at most in other players' cards and plans, and in what they have been told.
 spec fn Room.looks_like(self, other: Room, viewer: Str) -> Bool {
   seats_look_alike(@seats, other.seats, viewer)
     and @game_looks_like(other, viewer)
     and @clock == other.clock
+    and @plans.get(viewer) == other.plans.get(viewer)
 }
 
 spec fn Room.game_looks_like(self, other: Room, viewer: Str) -> Bool {

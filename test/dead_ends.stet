@@ -8,6 +8,7 @@ import /src/form
 import /src/game
 import /src/grid { Cell }
 import /src/lump { Lump }
+import /src/route
 
 // Each of these is at most 9 moves from being close enough to any card.
 const hard_clays = [
@@ -78,9 +79,9 @@ fn hands() -> List<List<Card>> {
 fn time_a_claim(level: Level, clay: Lump, hand: [Card]) -> Int {
   unseen = Card.all.filter(card => not hand.has(card))
   var view = View { clay, allowance: 8, moves_left: 2, hand, unseen }
-  var rng = random.new(hand.sum(card => 1 << Int(card))), round = 1
+  var rng = random.new(hand.sum(card => 1 << Int(card))), round = 1, plan = route.empty()
   while round <= rounds_to_claim {
-    match bot.choose(level, view, rng.below(1 << 60)) {
+    match bot.choose(level, view, edit plan, rng.below(1 << 60)) {
       :move(from, to) => {
         view.clay.move(from, to) catch _ { panic("a move was refused") }
         view.moves_left -= 1
@@ -101,14 +102,14 @@ fn time_a_win(level: Level, habit: Habit, seed: Int) -> Int {
   var rng = random.new(seed), playing = game.deal(["bot", "ann", "bob", "cy"], edit rng)
   shaping_rounds = if habit is :to_1a1 { 8 } else { rng.between(3, 12) }
   focus = rng.choice(grid.every_cell()) else panic("the grid has cells")
-  var turns = 0
+  var turns = 0, plan = route.empty()
   loop {
     round = turns / playing.players.size + 1 - shaping_rounds
     if playing.winner() is not none or round > rounds_to_win { return max(round, 0) }
 
     name = copy playing.current().name
     action = if name == "bot" {
-      bot.choose(level, bot.view_of(playing), rng.below(1 << 60))
+      bot.choose(level, bot.view_of(playing), edit plan, rng.below(1 << 60))
     } else if round <= 0 and playing.moves_left > 0 {
       shaping_move(playing.clay, habit, focus, edit rng)
     } else {
