@@ -1052,6 +1052,31 @@ test "nothing of a computer player's turn reaches a new room of the same name" w
   })
 }
 
+const bot_and_drop = "bot\ndrop easybot-1\n"
+
+// Reads until these words have arrived, or the connection has ended.
+fn send_until(connection: Str, text: Str, words: Str) -> Text {
+  write_bytes_until(connection, text, 1m, reply => reply.bytes().contains(words))
+    .bytes()
+    .utf8_lossy()
+}
+
+test "a flood of bot and drop doesn't put out someone who is slow to read" with scenarios {
+  with_server(() => {
+    _ = join("studio", "ann")
+    _ = join("studio", "bob")
+    var bob_heard = ""
+    for _ in 0..20 { bob_heard.add(send("bob", bot_and_drop.repeat(150))) }
+
+    ann_heard = send_until("ann", "start\n", "ann started a game.")
+    expect not ann_heard.contains("Goodbye") and ann_heard.contains("ann started a game.")
+    expect not ann_heard.contains("Refused")
+    for news in ["easybot-1 joined.", "easybot-1 left."] {
+      expect ann_heard.count(news) == bob_heard.count(news)
+    }
+  })
+}
+
 test "a shutdown doesn't wait for an idle client" with scenarios {
   with_server(() => {
     _ = receive("ann")
