@@ -31,6 +31,7 @@
 16. Nobody can take back my move but me, and nobody takes back more than three in a game.
 17. A refused `undo` changes nothing.
 18. A computer player that nobody pulls against doesn't go round in circles for good.
+19. While I keep up with my reading, nobody else can have me disconnected.
 
 ## Other rules that a player would notice
 - A move that would make a *pinch*, where cubes or air meet at only an edge or a corner, is refused.
@@ -77,6 +78,11 @@
 - A lone player, or a client that isn't in a game, is disconnected after an hour's silence. The hour
   starts again when their own turn begins or the game ends.
 - A client is also disconnected once it's 64 KB behind in reading, or holds up a reply for a minute.
+  Reading 10 KB a second is keeping up.
+- Only a `join` or a `bot` that succeeds counts toward a room's limit on newcomers. While anyone is
+  waiting to join, `bot` is refused.
+- Someone who waits to join is told so each second, and loses their place if they disconnect. When
+  their turn comes, the room may still be full or in a game.
 - When the server is full, a newcomer takes the place of a client that hasn't sent anything yet, or
   else is turned away. A client that starts by speaking HTTP or TLS is disconnected.
 - Nothing is saved, so a restart ends every game.

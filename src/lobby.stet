@@ -1,13 +1,23 @@
 // The rooms, which all connections share. A change runs on a draft, so if it fails or panics, the
 // room stays as it was and the other connections carry on.
 import random
-import shared_state { SharedState, Table, Tx, Visitor }
+import rate_limit { Bucket }
+import shared_state { KeyQueue, SharedState, Table, Tx, Visitor }
 import tasks
 import ./bot
 import ./command { Action }
-import ./room { Outbox, Room, Standing }
+import ./room { Outbox, Refusal, Room, Standing }
 
 const room_changed = tasks.Notify.new()
+const line_moved = tasks.Notify.new()
+
+// A newcomer, whether a person or a computer player, makes at most 150 bytes of news by coming and
+// going. So this keeps that well under 10 KB a second. A game's news needs no limit, since it stops
+// at each person's turn.
+const newcomer_limit = rate_limit.BucketLimit { n: 40, per: 1s, burst: 40 }
+
+// A room that's too busy for a newcomer is ready for one after this long.
+pub const newcomer_gap = newcomer_limit.per / newcomer_limit.n
 
 // Finding the next alarm looks at every room, so alarms that are close together share one search.
 const shortest_sleep = 50ms
@@ -29,15 +39,58 @@ pub type Rooms {
   // What's left to send to each member whom the clock has put out, until their connection ends.
   // That can take a while, and by then someone else may have their name, so this goes by id.
   dismissed: Table<Int, Text> = Table(),
+
+  // By the room's name, how many more newcomers it may take in, and who is waiting to join it.
+  newcomers: Table<Text, Bucket> = Table(),
+  lines: Table<Text, KeyQueue<Int>> = Table(),
 }
 
 fn Rooms.visit_tables(edit self, edit visitor: Visitor) {
   @by_name.visit(edit visitor)
   @member_ids.visit(edit visitor)
   @dismissed.visit(edit visitor)
+  @newcomers.visit(edit visitor)
+  @lines.visit_with_rows(edit visitor, KeyQueue.visit)
 }
 
 pub fn new() -> SharedState<Rooms> { shared_state.new(Rooms {}, Rooms.visit_tables) }
+
+// A place in the line to join a room. Only the first in line tries to, so that nobody is passed
+// over and a long line costs no more than a short one.
+pub unique type Place { id: Int, room_name: Text } cleanup leave_line(id, room_name)
+
+pub fn line_up(room_name: Str) -> Place {
+  id = shared_state.change(Lobby, (rooms, _) => {
+    rooms.last_id += 1
+    rooms.lines.get_or_insert(room_name, KeyQueue()).push_back(rooms.last_id)
+    rooms.last_id
+  })
+
+  Place { id, room_name }
+}
+
+fn leave_line(id: Int, room_name: Str) {
+  shared_state.change(Lobby, (rooms, tx) => {
+    edit line = rooms.lines.at_to_edit(room_name)
+    line.remove(id)
+    first = line.first() else return rooms.lines.remove(room_name)
+    tx.wake_all(line_moved.derive(first))
+  })
+}
+
+pub fn Place.is_first(self) -> Bool {
+  shared_state.read(Lobby, rooms => rooms.lines.at(@room_name).first() == @id)
+}
+
+// This is woken when the place becomes the first.
+pub fn Place.news(self) -> tasks.Notify { line_moved.derive(@id) }
+
+// If this fails, so does the change that seated the newcomer, and nobody hears of them.
+fn Rooms.count_newcomer(edit self, room_name: Str) {
+  now = Clock.monotonic()
+  edit bucket = @newcomers.get_or_insert(room_name, Bucket.full(newcomer_limit, now))
+  if bucket.try_take(newcomer_limit, now) is not :allowed { fail Refusal.too_busy }
+}
 
 // A place in a room. However its connection ends, even in a panic, the cleanup gives it up.
 pub unique type Member { id: Int, room_name: Text, name: Text } cleanup leave(id, room_name, name)
@@ -45,6 +98,7 @@ pub unique type Member { id: Int, room_name: Text, name: Text } cleanup leave(id
 pub fn join(room_name: Str, name: Str) -> Member {
   id = shared_state.change(Lobby, (rooms, tx) => {
     rooms.by_name.get_or_insert(room_name, room.new()).join(name)
+    rooms.count_newcomer(room_name)
     rooms.last_id += 1
     rooms.member_ids.put((room_name, name), rooms.last_id)
     tx.wake_all(news_of(room_name))
@@ -66,9 +120,13 @@ fn Rooms.unseat(edit self, room_name: Str, name: Str, now: MonotonicTime) {
   @member_ids.remove((room_name, name))
   edit left = @by_name.at_to_edit(room_name)
   left.leave(name, now)
-  if left.is_empty() { @by_name.remove(room_name) }
+  if left.is_empty() {
+    @by_name.remove(room_name)
+    @newcomers.remove(room_name)
+  }
 }
 
+// Fails if the room is too busy for a computer player. Any other refusal is in the member's output.
 pub fn Member.act(self, action: Action) {
   shared_state.change(Lobby, (rooms, tx) => {
     // What comes too late is refused, even if keep_time hasn't got to this room yet.
@@ -77,7 +135,14 @@ pub fn Member.act(self, action: Action) {
     if rooms.dismissed.has(@id) { return }
 
     var rng = fresh_rng()
-    rooms.by_name.at_to_edit(@room_name).act(@name, action, now, edit rng)
+    edit acted_in = rooms.by_name.at_to_edit(@room_name)
+    seats_taken = acted_in.seats_taken()
+    acted_in.act(@name, action, now, edit rng)
+    if acted_in.seats_taken() > seats_taken {
+      if rooms.lines.has(@room_name) { fail Refusal.too_busy }  // People come first.
+      rooms.count_newcomer(@room_name)
+    }
+
     tx.wake_all(@news())
   })
 }

@@ -103,7 +103,8 @@ test "a dismissed member can't act for their namesake, and leaves nothing behind
     Lobby,
     rooms => rooms.by_name.is_empty()
       and rooms.member_ids.is_empty()
-      and rooms.dismissed.is_empty(),
+      and rooms.dismissed.is_empty()
+      and rooms.newcomers.is_empty(),
   )
 }
 
@@ -197,7 +198,7 @@ fn Member.read_slowly(self) {
   while @news().wait_until(forever, () => @has_output()) {
     text = @take_output().text
     expect text.size < room.max_outbox_size / 8
-    _ = tasks.sleep(100us * text.size)
+    if tasks.sleep(100us * text.size) is not :woke { return }
     if text.contains("It's {@name}'s turn") { @act(:done) }
   }
 }
@@ -218,7 +219,9 @@ fn pester(edit strangers: Map<Int, Member>, who: Int, deed: Deed) {
 
   stranger = strangers.get(who) else panic("they've joined")
   for line in deed.lines.split(',') {
-    if command.parse(line) is some(:act(action)) { stranger.act(action) }
+    if command.parse(line) is some(:act(action)) {
+      stranger.act(action) catch :too_busy {}
+    }
   }
 
   _ = stranger.take_output()

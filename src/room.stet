@@ -29,7 +29,7 @@ pub type Room {
   plans: Map<Text, Route> = Map(),  // by the computer player's name, and as secret as its cards
 }
 
-pub type Refusal = name_taken | room_full | game_under_way | no_such_bot | no_game
+pub type Refusal = name_taken | room_full | game_under_way | no_such_bot | no_game | too_busy
 
 // In a game, it's either this person's turn or they're waiting for someone else. The time tells one
 // of their turns from the next.
@@ -38,6 +38,8 @@ pub type Standing = between_games | to_play(since: MonotonicTime) | waiting
 pub fn new() -> Room { Room {} }
 
 pub fn Room.is_empty(self) -> Bool { @seats.is_empty() }
+
+pub fn Room.seats_taken(self) -> Int { @seats.size }
 
 fn Room.people(self) -> Int { @seats.count(seat => seat.bot is none) }
 
