@@ -1,10 +1,8 @@
 // Has three hard computer players play in each of 50 rooms at once, on the built server and the
-// real clock. It runs with the program's path in PROGRAM and a free port in PORT. Pass a number to
-// go on for that many seconds.
+// real clock. Pass a number to go on for that many seconds.
 import exec
-import net
-import settings
 import tasks
+import ./served
 
 const room_count = 50
 const usual_time = 20s
@@ -16,17 +14,11 @@ fn main() {
     else => panic("give the number of seconds, or nothing")
   }
 
-  program = Env.get("PROGRAM") else panic("PROGRAM isn't set")
-  port = settings.port("PORT") else panic("PORT isn't set")
-  command = exec.any_program(program, ["--listen", "127.0.0.1:{port}"])
-  :started(server) = exec.start(command, exec.Start { output: :pipe, error: :inherit })
-    else panic("the server didn't start")
-  if Exec.stream(server, :output)?.next() is none { panic("the server didn't start") }
-
+  server = served.start()
   until = Clock.monotonic() + time
   (rooms, answers) = tasks.all(
-    () => tasks.map_index(room_count, number => time_pauses(port, number, until)),
-    () => time_answers(port, until),
+    () => tasks.map_index(room_count, number => time_pauses(number, until)),
+    () => time_answers(until),
   )
 
   _ = exec.stop(server, :term, 10s)
@@ -42,23 +34,10 @@ fn check(what: Str, times: [Duration], least: Duration, most: Duration) {
   if shortest < least or longest > most { panic("that is out of bounds") }
 }
 
-type Client { connection: net.Conn, unread: List<u8> = [] }
-
-fn Client.next_line(edit self) -> Text {
-  while not @unread.has('\n') {
-    @unread.extend(@connection.next() else panic("the connection ended"))
-  }
-
-  end = @unread.find_or_end('\n')
-  line = @unread[..end].utf8_lossy()
-  @unread.remove_range(0, end + 1)
-  line
-}
-
 // Passes at each turn, and returns how long the computer players paused before each action.
-fn time_pauses(port: net.Port, number: Int, until: MonotonicTime) -> List<Duration> {
-  var client = Client { connection: net.connect("127.0.0.1", port) }
-  client.connection.add("join room{number} ann\n{"bot hard\n".repeat(3)}start\n".bytes)
+fn time_pauses(number: Int, until: MonotonicTime) -> List<Duration> {
+  var client = served.connect()
+  client.send("join room{number} ann\n{"bot hard\n".repeat(3)}start\n")
 
   var pauses = List<Duration>(), since: MonotonicTime? = none, has_just_moved = false
   while Clock.monotonic() < until {
@@ -81,21 +60,21 @@ fn time_pauses(port: net.Port, number: Int, until: MonotonicTime) -> List<Durati
       now
     }
 
-    if line.starts_with("It's ann") { client.connection.add("done\n".bytes) }
-    if line.contains(" wins, ") { client.connection.add("start\n".bytes) }
+    if line.starts_with("It's ann") { client.send("done\n") }
+    if line.contains(" wins, ") { client.send("start\n") }
   }
 
   pauses
 }
 
 // Returns how long each `look` took, in a room of its own.
-fn time_answers(port: net.Port, until: MonotonicTime) -> List<Duration> {
-  var client = Client { connection: net.connect("127.0.0.1", port) }, answers = List<Duration>()
-  client.connection.add("join quiet bob\nstart\n".bytes)
+fn time_answers(until: MonotonicTime) -> List<Duration> {
+  var client = served.connect(), answers = List<Duration>()
+  client.send("join quiet bob\nstart\n")
   while not client.next_line().starts_with("You have") {}
   while Clock.monotonic() < until {
     start = Clock.monotonic()
-    client.connection.add("look\n".bytes)
+    client.send("look\n")
     while not client.next_line().starts_with("It's ") {}
     answers.push(Clock.monotonic() - start)
     _ = tasks.sleep(50ms)

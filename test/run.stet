@@ -1,20 +1,14 @@
-// Tries the built server over real sockets. It runs with the program's path in PROGRAM and a free
-// port in PORT.
+// Tries the built server over real sockets.
 import exec
 import net
-import settings
 import unix
+import ./served
 
 const room_count = 50
 
 fn main() {
-  program = Env.get("PROGRAM") else panic("PROGRAM isn't set")
-  port = settings.port("PORT") else panic("PORT isn't set")
-  command = exec.any_program(program, ["--listen", "127.0.0.1:{port}"])
-  :started(server) = exec.start(command, exec.Start { output: :pipe, error: :inherit })
-    else panic("the server didn't start")
-  if Exec.stream(server, :output)?.next() is none { panic("the server didn't start") }
-
+  server = served.start()
+  port = served.port()
   play_in_many_rooms(port)
   undo_in_a_flood(port)
   send_a_flood(port)
