@@ -246,3 +246,35 @@ test "whatever others do over and over, someone who reads 10 KB a second keeps u
     () => tasks.all(() => ann.read_slowly(), keep_time),
   )
 }
+
+// Starts a game, and passes until it's the computer player's turn. Returns the people.
+fn wait_for_a_bot(room_name: Str, is_timed: Bool) -> List<Member> {
+  var people = List<Member>()
+  people.push(join(room_name, "cy"))
+  if is_timed { people.push(join(room_name, "di")) }
+  people[0].act(:add_bot(:easy))
+  people[0].act(:start(10))
+  for _ in 0..2 {
+    for person in people { person.act(:done) }
+  }
+
+  _ = people[0].take_output()
+  people
+}
+
+// Work takes no time here, so this counts the computer players that think while someone waits.
+test "however many computer players are due, a clock waits for only a few, and they all play"
+    with Lobby = new() {
+  sim.set_max_delay(0ms)
+  (first, second) = start_timed_game()
+  _ = tasks.sleep(10s - bot.pause)
+  are_timed = each(false, true)
+  crowd = List.filled_by(each(10, 70), i => wait_for_a_bot("room{i}", are_timed))
+  _ = tasks.sleep(bot.pause)
+  tasks.cancel_when(() => {
+    _ = second.wait_for_time_out(first.name)
+    expect crowd.count(people => people[0].has_output()) <= 5
+    _ = tasks.sleep(500ms)
+    expect crowd.all(people => people[0].take_output().text.starts_with("easybot-1 moved "))
+  }, keep_time)
+}
