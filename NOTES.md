@@ -62,7 +62,8 @@
 - `start` gives each turn 300 seconds. `start SECONDS` sets 10 to 1800, in digits, for that game
   alone, and anything else after `start` is refused. Everyone is told the length as the game begins.
 - A turn's time runs from when it begins, also when that's because someone left. Nothing restarts
-  it, and it runs out within a second of when it should, whatever the player's client is doing.
+  it, and it runs out within a second of when it should, whatever the player's client is doing. That
+  holds with up to 2,000 rooms that each have three hard computer players at play.
 - If turns are 60 seconds or longer, the player whose turn it is is warned when 30 are left.
 - When time runs out, everyone is told, and the turn ends as `done` would end it. A move, a claim,
   `undo` or `done` that comes later is out of turn.
@@ -98,9 +99,10 @@
 - It's dealt in and announced like anyone else, and its turns count toward the allowance.
 - It never takes back a move.
 - It claims whenever it can. Each move, claim or pass comes 0.5 to 1.5 seconds after its turn began
-  or it last acted, even with 50 rooms of three hard ones playing at once.
-- In a timed game its turns are timed too, but only a stalled server could make one run out. That
-  isn't a missed turn, so the clock never puts it out.
+  or it last acted, even with 50 rooms of three hard ones playing at once. With more it may pause
+  for longer, but each gets to play, and those in timed games don't wait behind the rest.
+- In a timed game its turns are timed too, but only an overloaded server could make one run out.
+  That isn't a missed turn, so the clock never puts it out.
 - A *plain player* claims whenever they can, or else makes a random allowed x-to-o move for their
   nearest card, or else passes. One to one against them, easy wins 15% to 40%, and hard at least
   65%.

@@ -25,8 +25,15 @@ const shortest_sleep = 50ms
 // No alarm rings sooner than this after it's set, so keep_time never has to be woken for a new one.
 const longest_sleep = bot.pause
 
-// News goes out between batches of this many, so a turn doesn't run for long before it's announced.
-const max_alarms_at_once = 64
+// Each of these has a task of its own, so that none waits for another's backlog. That goes for the
+// computer players in timed games too, whose turns could otherwise run out while they waited.
+//
+// News goes out and commands come in between batches. A computer player thinks for milliseconds.
+table Chore    | batch_size: Int {
+  clocks       | 64
+  timed_bots   | 1
+  untimed_bots | 1
+}
 
 pub shared port Lobby = SharedState<Rooms>
 
@@ -175,42 +182,59 @@ pub fn Member.take_output(self) -> Outbox {
   })
 }
 
-// Runs every room's clock and its computer players. This has a task of its own, since a person's
-// may be stuck in a write.
+// Runs every room's clock and its computer players. That isn't left to a person's task, which may
+// be stuck in a write.
 pub fn keep_time() {
-  while tasks.sleep(time_to_sleep()) is :woke {
-    now = Clock.monotonic()
-    due = shared_state.read(Lobby, rooms => rooms.due_at(now))
-    _ = tasks.map(
-      due,
-      max_tasks: max_alarms_at_once,
-      room_name => tasks.isolated(() => ring_alarm(room_name)) catch why {
+  tasks.each_index(Chore.all.size, i => Chore.all[i].keep_up())
+}
+
+fn Chore.keep_up(self) {
+  while tasks.sleep(@time_to_sleep()) is :woke {
+    for batch in @due_rooms().chunks(@batch_size) {
+      _ = tasks.map(batch, room_name => tasks.isolated(() => @ring_alarm(room_name)) catch why {
         Log.line("a room's clock failed: {why}")
-      },
-    )
+      })
+
+      if tasks.sleep(0s) is not :woke { return }
+    }
   }
 }
 
-fn time_to_sleep() -> Duration {
+fn Chore.next_alarm(self, each: Room) -> MonotonicTime? {
+  match self {
+    :clocks => each.clock_alarm()
+    :timed_bots => if each.is_timed() { each.bot_alarm() } else { none }
+    :untimed_bots => if each.is_timed() { none } else { each.bot_alarm() }
+  }
+}
+
+fn Chore.time_to_sleep(self) -> Duration {
   now = Clock.monotonic()
   shared_state.read(Lobby, rooms => {
     var wake_at = now + longest_sleep
     rooms.by_name.each((_, each) => {
-      if each.next_alarm() is some(alarm) { wake_at = min(wake_at, alarm) }
+      if @next_alarm(each) is some(alarm) { wake_at = min(wake_at, alarm) }
     })
 
     max(wake_at - now, shortest_sleep)
   })
 }
 
-fn Rooms.due_at(self, now: MonotonicTime) -> List<Text> {
-  @by_name.keys_where((_, each) => each.next_alarm() is some(alarm) and alarm <= now)
+// Those that have waited longest come first.
+fn Chore.due_rooms(self) -> List<Text> {
+  now = Clock.monotonic()
+  shared_state.read(Lobby, rooms => {
+    rooms.by_name
+      .keys_where((_, each) => @next_alarm(each) is some(alarm) and alarm <= now)
+      .sorted_by(name => @next_alarm(rooms.by_name.at(name)) else panic("it's due"))
+  })
 }
 
-fn ring_alarm(room_name: Str) {
+fn Chore.ring_alarm(self, room_name: Str) {
   shared_state.change(Lobby, (rooms, tx) => {
     now = Clock.monotonic()
     rooms.run_clock(edit tx, room_name, now)
+    if self is :clocks { return }
     edit rung = rooms.by_name.get_to_edit(room_name) else return
     var rng = fresh_rng()
     rung.run_bot(now, edit rng)

@@ -278,3 +278,16 @@ test "however many computer players are due, a clock waits for only a few, and t
     expect crowd.all(people => people[0].take_output().text.starts_with("easybot-1 moved "))
   }, keep_time)
 }
+
+test "a computer player whose turn is timed doesn't wait behind those whose turns aren't"
+    with Lobby = new() {
+  sim.set_max_delay(0ms)
+  crowd = List.filled_by(20, i => wait_for_a_bot("room{i}", false))
+  _ = tasks.sleep(1ms)
+  timed = wait_for_a_bot("studio", true)
+  _ = tasks.sleep(bot.pause)
+  tasks.cancel_when(() => {
+    expect timed[0].news().wait_until(1s, () => timed[0].has_output())
+    expect crowd.count(people => people[0].has_output()) <= 5
+  }, keep_time)
+}

@@ -246,7 +246,7 @@ spec fn is_after_play(after: Game, before: Game, action: Action) -> Bool {
 }
 
 // A game with one person has no clock.
-fn Room.is_timed(self) -> Bool { @playing is not none and @people() > 1 }
+pub fn Room.is_timed(self) -> Bool { @playing is not none and @people() > 1 }
 
 // Two or more people are playing, and the turn has had all of its time.
 spec fn Room.is_overdue(self, now: MonotonicTime) -> Bool {
@@ -255,23 +255,24 @@ spec fn Room.is_overdue(self, now: MonotonicTime) -> Bool {
     and now >= @clock.began_at + @clock.seconds * 1s
 }
 
-// When run_clock or run_bot will next have something to do, if nobody does anything first.
-pub fn Room.next_alarm(self) -> MonotonicTime? {
+// When run_clock will next have something to do, if nobody does anything first.
+pub fn Room.clock_alarm(self) -> MonotonicTime? {
   // No turn can outlast its time without an alarm.
   claim every now: MonotonicTime {
     if @is_overdue(now) { result is some(alarm) and alarm <= now }
   }
 
+  if @is_timed() { @clock.next_alarm() } else { none }
+}
+
+// The same for run_bot.
+pub fn Room.bot_alarm(self) -> MonotonicTime? {
   // Nor can a computer player's pause.
   claim if @bot_to_play() is not none {
     result is some(alarm) and alarm <= @clock.quiet_since + bot.pause
   }
 
-  if @bot_to_play() is none {
-    return if @is_timed() { @clock.next_alarm() } else { none }
-  }
-
-  if @is_timed() { min(@bot_due_at(), @clock.next_alarm()) } else { @bot_due_at() }
+  if @bot_to_play() is none { none } else { @bot_due_at() }
 }
 
 // The computer player whose turn it is, if it's one's.
@@ -357,7 +358,7 @@ pub fn Room.run_clock(edit self, now: MonotonicTime) -> Text? {
 
   if not @is_timed() or now < @clock.next_alarm() { return none }
 
-  // A computer player can only be late if the server has stalled, which mustn't cost it its seat.
+  // A computer player can only be late if the server is overloaded, which mustn't cost it its seat.
   is_person = @bot_to_play() is none
   edit playing = @playing else panic("only a game is timed")
   name = copy playing.current().name

@@ -174,7 +174,7 @@ test "whatever players do and when, the clock agrees with a countdown" (events: 
       for name in room.names() { _ = room.take_output(name) }
       playing = copy model.line_up[0]
       expected = model.tick()
-      expect (room.next_alarm() == now) == not expected.is_empty()
+      expect (room.clock_alarm() == now) == not expected.is_empty()
 
       dismissed = room.run_clock(now)
       for name in room.names() {
@@ -243,12 +243,12 @@ test "computer players finish a game, act only when their alarm rings, and name 
     before = copy room
     if playing.current().name == "ann" {
       room.run_bot(now + 1h, edit rng)
-      expect room == before and room.next_alarm() is none
+      expect room == before and room.bot_alarm() is none and room.clock_alarm() is none
       room.act("ann", :done, now, edit rng)
       continue
     }
 
-    alarm = room.next_alarm() else panic("no alarm is set")
+    alarm = room.bot_alarm() else panic("no alarm is set")
     room.run_bot(alarm - 1ms, edit rng)
     expect room == before and 500ms <= alarm - now <= 1500ms
     now = alarm
@@ -290,7 +290,7 @@ test "a computer player keeps to its plan through other players' turns" {
   expect followed > 0
 }
 
-test "a server that stalls doesn't put a computer player out" {
+test "a server that's overloaded doesn't put a computer player out" {
   var rng = random.new(1), room = room_with_bots(["ann", "bob"], [:easy], edit rng), now = noon
   for _ in 0..9 {
     name = copy room.game().current().name

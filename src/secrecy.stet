@@ -239,7 +239,7 @@ pub fn leaving_keeps_secrets(
   proof_only(a.looks_like(b, viewer))
 }
 
-// The alarm is set for the same time, and puts out the same player.
+// The alarms are set for the same times, and the clock puts out the same player.
 pub fn timing_keeps_secrets(
   edit a: Room,
   edit b: Room,
@@ -249,7 +249,7 @@ pub fn timing_keeps_secrets(
   proved require a.looks_like(b, viewer)
   claim result
 
-  is_same_alarm = a.next_alarm() == b.next_alarm()
+  is_same_alarm = a.clock_alarm() == b.clock_alarm() and a.bot_alarm() == b.bot_alarm()
   is_same_dismissal = a.run_clock(now) == b.run_clock(now)
   proof compare_games(a, b, viewer)
   proof_only(is_same_alarm and is_same_dismissal and a.looks_like(b, viewer))
