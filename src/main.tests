@@ -1146,6 +1146,47 @@ test "those who give up waiting to join don't hold up the rest for long" with sc
   })
 }
 
+// Stops the server as SIGSTOP does, and returns at once.
+fn stall(time: Duration) { scenarios.main_host().pause(time) }
+
+test "a move that's sent while the server stands still is made, and the turn goes on"
+    with scenarios {
+  with_server(() => {
+    game = timed_game(2, 10)
+    [first, second] = game.names else panic("two players")
+    game.wait_until(1s)
+    stall(11s)
+    reply = send_until(first, "move 4b2 5c3\n", " left.\n")
+    expect reply.starts_with("{first} moved 4b2 to 5c3.\n")
+    expect reply.ends_with("You have 1 move left.\n")
+    expect heard_by(second).starts_with("{first} moved 4b2 to 5c3.\n")
+
+    game.wait_until(20.9s)
+    expect heard_by(first) == ""
+    expect send_until(first, "", "\n") == runs_out(first, second)
+    ran_out_at = checkpoint().at
+    expect ran_out_at - game.started_at <= 22_000
+    expect send_until(first, "", "\n").starts_with(runs_out(second, first))
+    expect 9_900 <= checkpoint().at - ran_out_at <= 10_100
+  })
+}
+
+test "a stall doesn't make a second missed turn" with scenarios {
+  with_server(() => {
+    game = timed_game(2, 10)
+    [first, second] = game.names else panic("two players")
+    game.wait_until(11s)
+    _ = send(second, "done\n")
+    game.wait_until(12s)
+    expect heard_by(first).ends_with("You have 2 moves left.\n")
+    time = each(30s, 2h)
+    stall(time)
+    wait(time + 1s, jumps: 2)
+    expect heard_by(first) == ""
+    expect send(first, "done\n").starts_with("It's {second}'s turn.")
+  })
+}
+
 test "a shutdown doesn't wait for an idle client" with scenarios {
   with_server(() => {
     _ = receive("ann")
