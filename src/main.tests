@@ -1187,6 +1187,52 @@ test "a stall doesn't make a second missed turn" with scenarios {
   })
 }
 
+type RunningMs = Int where 1 <= it <= 19_000
+type StalledMs = Int where 2_001 <= it <= 70_000
+data Stall { after_ms: RunningMs, for_ms: StalledMs }
+type Stalls = List<Stall> where it.size <= 3
+
+// How long the server has run for, this long after the first of the stalls' periods began.
+fn running_ms(stalls: [Stall], elapsed_ms: Int) -> Int {
+  var at = 0, stalled = 0
+  for each in stalls {
+    at += each.after_ms
+    stalled += (elapsed_ms - at).clamp(0, each.for_ms)
+    at += each.for_ms
+  }
+
+  elapsed_ms - stalled
+}
+
+test "whenever the server stalls, a turn and its warning go by the time that it has run" (
+  stalls: Stalls,
+) with scenarios {
+  with_server(() => {
+    game = timed_game(2, 60)
+    [first, second] = game.names else panic("two players")
+    game.wait_until(1s)
+    tasks.all(
+      () => {
+        for (due_ms, news) in [
+          (30_000, "You have 30 seconds left.\n"),
+          (60_000, runs_out(first, second)),
+        ] {
+          expect write_bytes_until(first, "", 10m, reply => reply.bytes() != "").bytes() == news
+          late_ms = 1_000 + running_ms(stalls, checkpoint().at - game.started_at - 1_000) - due_ms
+          expect 0 <= late_ms <= 200 + 800 * stalls.size
+        }
+      },
+      () => {
+        for each in stalls {
+          _ = tasks.sleep(1ms * each.after_ms)
+          stall(1ms * each.for_ms)
+          _ = tasks.sleep(1ms * each.for_ms)
+        }
+      },
+    )
+  })
+}
+
 test "a shutdown doesn't wait for an idle client" with scenarios {
   with_server(() => {
     _ = receive("ann")
