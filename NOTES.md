@@ -32,6 +32,7 @@
 17. A refused `undo` changes nothing.
 18. A computer player that nobody pulls against doesn't go round in circles for good.
 19. While I keep up with my reading, nobody else can have me disconnected.
+20. Neither a stalled server nor other rooms' computer players take my turn's time from me.
 
 ## Other rules that a player would notice
 - A move that would make a *pinch*, where cubes or air meet at only an edge or a corner, is refused.
@@ -64,6 +65,9 @@
 - A turn's time runs from when it begins, also when that's because someone left. Nothing restarts
   it, and it runs out within a second of when it should, whatever the player's client is doing. That
   holds with up to 2,000 rooms that each have three hard computer players at play.
+- When the server stands still for more than two seconds, that doesn't count toward any turn or its
+  warning, to within a second. A shorter stall may count, and being busy isn't a stall. The hour of
+  silence goes by the real time, but never ends a timed turn.
 - If turns are 60 seconds or longer, the player whose turn it is is warned when 30 are left.
 - When time runs out, everyone is told, and the turn ends as `done` would end it. A move, a claim,
   `undo` or `done` that comes later is out of turn.

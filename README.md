@@ -62,6 +62,10 @@ longer, you're warned when 30 are left. When time runs out, your turn ends as `d
 If two of your turns in a row run out with no cube moved, you're disconnected, and the others play
 on. One person has no clock, alone or among computer players. NOTES.md has the finer rules.
 
+A turn runs out within a second of its time, even with 2,000 rooms that each have three hard computer
+players at play. If the server stands still for more than two seconds, that doesn't count toward
+your turn or its warning. A shorter stall may count.
+
 So that nobody can flood you with news, a room takes in at most 40 newcomers at once and then 40 a
 second, whether they're people or computer players. Beyond that, a `join` waits its turn and `bot`
 is refused. If you read 10 KB a second, you'll keep up with whatever others send.

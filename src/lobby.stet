@@ -7,6 +7,7 @@ import tasks
 import ./bot
 import ./command { Action }
 import ./room { Outbox, Refusal, Room, Standing }
+import ./running_time
 
 const room_changed = tasks.Notify.new()
 const line_moved = tasks.Notify.new()
@@ -93,8 +94,7 @@ pub fn Place.is_first(self) -> Bool {
 pub fn Place.news(self) -> tasks.Notify { line_moved.derive(@id) }
 
 // If this fails, so does the change that seated the newcomer, and nobody hears of them.
-fn Rooms.count_newcomer(edit self, room_name: Str) {
-  now = Clock.monotonic()
+fn Rooms.count_newcomer(edit self, room_name: Str, now: MonotonicTime) {
   edit bucket = @newcomers.get_or_insert(room_name, Bucket.full(newcomer_limit, now))
   if bucket.try_take(newcomer_limit, now) is not :allowed { fail Refusal.too_busy }
 }
@@ -103,9 +103,10 @@ fn Rooms.count_newcomer(edit self, room_name: Str) {
 pub unique type Member { id: Int, room_name: Text, name: Text } cleanup leave(id, room_name, name)
 
 pub fn join(room_name: Str, name: Str) -> Member {
+  now = running_time.now()
   id = shared_state.change(Lobby, (rooms, tx) => {
     rooms.by_name.get_or_insert(room_name, room.new()).join(name)
-    rooms.count_newcomer(room_name)
+    rooms.count_newcomer(room_name, now)
     rooms.last_id += 1
     rooms.member_ids.put((room_name, name), rooms.last_id)
     tx.wake_all(news_of(room_name))
@@ -116,9 +117,10 @@ pub fn join(room_name: Str, name: Str) -> Member {
 }
 
 fn leave(id: Int, room_name: Str, name: Str) {
+  now = running_time.now()
   shared_state.change(Lobby, (rooms, tx) => {
     if rooms.dismissed.has(id) { return rooms.dismissed.remove(id) }
-    rooms.unseat(room_name, name, Clock.monotonic())
+    rooms.unseat(room_name, name, now)
     tx.wake_all(news_of(room_name))
   })
 }
@@ -135,9 +137,9 @@ fn Rooms.unseat(edit self, room_name: Str, name: Str, now: MonotonicTime) {
 
 // Fails if the room is too busy for a computer player. Any other refusal is in the member's output.
 pub fn Member.act(self, action: Action) {
+  now = running_time.now()
   shared_state.change(Lobby, (rooms, tx) => {
     // What comes too late is refused, even if keep_time hasn't got to this room yet.
-    now = Clock.monotonic()
     rooms.run_clock(edit tx, @room_name, now)
     if rooms.dismissed.has(@id) { return }
 
@@ -147,7 +149,7 @@ pub fn Member.act(self, action: Action) {
     acted_in.act(@name, action, now, edit rng)
     if acted_in.seats_taken() > seats_taken {
       if rooms.lines.has(@room_name) { fail Refusal.too_busy }  // People come first.
-      rooms.count_newcomer(@room_name)
+      rooms.count_newcomer(@room_name, now)
     }
 
     tx.wake_all(@news())
@@ -185,7 +187,10 @@ pub fn Member.take_output(self) -> Outbox {
 // Runs every room's clock and its computer players. That isn't left to a person's task, which may
 // be stuck in a write.
 pub fn keep_time() {
-  tasks.each_index(Chore.all.size, i => Chore.all[i].keep_up())
+  tasks.all(
+    running_time.keep_ticking,
+    () => tasks.each_index(Chore.all.size, i => Chore.all[i].keep_up()),
+  )
 }
 
 fn Chore.keep_up(self) {
@@ -209,7 +214,7 @@ fn Chore.next_alarm(self, each: Room) -> MonotonicTime? {
 }
 
 fn Chore.time_to_sleep(self) -> Duration {
-  now = Clock.monotonic()
+  now = running_time.now()
   shared_state.read(Lobby, rooms => {
     var wake_at = now + longest_sleep
     rooms.by_name.each((_, each) => {
@@ -222,7 +227,7 @@ fn Chore.time_to_sleep(self) -> Duration {
 
 // Those that have waited longest come first.
 fn Chore.due_rooms(self) -> List<Text> {
-  now = Clock.monotonic()
+  now = running_time.now()
   shared_state.read(Lobby, rooms => {
     rooms.by_name
       .keys_where((_, each) => @next_alarm(each) is some(alarm) and alarm <= now)
@@ -231,8 +236,8 @@ fn Chore.due_rooms(self) -> List<Text> {
 }
 
 fn Chore.ring_alarm(self, room_name: Str) {
+  now = running_time.now()
   shared_state.change(Lobby, (rooms, tx) => {
-    now = Clock.monotonic()
     rooms.run_clock(edit tx, room_name, now)
     if self is :clocks { return }
     edit rung = rooms.by_name.get_to_edit(room_name) else return

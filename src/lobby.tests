@@ -71,9 +71,14 @@ fn start_timed_game(
   if ann.take_output().text.contains("It's ann's turn") { (ann, bob) } else { (bob, ann) }
 }
 
+// Lets time pass with the server running, but with no alarm rung.
+fn pass_time(time: Duration) {
+  tasks.cancel_when(() => { _ = tasks.sleep(time) }, running_time.keep_ticking)
+}
+
 test "what comes too late is refused, even if no alarm has rung" with Lobby = new() {
   (first, _second) = start_timed_game()
-  _ = tasks.sleep(10s)
+  pass_time(10s)
   first.play([each("move 4b2 5c3", "claim mug", "done")])
   told = first.take_output().text
   expect told.starts_with("{first.name} ran out of time.\n")
@@ -83,9 +88,9 @@ test "what comes too late is refused, even if no alarm has rung" with Lobby = ne
 test "a dismissed member can't act for their namesake, and leaves nothing behind"
     with Lobby = new() {
   (first, second) = start_timed_game()
-  _ = tasks.sleep(10s)
+  pass_time(10s)
   second.act(:done)
-  _ = tasks.sleep(10s)
+  pass_time(10s)
   first.act(:done)
   drop(second)
 
@@ -267,7 +272,7 @@ test "however many computer players are due, a clock waits for only a few, and t
     with Lobby = new() {
   sim.set_max_delay(0ms)
   (first, second) = start_timed_game()
-  _ = tasks.sleep(10s - bot.pause)
+  pass_time(10s - bot.pause)
   are_timed = each(false, true)
   crowd = List.filled_by(each(10, 70), i => wait_for_a_bot("room{i}", are_timed))
   _ = tasks.sleep(bot.pause)
@@ -290,4 +295,14 @@ test "a computer player whose turn is timed doesn't wait behind those whose turn
     expect timed[0].news().wait_until(1s, () => timed[0].has_output())
     expect crowd.count(people => people[0].has_output()) <= 5
   }, keep_time)
+}
+
+test "a server that's kept from its alarms by work hasn't stalled" with Lobby = new() {
+  (first, second) = start_timed_game()
+  for _ in 0..7 {
+    _ = tasks.sleep(1.5s)
+    second.act(:look)
+  }
+
+  expect first.take_output().text.starts_with("{first.name} ran out of time.\n")
 }

@@ -33,7 +33,7 @@ pub type Refusal = name_taken | room_full | game_under_way | no_such_bot | no_ga
 
 // In a game, it's either this person's turn or they're waiting for someone else. The time tells one
 // of their turns from the next.
-pub type Standing = between_games | to_play(since: MonotonicTime) | waiting
+pub type Standing = between_games | to_play(since: MonotonicTime, is_timed: Bool) | waiting
 
 pub fn new() -> Room { Room {} }
 
@@ -451,7 +451,7 @@ fn Room.prompt(edit self) {
 
 pub fn Room.standing(self, name: Str) -> Standing {
   playing = @playing else return :between_games
-  if playing.current().name == name { :to_play(@clock.began_at) } else { :waiting }
+  if playing.current().name == name { :to_play(@clock.began_at, @is_timed()) } else { :waiting }
 }
 
 pub fn Room.has_output(self, name: Str) -> Bool { @seats[@seat_of(name)].outbox.text != "" }

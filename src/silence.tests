@@ -13,5 +13,10 @@ test "the hour starts again with my turn, even if the one before it took no time
   _ = studio.run_clock(start + 30m)
   studio.act(second, :done, start + 30m, edit rng)
   quiet.note_standing(studio.standing(first), start + 30m)
+  expect quiet.limit() == forever
+
+  // The hour only applies once the turn has no clock, but it still runs from when the turn began.
+  studio.leave(second, start + 40m)
+  quiet.note_standing(studio.standing(first), start + 40m)
   expect quiet.limit() == 90m
 }

@@ -5,6 +5,7 @@ import server/listener
 import ./command
 import ./lobby { Member }
 import ./room
+import ./running_time
 import ./silence { Silence, max_silence }
 import ./wording
 
@@ -22,6 +23,7 @@ pub fn handle_connection(edit connection: listener.Connection) {
   connection.send(wording.welcome)
   var member: Member? = none, quiet = silence.new(Clock.monotonic()), is_too_long = false
   loop {
+    running_time.note_work()
     if member is some(seated) {
       output = seated.take_output()
       connection.send(output.text)
