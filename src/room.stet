@@ -305,6 +305,13 @@ pub fn Room.run_bot(edit self, now: MonotonicTime, edit rng: random.Rng) {
     }
   }
 
+  // Its plan tells of its cards, so it's never handed to another player.
+  claim every other: Text {
+    if old @playing is some(before) and before.current().name != other {
+      @plans.get(other) == (old @plans).get(other)
+    }
+  }
+
   (action, plan) = @bot_action(now, rng.below(Int.max_value())) else return
   name = copy (@playing else panic("only a game has turns")).current().name
   @plans[name] = plan
