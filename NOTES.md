@@ -1,12 +1,9 @@
 # Notes
 
 ## Open questions about the spec
-- **Should `undo` reach a move whose turn has ended?** It was asked to take back the sender's last
-  move "in this game", but that clashes with rule 5, so such an `undo` is refused. In someone else's
-  turn it would move a cube out of turn. In the sender's own later turn it would move a cube and
-  leave them three moves. If the clay has changed since, it could also break rules 1 and 2. So a
-  mistyped second move usually can't be taken back, even by a lone player, since it ends the turn.
-  Having every turn wait for `done` would mend that, but would change games without `undo`.
+- **Does rule 19 reach beyond floods of news?** It's taken not to, so two older rules stand. Anyone
+  in my room may start a timed game, and if I then miss two turns I'm disconnected. And on a full
+  server, a newcomer takes my place if I haven't sent anything yet.
 
 ## Rules that must always hold
 1. The clay always has the same number of cubes.
@@ -49,6 +46,7 @@
 - `undo` takes back the sender's last move of this turn that still stands, and they have that move
   to make again. Everyone is told of the move as it was made, and sees the returned cube marked. The
   sender is then prompted, as after a move. Each game gives each player three.
+- A move stands once its turn has ended, so `undo` can't reach a second move that ended the turn.
 - `undo` is refused outside a game, with any words after it, with no such move, or once the three
   are used. Only the sender hears of that, and it doesn't use one up.
 - A refused claim costs nothing, and only the claimant hears of it.
@@ -59,7 +57,8 @@
 - `card` and `fit` work for any card in the deck, so they don't tell who holds it.
 - A room has no password. Anyone who knows its name may join it between games, and anyone in it may
   start one.
-- A player who is disconnected is out of that game, with their cards. The last person may play on.
+- A player who is disconnected is out of that game, with their cards. Their seat isn't kept. The
+  last person may play on, and a game ends only by a win or by their leaving.
 - `start` gives each turn 300 seconds. `start SECONDS` sets 10 to 1800, in digits, for that game
   alone, and anything else after `start` is refused. Everyone is told the length as the game begins.
 - A turn's time runs from when it begins, also when that's because someone left. Nothing restarts

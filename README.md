@@ -62,9 +62,9 @@ longer, you're warned when 30 are left. When time runs out, your turn ends as `d
 If two of your turns in a row run out with no cube moved, you're disconnected, and the others play
 on. One person has no clock, alone or among computer players. NOTES.md has the finer rules.
 
-A turn runs out within a second of its time, even with 2,000 rooms that each have three hard computer
-players at play. If the server stands still for more than two seconds, that doesn't count toward
-your turn or its warning. A shorter stall may count.
+A turn runs out within a second of its time, with up to 2,000 rooms that each have three hard
+computer players at play. If the server stands still for more than two seconds, that doesn't count
+toward your turn or its warning. A shorter stall may count, and so does being busy.
 
 So that nobody can flood you with news, a room takes in at most 40 newcomers at once and then 40 a
 second, whether they're people or computer players. Beyond that, a `join` waits its turn and `bot`
@@ -89,17 +89,21 @@ else makes a random allowed x-to-o move for their nearest card, or else passes.
 
 | Level | Wins against a plain player | Wins within 30 rounds against one who only passes |
 |-|-|-|
-| easy | 27.9% (558) | 100%, in at most 17 rounds |
-| hard | 85.6% (1,711) | 100%, in at most 21 rounds |
+| easy | 28.8% (576) | 100%, in at most 14 rounds |
+| hard | 86.1% (1,721) | 100%, in at most 13 rounds |
 
 To repeat that, which takes about ten minutes:
 
     stet build test/strength.stet -o tmp/strength
     tmp/strength 2000
 
-With three hard ones playing in each of 50 rooms for a minute, pauses took 0.8 to 1.2 seconds, and a
-`look` in another room at most 0.2. They all think on the server's one core. If 100 such rooms start
-together the pauses stay under 1.5 seconds, but with 200 some reach 2.
+In 8,000 games in which three people reshaped the clay and then only passed, the computer player
+always won within 17 rounds of their first pass. test/dead_ends.stet plays those, if given 1000.
+
+With three hard ones playing in each of 50 rooms for a minute, pauses took 0.9 to 1.1 seconds, and a
+`look` in another room at most 0.02. They all think on the server's one core, one at a time, so with
+2,000 such rooms their pauses reach about 8 seconds. Those in timed games wait only for each
+other.
 
 ## What's proved, and what isn't
 
@@ -142,22 +146,22 @@ Proved of the clock:
   that was taken back, and you've missed another turn since you last played. A computer player is
   never picked.
 - That the server checks the clock on time and before each action, and then disconnects that player,
-  is only tested. So is the warning. A busy server can be more than a second late: if over 1,000 or
-  so turns run out in the same second, or if about 500 or more rooms each have three hard computer
-  players. With 1,000 such rooms, a 10-second turn in another room took nearly 14.
+  is only tested. So are the warning, and that the time leaves out a stall. The server can still be
+  more than a second late if over 1,000 or so turns run out, or games start, in the same second.
 
 Proved of computer players:
 - One acts only in its own turn, once its pause is over, and is scheduled to act by then.
 - It chooses a move, a claim or a pass that the rules allow, never an `undo`, and chooses a claim
   whenever it holds a card that's close enough.
-- Its choice and its pause don't depend on the cards that others hold.
-- They never keep you out between games. You can join exactly when there's no game, your name is
-  free and fewer than four people are in the room. A refused join changes nothing.
+- Its choice, its plan and its pause don't depend on the cards that others hold, or on their plans.
+- They never keep you out between games. A room accepts you exactly when there's no game, your name
+  is free and fewer than four people are in it. A refused join changes nothing. Waiting your turn at
+  a busy room is only tested.
 - When the last person leaves, any game ends and the computer players go too.
 - It's only tested that the room handles a computer player's choice as it would a person's command.
   When one acts, the rules here about the clock, a game's end and secrets rely on that.
-- Their strength, their pace on a real clock, `bot`, `drop` and which one makes way are only tested
-  too.
+- Their strength, that they get out of dead ends, their pace on a real clock, `bot`, `drop` and
+  which one makes way are only tested too.
 
 Proved of secrets, in src/secrecy.stet:
 - Nothing that a room tells you depends on the cards that others hold, whatever anyone does, and
@@ -177,14 +181,16 @@ Only tested:
 - Reading commands, and what the replies and pictures say, including `fit`, `undo`, a claim and a
   win.
 - That each command counts as its sender's, and what happens when players act at once.
+- The limit on newcomers, and that it lets a slow reader keep up.
 - Making and removing rooms, and noticing that someone has disconnected or gone silent.
 
 ## The code
 
 In src/, `grid`, `form` and `lump` are the clay, and `cards`, `rotation` and `fit` compare shapes.
-`game` has turns, undos and claims, `turn_clock` their time, and `bot` a computer player's choices.
-`room` runs those and decides who is told what, and `wording` and `picture` say it. `command`,
-`lobby`, `silence`, `talk` and `main` are the server, in which `lobby` rings each room's alarm.
-test/run.stet and test/many_bots.stet try the built server under load, and test/strength.stet checks
-the win rates. `topology`, `secrecy` and src/proofs/ are only for the prover, which saves its longer
+`game` has turns, undos and claims, `turn_clock` their time, and `bot` a computer player's choices,
+for which `route` searches ahead on a `bitmap`. `room` runs those and decides who is told what, and
+`wording` and `picture` say it. `command`, `lobby`, `running_time`, `silence`, `talk` and `main` are
+the server, in which `lobby` limits newcomers and rings each room's alarms. In test/, `strength` and
+`dead_ends` measure computer players, and the other scripts try the built server under load or
+stalled. `topology`, `secrecy` and src/proofs/ are only for the prover, which saves its longer
 searches in proofs/found/.
