@@ -10,22 +10,92 @@ fn with_server(scenario: fn()) {
   scenarios.run(main, settings: ["--listen", "127.0.0.1:8090"], scenario)
 }
 
-// Sends text on the named connection, which stays open, and returns what arrives within a second.
-fn send(connection: Str, text: Str) -> Text {
-  write_bytes(connection, text, 1s).bytes().utf8_lossy()
+// Opens a connection of this name, unless it's open already, and reads past the welcome.
+fn connect(name: Str) { _ = send(name, "") }
+
+// Returns the answer, which has to begin within a second. For one that may come later or in pieces,
+// give the words to read `until`.
+fn send(name: Str, text: Str, until: Str? = none) -> Text {
+  words = until else return write_bytes(name, text, 1s).bytes().utf8_lossy()
+  write_bytes_until(name, text, 1m, reply => reply.bytes().contains(words)).bytes().utf8_lossy()
 }
 
-fn receive(connection: Str) -> Text { send(connection, "") }
+// Returns the news that has arrived already, without waiting for any.
+fn heard_by(name: Str) -> Text { write_bytes(name, "", 1ms).bytes().utf8_lossy() }
+
+// No news has arrived, and none does in the next second.
+fn hears_nothing(name: Str) -> Bool { send(name, "") == "" }
 
 // Connects under this name, and returns the answer to joining the room.
 fn join(room_name: Str, name: Str) -> Text {
-  _ = receive(name)
+  connect(name)
   send(name, "join {room_name} {name}\n")
+}
+
+// A game as its players first saw it. They go by the names of their connections.
+data Game {
+  order: List<Text>,          // of play
+  openings: Map<Text, Text>,  // what each was told at the start
+  started_at: Int,            // in the scene's milliseconds
+}
+
+// Seats the players in a room, and has the first of them send `start`, with the `seconds` if
+// they're given. A player's connection is named after them, as "ann" in the studio and as
+// "ann in attic" anywhere else.
+fn start_game(
+  names: [Str] = ["ann", "bob"],
+  seconds: Int? = none,
+  room_name: Str = "studio",
+  before_start: fn() = do_nothing,
+) -> Game {
+  suffix = if room_name == "studio" { "" } else { " in {room_name}" }
+  players = names.map(name => name + suffix)
+  for i, player in players { _ = send(player, "join {room_name} {names[i]}\n") }
+  for player in players { _ = heard_by(player) }
+  before_start()
+
+  started_at = checkpoint().at
+  line = seconds.map(number => "start {number}\n") else "start\n"
+  var openings = Map<Text, Text>()
+  for i, player in players {
+    opening = if i == 0 { send(player, line) } else { heard_by(player) }
+    expect opening.count("#") == 24 and opening.count("Your cards") == 1
+    expect opening.lines().filter(each => each.contains("seconds")).join("")
+      == if players.size > 1 { "Each turn may take {seconds else 300} seconds." } else { "" }
+    openings[player] = opening
+  }
+
+  (_, rest) = openings.get(players[0])?.cut_text("The order of play: ") else panic("no opening")
+  order = rest?.cut('.').0.split_text(", ").map(name => name + suffix) else panic("no order")
+  Game { order, openings, started_at }
+}
+
+fn do_nothing() {}
+
+// The players of a game of two, in the order of play.
+fn Game.pair(self) -> (Text, Text) {
+  [first, second] = @order else panic("it isn't a game of two")
+  (first, second)
+}
+
+// Waits until this long after the start.
+fn Game.wait_until(self, time: Duration) {
+  left = time - Duration.from_ms(checkpoint().at - @started_at)
+  expect left >= 0s
+  wait(left)
+}
+
+// The player hears nothing until just before this time, and what's returned just after it.
+fn Game.news_at(self, time: Duration, name: Str) -> Text {
+  @wait_until(time - 100ms)
+  expect heard_by(name) == ""
+  @wait_until(time + 100ms)
+  heard_by(name)
 }
 
 test "a visitor is greeted, may mistype, and can quit" with scenarios {
   with_server(() => {
-    expect receive("ann").starts_with("Welcome to Doughnut into Mug.")
+    expect send("ann", "").starts_with("Welcome to Doughnut into Mug.")
     expect send("ann", "dance\n").starts_with("Refused: that isn't a command")
     expect send("ann", "\n") == ""
     expect send("ann", " LOOK \r\n").starts_with("Refused: join a room first")
@@ -61,8 +131,8 @@ test "those in a room hear who comes and goes, and other rooms don't" with scena
     expect join("attic", "cy") == "cy joined. In the room: cy.\n{bot_hint}"
     expect join("studio", "bob") == "bob joined. In the room: ann, bob.\n"
     close("bob")
-    expect receive("ann") == "bob joined. In the room: ann, bob.\nbob left.\n"
-    expect receive("cy") == ""
+    expect heard_by("ann") == "bob joined. In the room: ann, bob.\nbob left.\n"
+    expect hears_nothing("cy")
     expect send("cy", "join studio cy\n") == "Refused: you're in a room.\n"
     expect join("studio", "bob") == "bob joined. In the room: ann, bob.\n"
   })
@@ -71,12 +141,12 @@ test "those in a room hear who comes and goes, and other rooms don't" with scena
 test "a name has to be plain, and free in its room" with scenarios {
   with_server(() => {
     _ = join("studio", "ann")
-    _ = receive("other")
+    connect("other")
     expect send("other", "join studio ANN\n") == "Refused: someone in that room has that name.\n"
     expect send("other", "join studio a\u{1b}[2J\n").starts_with("Refused: a name is up to 16")
     expect send("other", "join studio {"a".repeat(17)}\n").starts_with("Refused: a name is")
     expect send("other", "join studio\n").starts_with("Refused: give a room and your name")
-    expect receive("ann") == ""
+    expect hears_nothing("ann")
   })
 }
 
@@ -95,81 +165,26 @@ test "a long line costs nobody their place, but an hour's silence does" with sce
     wait(59m)
     expect send("bob", "{"x".repeat(5_000)}\n") == "Refused: that line is too long.\n"
     wait(2m)
-    expect receive("bob") == "ann left.\n"
-    expect receive("ann").ends_with("You have been silent for an hour. Goodbye.\n")
+    expect heard_by("bob") == "ann left.\n"
+    expect heard_by("ann").ends_with("You have been silent for an hour. Goodbye.\n")
   })
-}
-
-// Starts a game between ann and bob, and returns their names in the order of play.
-fn start_game() -> (Text, Text) {
-  _ = join("studio", "ann")
-  _ = join("studio", "bob")
-  opening = send("ann", "start\n")
-  expect opening.count("#") == 24 and opening.count("Your cards") == 1
-  expect receive("bob").count("Your cards") == 1
-  if opening.contains("The order of play: ann, bob.") { ("ann", "bob") } else { ("bob", "ann") }
 }
 
 test "players take turns, and both see each move" with scenarios {
   with_server(() => {
-    (first, second) = start_game()
+    (first, second) = start_game().pair()
     expect send(second, "move 4b2 5c3\n") == "Refused: it isn't your turn.\n"
     expect send(first, "move 4b2 5c3\n").ends_with("You have 1 move left.\n")
 
-    seen = receive(second)
+    seen = heard_by(second)
     expect seen.starts_with("{first} moved 4b2 to 5c3.\n")
     expect seen.contains("3 # # # # # # .    3 . . @ . . . .\n")
 
     turn = "It's {second}'s turn. A claim may have 3 cubes out of place.\n"
     expect send(first, "move 4e2 5d3\n").ends_with(turn)
-    expect receive(second).ends_with("You have 2 moves left.\n")
+    expect heard_by(second).ends_with("You have 2 moves left.\n")
     expect send(second, "done\n").starts_with("It's {first}'s turn.")
   })
-}
-
-// A game's order of play, and the time of its `start` in the scene's milliseconds.
-data LineUp { names: List<Text>, started_at: Int }
-
-// Returns what has arrived already, and takes next to no time if that's nothing.
-fn heard_by(name: Str) -> Text { write_bytes(name, "", 1ms).bytes().utf8_lossy() }
-
-// Seats p0, p1 and so on. Connections are named after their players.
-fn seat_players(count: Int) {
-  for i in 0..count { _ = join("studio", "p{i}") }
-  for i in 0..count { _ = heard_by("p{i}") }
-}
-
-// Has p0 send this line, and checks what each player is told about time.
-fn start_with(line: Str, count: Int, seconds: Int?) -> LineUp {
-  started_at = checkpoint().at
-  openings = List.filled_by(count, i => send("p{i}", if i == 0 { "{line}\n" } else { "" }))
-  for opening in openings {
-    expect opening.lines().filter(each => each.contains("seconds")).join("")
-      == (seconds.map(n => "Each turn may take {n} seconds.") else "")
-  }
-
-  (_, order) = openings[0].cut_text("The order of play: ")
-  names = order?.cut('.').0.split_text(", ").map(name => copy name) else panic("no order")
-  LineUp { names, started_at }
-}
-
-fn timed_game(count: Int, seconds: Int) -> LineUp {
-  seat_players(count)
-  start_with("start {seconds}", count, if count > 1 { seconds } else { none })
-}
-
-fn LineUp.wait_until(self, time: Duration) {
-  left = time - Duration.from_ms(checkpoint().at - @started_at)
-  expect left >= 0s
-  wait(left)
-}
-
-// The player hears nothing until just before this time, and what's returned just after it.
-fn LineUp.news_at(self, time: Duration, name: Str) -> Text {
-  @wait_until(time - 100ms)
-  expect heard_by(name) == ""
-  @wait_until(time + 100ms)
-  heard_by(name)
 }
 
 fn runs_out(name: Str, next: Str, allowance: Int = 3) -> Text {
@@ -180,9 +195,8 @@ fn runs_out(name: Str, next: Str, allowance: Int = 3) -> Text {
 test "a plain start gives each turn 300 seconds, with a warning for that player alone"
     with scenarios {
   with_server(() => {
-    seat_players(2)
-    game = start_with("start", 2, 300)
-    [first, second] = game.names else panic("two players")
+    game = start_game()
+    (first, second) = game.pair()
     expect game.news_at(270s, first) == "You have 30 seconds left.\n"
     news = game.news_at(300s, second)
     expect news.starts_with(runs_out(first, second)) and news.ends_with("You have 2 moves left.\n")
@@ -193,15 +207,15 @@ test "a plain start gives each turn 300 seconds, with a warning for that player 
 test "each turn of a minute or more has one warning, and a shorter turn has none" with scenarios {
   with_server(() => {
     seconds = each(30, 31, 59, 60, 61)
-    game = timed_game(2, seconds)
-    for turn, name in game.names {
+    game = start_game(seconds: seconds)
+    for turn, name in game.order {
       ends = 1s * seconds * (turn + 1)
       if seconds >= 60 {
         expect game.news_at(ends - 30s, name) == "You have 30 seconds left.\n"
         expect send(name, "move 1a1 1a2\n") == "Refused: there's no cube there to move.\n"
       }
 
-      next = game.names[1 - turn]
+      next = game.order[1 - turn]
       expect game.news_at(ends, name) == runs_out(name, next)
       expect heard_by(next).starts_with(runs_out(name, next))
     }
@@ -210,23 +224,22 @@ test "each turn of a minute or more has one warning, and a shorter turn has none
 
 test "start takes a whole number from 10 to 1800, and nothing else" with scenarios {
   with_server(() => {
-    seat_players(2)
-    for rest in ["9", "1801", "soon", "10 20", "0", "-10", "+10", "10.0", "10s", "9".repeat(30)] {
-      expect send("p0", "start {rest}\n")
-        == "Refused: a turn may take from 10 to 1800 seconds, as in: start 60.\n"
-      expect send("p0", "look\n").starts_with("Refused: there's no game yet")
-    }
+    _ = start_game(seconds: each(10, 1800), before_start: () => {
+      for rest in ["9", "1801", "soon", "10 20", "0", "-10", "+10", "10.0", "10s", "9".repeat(30)] {
+        expect send("ann", "start {rest}\n")
+          == "Refused: a turn may take from 10 to 1800 seconds, as in: start 60.\n"
+        expect send("ann", "look\n").starts_with("Refused: there's no game yet")
+      }
 
-    expect heard_by("p1") == ""
-    seconds = each(10, 1800)
-    _ = start_with("start {seconds}", 2, seconds)
+      expect heard_by("bob") == ""
+    })
   })
 }
 
 test "questions, refusals and a move don't restart the time, and the cube stays" with scenarios {
   with_server(() => {
-    game = timed_game(2, 10)
-    [first, second] = game.names else panic("two players")
+    game = start_game(seconds: 10)
+    (first, second) = game.pair()
     for at in 1..10 {
       game.wait_until(1s * at)
       expect send(first, "look\n")
@@ -252,8 +265,8 @@ test "questions, refusals and a move don't restart the time, and the cube stays"
 
 test "a turn that follows a short one gets all of its time" with scenarios {
   with_server(() => {
-    game = timed_game(2, 10)
-    [first, second] = game.names else panic("two players")
+    game = start_game(seconds: 10)
+    (first, second) = game.pair()
     game.wait_until(8s)
     _ = send(first, each("done\n", "move 4b2 5c3\nmove 4e2 5d3\n"))
     expect game.news_at(18s, first).starts_with(runs_out(second, first))
@@ -262,8 +275,8 @@ test "a turn that follows a short one gets all of its time" with scenarios {
 
 test "a departure restarts the time only if it was the leaver's turn" with scenarios {
   with_server(() => {
-    game = timed_game(3, 10)
-    [first, second, third] = game.names else panic("three players")
+    game = start_game(["ann", "bob", "cy"], seconds: 10)
+    [first, second, third] = game.order else panic("three players")
     leaver = each(first, third)
     game.wait_until(5s)
     _ = send(leaver, "quit\n")
@@ -280,8 +293,8 @@ const dismissal = "You missed two turns in a row. Goodbye.\n"
 
 test "two missed turns put a player out, and the one who is left has no clock" with scenarios {
   with_server(() => {
-    game = timed_game(2, 10)
-    [first, second] = game.names else panic("two players")
+    game = start_game(seconds: 10)
+    (first, second) = game.pair()
     _ = send(first, "x".repeat(each(0, 10, 5_000)))  // They may be halfway through a line.
     game.wait_until(11s)
     _ = send(second, "done\n")
@@ -302,8 +315,8 @@ test "two missed turns put a player out, and the one who is left has no clock" w
 
 test "a move or a pass between two missed turns keeps a player in the game" with scenarios {
   with_server(() => {
-    game = timed_game(2, 10)
-    [first, second] = game.names else panic("two players")
+    game = start_game(seconds: 10)
+    (first, second) = game.pair()
     for line in ["", each("move 4b2 5c3\n", "done\n"), ""] {
       _ = send(first, line)
       wait(10s)
@@ -319,8 +332,8 @@ test "a move or a pass between two missed turns keeps a player in the game" with
 
 test "a player who has stopped reading is put out on time, and frees their name" with scenarios {
   with_server(() => {
-    game = timed_game(2, 10)
-    [first, second] = game.names else panic("two players")
+    game = start_game(seconds: 10)
+    (first, second) = game.pair()
     _ = write_bytes_until(first, "help\n".repeat(500), 1s, _ => true)
     expect game.news_at(10s, second).starts_with(runs_out(first, second))
     game.wait_until(11s)
@@ -342,23 +355,23 @@ test "a player who has stopped reading is put out on time, and frees their name"
 test "a lone player has no clock" with scenarios {
   with_server(() => {
     seconds = each(10, 60)
-    game = timed_game(1, seconds)
+    game = start_game(["ann"], seconds: seconds)
     game.wait_until(3s * seconds)
-    expect heard_by("p0") == ""
-    expect send("p0", "move 4b2 5c3\n").ends_with("You have 1 move left.\n")
+    expect heard_by("ann") == ""
+    expect send("ann", "move 4b2 5c3\n").ends_with("You have 1 move left.\n")
   })
 }
 
 test "a player who waits over an hour for slow ones keeps their place" with scenarios {
   with_server(() => {
-    game = timed_game(4, 1800)
-    _ = send(game.names[3], "x".repeat(each(0, 10, 5_000)))
-    for name in game.names[..3] {
+    game = start_game(["ann", "bob", "cy", "di"], seconds: 1800)
+    _ = send(game.order[3], "x".repeat(each(0, 10, 5_000)))
+    for name in game.order[..3] {
       wait(29m)
       _ = send(name, "done\n")
     }
 
-    expect receive(game.names[3]).ends_with("You have 2 moves left.\n")
+    expect heard_by(game.order[3]).ends_with("You have 2 moves left.\n")
   })
 }
 
@@ -375,10 +388,9 @@ test "in a game, the hour of silence only disconnects a player who is left alone
   pauses: Pauses,
 ) with scenarios {
   with_server(() => {
-    seat_players(player_count)
-    wait(1m * before_start, jumps: 2)
-    var line_up =
-      start_with("start 1800", player_count, if player_count > 1 { 1800 } else { none }).names
+    names = ["ann", "bob", "cy", "di"][..player_count]
+    game = start_game(names, seconds: 1800, before_start: () => wait(1m * before_start, jumps: 2))
+    var line_up = copy game.order
 
     // With others there, a pause is halved and ends in a pass, so that no turn runs out.
     for pause in pauses {
@@ -396,14 +408,14 @@ test "in a game, the hour of silence only disconnects a player who is left alone
     wait(59m, jumps: 2)
     expect not write_bytes(last, "", 100ms).is_closed()
     wait(90s, jumps: 2)
-    expect receive(last) == "You have been silent for an hour. Goodbye.\n"
+    expect heard_by(last) == "You have been silent for an hour. Goodbye.\n"
   })
 }
 
 test "a line that never ends doesn't hold up the turn" with scenarios {
   with_server(() => {
-    game = timed_game(2, 10)
-    [first, second] = game.names else panic("two players")
+    game = start_game(seconds: 10)
+    (first, second) = game.pair()
     _ = send(first, "x".repeat(each(10, 5_000)))
     expect game.news_at(10s, second).starts_with(runs_out(first, second))
     expect heard_by(first) == runs_out(first, second)
@@ -412,12 +424,12 @@ test "a line that never ends doesn't hold up the turn" with scenarios {
 
 test "nor does it keep a lone player's place for good" with scenarios {
   with_server(() => {
-    _ = timed_game(1, 10)
-    _ = send("p0", "x".repeat(each(10, 5_000)))
+    _ = start_game(["ann"], seconds: 10)
+    _ = send("ann", "x".repeat(each(10, 5_000)))
     wait(59m, jumps: 2)
-    expect receive("p0") == ""
+    expect hears_nothing("ann")
     wait(2m, jumps: 2)
-    expect receive("p0") == "You have been silent for an hour. Goodbye.\n"
+    expect heard_by("ann") == "You have been silent for an hour. Goodbye.\n"
   })
 }
 
@@ -427,7 +439,7 @@ test "news reaches someone who is halfway through a line, however long it is" wi
     _ = join("studio", "ann")
     expect send("ann", " ".repeat(size)) == ""
     _ = join("studio", "bob")
-    expect receive("ann") == "bob joined. In the room: ann, bob.\n"
+    expect heard_by("ann") == "bob joined. In the room: ann, bob.\n"
 
     // The end of a long line isn't taken for a command, and the next line is.
     no_game = "Refused: there's no game yet. Type start when everyone is here.\n"
@@ -438,32 +450,32 @@ test "news reaches someone who is halfway through a line, however long it is" wi
 
 test "a visitor who isn't in a room has an hour from each line" with scenarios {
   with_server(() => {
-    _ = receive("ann")
+    connect("ann")
     for line in ["\n", "{"x".repeat(5_000)}\n", "cards\n"] {
       wait(59m, jumps: 2)
       expect not write_bytes("ann", line, 1s).is_closed()
     }
 
     wait(61m, jumps: 2)
-    expect receive("ann") == "You have been silent for an hour. Goodbye.\n"
+    expect heard_by("ann") == "You have been silent for an hour. Goodbye.\n"
   })
 }
 
 test "fit shows one player which cubes to move where" with scenarios {
   with_server(() => {
-    (first, second) = start_game()
+    (first, second) = start_game().pair()
     lines = send(second, "fit padlock\n").lines()
     expect lines[0] == "The padlock at its best fit, with 8 cubes out of place:"
 
     rows = lines.filter(line => line[0].is_digit()).join("")
     expect rows.count("#") == 16 and rows.count("x") == 8 and rows.count("o") == 8
-    expect receive(first) == ""
+    expect hears_nothing(first)
   })
 }
 
 test "fit says when a card sticks out of the grid, and draws the rest" with scenarios {
   with_server(() => {
-    (first, _) = start_game()
+    (first, _) = start_game().pair()
 
     // The key's tip and its last tooth lie just past column g.
     expect send(first, "fit key\n") == """
@@ -486,7 +498,7 @@ test "fit says when a card sticks out of the grid, and draws the rest" with scen
 
 test "a refusal is explained to that player alone, and changes nothing" with scenarios {
   with_server(() => {
-    (first, second) = start_game()
+    (first, second) = start_game().pair()
     before = send(first, "look\n")
     for (line, reason) in [
       ("move 1a1 5c3", "there's no cube there to move"),
@@ -502,21 +514,21 @@ test "a refusal is explained to that player alone, and changes nothing" with sce
     }
 
     expect send(first, "look\n") == before
-    expect receive(second) == ""
+    expect hears_nothing(second)
     expect join("studio", "cy") == "Refused: a game is under way in that room.\n"
   })
 }
 
 test "when both players send three moves at once, nobody makes more than two" with scenarios {
   with_server(() => {
-    (first, second) = start_game()
+    (first, second) = start_game().pair()
     names = [first, second]
     lines = [
       "move 4b2 5c3\nmove 4e2 5d3\nmove 4b6 5c5\n",
       "move 4b2 3c3\nmove 4e2 3d3\nmove 4e6 3c5\n",
     ]
     _ = simulate(only: [], () => tasks.map_index(2, i => send(names[i], lines[i])))
-    _ = receive(first)
+    _ = heard_by(first)
     clay = send(first, "look\n")
     expect clay.count("#") == 24
 
@@ -527,27 +539,14 @@ test "when both players send three moves at once, nobody makes more than two" wi
 
 test "the game goes on when a player disconnects, and ends with the last" with scenarios {
   with_server(() => {
-    (first, second) = start_game()
+    (first, second) = start_game().pair()
     close(first)
-    expect receive(second).starts_with("{first} left.\nIt's {second}'s turn.")
+    expect heard_by(second).starts_with("{first} left.\nIt's {second}'s turn.")
     expect send(second, "move 4b2 5c3\n").starts_with("{second} moved")
     _ = send(second, "quit\n")
     expect join("studio", "cy") == "cy joined. In the room: cy.\n{bot_hint}"
     expect send("cy", "look\n").starts_with("Refused: there's no game yet")
   })
-}
-
-// A game that ann and bob have started in a room, with what each was told at the start.
-data Deal { room_name: Text, ann_saw: Text, bob_saw: Text }
-
-fn Deal.send(self, name: Str, text: Str) -> Text { send("{name} in {@room_name}", text) }
-
-fn deal_in(room_name: Str) -> Deal {
-  var deal = Deal { room_name, ann_saw: "", bob_saw: "" }
-  for name in ["ann", "bob"] { _ = deal.send(name, "join {room_name} {name}\n") }
-  deal.ann_saw = deal.send("ann", "start\n")
-  deal.bob_saw = deal.send("bob", "")
-  deal
 }
 
 // The cards that are listed in a line such as "Your cards, with cubes out of place: key 7, mug 10."
@@ -556,14 +555,25 @@ fn cards_in(text: Str) -> List<Card> {
   line.words().filter_map(word => Card.from_name(word))
 }
 
+// A game of ann and bob in a room of its own: their connections, and what they were first told.
+data Deal { ann: Text, bob: Text, ann_saw: Text, bobs_cards: List<Card> }
+
 // Opens rooms until two of them start the same way for ann, though bob holds none of the same
 // cards. That can't happen if a deal isn't random, or if the start tells ann about bob's cards.
 fn twin_deals() -> (Deal, Deal) {
   var deals = List<Deal>()
   for number in 0..150 {
-    deal = deal_in("room{number}")
+    [for_ann, for_bob] =
+      start_game(room_name: "room{number}").openings.entry_list() else panic("it's a game of two")
+    deal = Deal {
+      ann: for_ann.key,
+      bob: for_bob.key,
+      ann_saw: for_ann.value,
+      bobs_cards: cards_in(for_bob.value),
+    }
+
     for other in deals {
-      shares_a_card = cards_in(deal.bob_saw).any(card => cards_in(other.bob_saw).has(card))
+      shares_a_card = deal.bobs_cards.any(card => other.bobs_cards.has(card))
       if other.ann_saw == deal.ann_saw and not shares_a_card { return (deal, other) }
     }
 
@@ -583,18 +593,18 @@ fn what_ann_learns(deal: Deal) -> Text {
 
   // Whoever is to play moves a cube out or back, which leaves every card too far away.
   for lines in [tries, "move 4b2 5c3\nmove 5c3 4b2\n", tries, "done\n", tries] {
-    _ = deal.send("bob", lines)
-    seen.add(deal.send("ann", lines))
+    _ = send(deal.bob, lines)
+    seen.add(send(deal.ann, lines))
   }
 
   for _ in 0..2 {
     lines = "undo\nmove 4e6 5c5\nundo\ndone\n"
-    _ = deal.send("bob", lines)
-    seen.add(deal.send("ann", lines))
+    _ = send(deal.bob, lines)
+    seen.add(send(deal.ann, lines))
   }
 
-  _ = deal.send("bob", "quit\n")
-  seen + deal.send("ann", tries)
+  _ = send(deal.bob, "quit\n")
+  seen + send(deal.ann, tries)
 }
 
 test "ann is sent the same bytes, whatever cards bob holds" with scenarios {
@@ -622,18 +632,18 @@ fn sculpt(sculptor: Str, other: Str, moves: [(Cell, Cell)]) -> Text {
 
   _ = send(sculptor, move_line(moves[moves.size - 2]))
   answer = send(sculptor, move_line(moves[moves.size - 1]))
-  _ = receive(other)
+  _ = heard_by(other)
   answer
 }
 
 test "when bob sculpts a card, ann can't tell whether he holds it" with scenarios {
   with_server(() => {
     (holding, bluffing) = twin_deals()
-    moves = recipes.moves_to(cards_in(holding.bob_saw)[0])
+    moves = recipes.moves_to(holding.bobs_cards[0])
     [one, other] = [holding, bluffing].map(deal => {
-      _ = deal.send("ann", "done\n")  // If bob is first, this is refused.
-      _ = sculpt("bob in {deal.room_name}", "ann in {deal.room_name}", moves)
-      deal.send("ann", "look\n")
+      _ = send(deal.ann, "done\n")  // If bob is first, this is refused.
+      _ = sculpt(deal.bob, deal.ann, moves)
+      send(deal.ann, "look\n")
     }) else panic("there are two deals")
 
     expect one == other
@@ -642,7 +652,7 @@ test "when bob sculpts a card, ann can't tell whether he holds it" with scenario
 
 test "a player sculpts a card and claims it, and everyone sees that" with scenarios {
   with_server(() => {
-    (first, second) = start_game()
+    (first, second) = start_game().pair()
     hand = cards_in(send(first, "hand\n"))
     card = hand[each(0..3)]
     line = "claim {card.name}\n"
@@ -660,21 +670,21 @@ test "a player sculpts a card and claims it, and everyone sees that" with scenar
     turn = "It's {second}'s turn. A claim may have 3 cubes out of place.\n"
     news = "{first} claimed the {card.name}, with 0 cubes out of place!\n{turn}"
     expect send(first, line) == news
-    expect receive(second).starts_with(news)
+    expect heard_by(second).starts_with(news)
 
     // The clay stays as it is, but the card is used up.
     scores = "{first} has claimed the {card.name}.\n{second} has claimed nothing.\n"
     expect send(second, "look\n") == "{clay}{scores}{turn}"
     expect send(second, line) == "Refused: you don't hold that card.\n"
     _ = send(second, "done\n")
-    expect cards_in(receive(first)) == hand.filter(held => held != card)
+    expect cards_in(heard_by(first)) == hand.filter(held => held != card)
     expect send(first, line) == "Refused: you don't hold that card.\n"
   })
 }
 
 test "the second claim wins, and the room can play again" with scenarios {
   with_server(() => {
-    (first, second) = start_game()
+    (first, second) = start_game().pair()
     (doughnut, _) = send(first, "look\n").cut_text(first)
     [easy, medium, _] = cards_in(send(second, "hand\n")) else panic("a hand has three cards")
     _ = send(first, "done\n")
@@ -686,7 +696,7 @@ test "the second claim wins, and the room can play again" with scenarios {
     news = "{second} claimed the {medium.name}, with 0 cubes out of place!\n"
       + "{second} wins, with the {easy.name} and the {medium.name}! Type start to play again.\n"
     expect send(second, "claim {medium.name}\n") == news
-    expect receive(first) == news
+    expect heard_by(first) == news
     expect send(first, "done\n").starts_with("Refused: there's no game yet")
 
     expect join("studio", "cy") == "cy joined. In the room: ann, bob, cy.\n"
@@ -719,7 +729,7 @@ fn took_back_4b2(name: Str) -> Text {
 
 test "undo returns the cube, and the cards stand as they did" with scenarios {
   with_server(() => {
-    _ = send("ann", "join studio ann\nstart\n")
+    _ = start_game(["ann"])
     hand = send("ann", "hand\n")
     _ = send("ann", "move 4b2 5c3\n")
     expect send("ann", "undo\n") == "{took_back_4b2("ann")}{hand}You have 2 moves left.\n"
@@ -728,11 +738,11 @@ test "undo returns the cube, and the cards stand as they did" with scenarios {
 
 test "others see an undo but not the cards, and the move can be made again" with scenarios {
   with_server(() => {
-    (first, second) = start_game()
+    (first, second) = start_game().pair()
     _ = send(first, "move 4b2 5c3\n")
-    _ = receive(second)
+    _ = heard_by(second)
     expect send(first, "UNDO\n").starts_with(took_back_4b2(first))
-    expect receive(second) == took_back_4b2(first)
+    expect heard_by(second) == took_back_4b2(first)
     expect send(first, "move 4b2 5c3\n").ends_with("You have 1 move left.\n")
     expect send(first, "move 4e2 5d3\n").contains("It's {second}'s turn.")
   })
@@ -740,19 +750,19 @@ test "others see an undo but not the cards, and the move can be made again" with
 
 test "undo needs a game, a move of one's own, and no other words" with scenarios {
   with_server(() => {
-    _ = receive("cy")
+    connect("cy")
     expect send("cy", "undo\n").starts_with("Refused: join a room first")
     _ = join("attic", "cy")
     expect send("cy", "undo\n").starts_with("Refused: there's no game yet")
 
-    (first, second) = start_game()
+    (first, second) = start_game().pair()
     for name in [first, second] { expect send(name, "undo\n") == nothing_to_undo }
     _ = send(first, "move 4b2 5c3\n")
-    _ = receive(second)
+    _ = heard_by(second)
     expect send(first, "undo 5c3\n")
       == "Refused: type undo by itself, to take back your last move.\n"
     expect send(second, "undo\n") == nothing_to_undo
-    expect receive(first) == "" and receive(second) == ""
+    expect hears_nothing(first) and hears_nothing(second)
     expect send(first, "look\n").contains("3 # # # # # # .    3 . . # . . . .\n")
     expect send(first, "undo\n").starts_with(took_back_4b2(first))
     expect send(first, "undo\n") == nothing_to_undo
@@ -761,17 +771,17 @@ test "undo needs a game, a move of one's own, and no other words" with scenarios
 
 test "each player has three undos in each game, and a refusal isn't one of them" with scenarios {
   with_server(() => {
-    (first, second) = start_game()
+    (first, second) = start_game().pair()
     expect send(first, "undo\n") == nothing_to_undo
     for _ in 0..3 {
       expect send(first, there_and_back).contains(took_back_4b2(first))
     }
 
     expect send(first, "move 4b2 5c3\n").ends_with("You have 1 move left.\n")
-    _ = receive(second)
+    _ = heard_by(second)
     expect send(first, "undo\n")
       == "Refused: you've taken back 3 moves, which is all that a game allows.\n"
-    expect receive(second) == ""
+    expect hears_nothing(second)
     expect send(first, "look\n").contains("3 # # # # # # .    3 . . # . . . .\n")
     _ = send(first, "done\n")
     expect send(second, "move 4e2 5d3\nundo\n").contains("{second} took back 4e2 to 5d3.\n")
@@ -796,7 +806,7 @@ test "each player has three undos in each game, and a refusal isn't one of them"
 
 test "both moves can be taken back while the turn lasts" with scenarios {
   with_server(() => {
-    _ = send("ann", "join studio ann\nstart\n")
+    _ = start_game(["ann"])
     (doughnut, _) = send("ann", "look\n").cut_text("ann")
     _ = send("ann", "done\n".repeat(10))
     expect send("ann", "move 4b2 5c3\nmove 4e2 5d3\n").contains("You have 0 moves left.")
@@ -812,14 +822,14 @@ test "both moves can be taken back while the turn lasts" with scenarios {
 
 test "undo can't move a cube out of turn, or give a turn a third move" with scenarios {
   with_server(() => {
-    (first, second) = start_game()
+    (first, second) = start_game().pair()
     _ = send(first, "move 4b2 5c3\n{each("done", "move 4e2 5d3")}\n")
     expect send(first, "undo\n") == nothing_to_undo
 
     // The other player may leave the cube, move it on, or fill the cell that it came from.
     expect not send(second, "{each("", "move 5c3 5c5", "move 4e6 4b2")}\ndone\n")
       .contains("Refused")
-    _ = receive(first)
+    _ = heard_by(first)
     before = send(first, "look\n")
     expect send(first, "undo\n") == nothing_to_undo
     expect send(first, "look\n") == before
@@ -828,8 +838,8 @@ test "undo can't move a cube out of turn, or give a turn a third move" with scen
 
 test "a turn with a move that was taken back isn't missed, and gets no more time" with scenarios {
   with_server(() => {
-    game = timed_game(2, 10)
-    [first, second] = game.names else panic("two players")
+    game = start_game(seconds: 10)
+    (first, second) = game.pair()
     for turn in 0..3 {
       if turn == 1 {
         game.wait_until(16s)
@@ -866,7 +876,7 @@ test "computer players take the free seats, and the lowest free numbers" with sc
     // It's the highest number that makes way, and not the last to join. Anyone may drop another.
     expect join("studio", "bob") == "bob joined. In the room: ann, easybot-1, easybot-2, bob.\n"
     expect send("bob", "DROP EasyBot-1\n") == "easybot-1 left.\n"
-    expect receive("ann")
+    expect heard_by("ann")
       == "hardbot-3 left.\nbob joined. In the room: ann, easybot-1, easybot-2, bob.\n"
         + "easybot-1 left.\n"
   })
@@ -874,7 +884,7 @@ test "computer players take the free seats, and the lowest free numbers" with sc
 
 test "a bot or a drop that's refused changes nobody's seat" with scenarios {
   with_server(() => {
-    _ = receive("ann")
+    connect("ann")
     for line in ["bot\n", "drop easybot-1\n"] {
       expect send("ann", line).starts_with("Refused: join a room first")
     }
@@ -902,9 +912,9 @@ test "a bot or a drop that's refused changes nobody's seat" with scenarios {
 test "a computer player makes way for a person, unless the join is refused" with scenarios {
   with_server(() => {
     _ = send("ann", "join studio ann\nbot\nbot hard\nbot hard\n")
-    _ = receive("bob")
+    connect("bob")
     expect send("bob", "join studio ann\n") == "Refused: someone in that room has that name.\n"
-    expect receive("ann") == ""
+    expect hears_nothing("ann")
     if each(true, false) {
       _ = send("ann", "start\n")
       expect join("studio", "bob") == "Refused: a game is under way in that room.\n"
@@ -913,7 +923,7 @@ test "a computer player makes way for a person, unless the join is refused" with
     } else {
       news = "bob joined. In the room: ann, easybot-1, hardbot-2, bob.\n"
       expect join("studio", "bob") == news
-      expect receive("ann") == "hardbot-3 left.\n{news}"
+      expect heard_by("ann") == "hardbot-3 left.\n{news}"
     }
   })
 }
@@ -982,7 +992,7 @@ test "against a computer player there's no clock, and it plays at a pace that on
     wait(59m, jumps: 2)
     expect heard_by("ann") == ""
     wait(2m, jumps: 2)
-    expect receive("ann") == "You have been silent for an hour. Goodbye.\n"
+    expect heard_by("ann") == "You have been silent for an hour. Goodbye.\n"
   })
 }
 
@@ -1054,13 +1064,6 @@ test "nothing of a computer player's turn reaches a new room of the same name" w
 
 const bot_and_drop = "bot\ndrop easybot-1\n"
 
-// Reads until these words have arrived, or the connection has ended.
-fn send_until(connection: Str, text: Str, words: Str) -> Text {
-  write_bytes_until(connection, text, 1m, reply => reply.bytes().contains(words))
-    .bytes()
-    .utf8_lossy()
-}
-
 test "a flood of bot and drop doesn't put out someone who is slow to read" with scenarios {
   with_server(() => {
     _ = join("studio", "ann")
@@ -1068,7 +1071,7 @@ test "a flood of bot and drop doesn't put out someone who is slow to read" with 
     var bob_heard = ""
     for _ in 0..20 { bob_heard.add(send("bob", bot_and_drop.repeat(150))) }
 
-    ann_heard = send_until("ann", "start\n", "ann started a game.")
+    ann_heard = send("ann", "start\n", until: "ann started a game.")
     expect not ann_heard.contains("Goodbye") and ann_heard.contains("ann started a game.")
     expect not ann_heard.contains("Refused")
     for news in ["easybot-1 joined.", "easybot-1 left."] {
@@ -1083,7 +1086,7 @@ const too_busy =
 test "twenty pasted commands work at once, and only the sender hears that it's too many"
     with scenarios {
   with_server(() => {
-    _ = receive("ann")
+    connect("ann")
     pair = "easybot-1 joined. In the room: ann, easybot-1.\neasybot-1 left.\n"
     expect send("ann", "join studio ann\n{bot_and_drop.repeat(10)}")
       == "ann joined. In the room: ann.\n{bot_hint}{pair.repeat(10)}"
@@ -1092,7 +1095,7 @@ test "twenty pasted commands work at once, and only the sender hears that it's t
     wait(1s)
     told = send("ann", bot_and_drop.repeat(50))
     expect told.count("easybot-1 joined.") == 40 and told.count(too_busy) == 10
-    heard = receive("bob")
+    heard = heard_by("bob")
     expect heard.count("easybot-1 joined.") == 40 and heard.lines().size == 80
     expect send("ann", "bot\n") == "easybot-1 joined. In the room: ann, bob, easybot-1.\n"
   })
@@ -1104,7 +1107,7 @@ const still_in_line = "That room is busy, so you're waiting in line to join it.\
 fn rush(count: Int, until: Str) -> List<Text> {
   tasks.map_index(count, i => {
     _ = tasks.sleep(10ms * i)
-    told = send_until("p{i}", "join studio p{i}\nquit\n", until)
+    told = send("p{i}", "join studio p{i}\nquit\n", until)
     close("p{i}")
     told
   })
@@ -1120,13 +1123,13 @@ test "in a rush of visitors, each waits their turn, and nobody is refused or mis
         // Other rooms don't wait, and a computer player can't go ahead of those who do.
         wait(2s)
         expect join("attic", "cy") == "cy joined. In the room: cy.\n{bot_hint}"
-        send_until("ann", "bot\n", too_busy)
+        send("ann", "bot\n", until: too_busy)
       },
     )
 
     expect visits.all(told => told.contains(" joined. ") and not told.contains("Refused"))
     expect visits.any(told => told.contains(still_in_line))
-    heard = heard_early + receive("ann")
+    heard = heard_early + heard_by("ann")
     expect heard.count(too_busy) == 1
     expect heard.lines().filter(line => line.ends_with(" left.")).join(" ")
       == List.filled_by(200, i => "p{i} left.").join(" ")
@@ -1139,9 +1142,9 @@ test "those who give up waiting to join don't hold up the rest for long" with sc
     _ = join("studio", "ann")
     _ = rush(500, "Welcome")
     started_at = checkpoint().at
-    expect send_until("bob", "join studio bob\n", " joined. ").ends_with("room: ann, bob.\n")
+    expect send("bob", "join studio bob\n", until: " joined. ").ends_with("room: ann, bob.\n")
     expect checkpoint().at - started_at <= 2_000
-    heard = receive("ann")
+    heard = heard_by("ann")
     expect heard.count(" joined. ") == heard.count(" left.") + 1
   })
 }
@@ -1149,32 +1152,37 @@ test "those who give up waiting to join don't hold up the rest for long" with sc
 // Stops the server as SIGSTOP does, and returns at once.
 fn stall(time: Duration) { scenarios.main_host().pause(time) }
 
+// Waits for it through any stalls.
+fn next_news(name: Str) -> Text {
+  write_bytes_until(name, "", 10m, reply => reply.bytes() != "").bytes().utf8_lossy()
+}
+
 test "a move that's sent while the server stands still is made, and the turn goes on"
     with scenarios {
   with_server(() => {
-    game = timed_game(2, 10)
-    [first, second] = game.names else panic("two players")
+    game = start_game(seconds: 10)
+    (first, second) = game.pair()
     game.wait_until(1s)
     stall(11s)
-    reply = send_until(first, "move 4b2 5c3\n", " left.\n")
+    reply = send(first, "move 4b2 5c3\n", until: " left.\n")
     expect reply.starts_with("{first} moved 4b2 to 5c3.\n")
     expect reply.ends_with("You have 1 move left.\n")
     expect heard_by(second).starts_with("{first} moved 4b2 to 5c3.\n")
 
     game.wait_until(20.9s)
     expect heard_by(first) == ""
-    expect send_until(first, "", "\n") == runs_out(first, second)
+    expect next_news(first) == runs_out(first, second)
     ran_out_at = checkpoint().at
     expect ran_out_at - game.started_at <= 22_000
-    expect send_until(first, "", "\n").starts_with(runs_out(second, first))
+    expect next_news(first).starts_with(runs_out(second, first))
     expect 9_900 <= checkpoint().at - ran_out_at <= 10_100
   })
 }
 
 test "a stall doesn't make a second missed turn" with scenarios {
   with_server(() => {
-    game = timed_game(2, 10)
-    [first, second] = game.names else panic("two players")
+    game = start_game(seconds: 10)
+    (first, second) = game.pair()
     game.wait_until(11s)
     _ = send(second, "done\n")
     game.wait_until(12s)
@@ -1208,8 +1216,8 @@ test "whenever the server stalls, a turn and its warning go by the time that it 
   stalls: Stalls,
 ) with scenarios {
   with_server(() => {
-    game = timed_game(2, 60)
-    [first, second] = game.names else panic("two players")
+    game = start_game(seconds: 60)
+    (first, second) = game.pair()
     game.wait_until(1s)
     tasks.all(
       () => {
@@ -1217,7 +1225,7 @@ test "whenever the server stalls, a turn and its warning go by the time that it 
           (30_000, "You have 30 seconds left.\n"),
           (60_000, runs_out(first, second)),
         ] {
-          expect write_bytes_until(first, "", 10m, reply => reply.bytes() != "").bytes() == news
+          expect next_news(first) == news
           late_ms = 1_000 + running_ms(stalls, checkpoint().at - game.started_at - 1_000) - due_ms
           expect 0 <= late_ms <= 200 + 800 * stalls.size
         }
@@ -1235,12 +1243,12 @@ test "whenever the server stalls, a turn and its warning go by the time that it 
 
 test "a shutdown doesn't wait for an idle client" with scenarios {
   with_server(() => {
-    _ = receive("ann")
+    connect("ann")
     since = checkpoint()
     send_sigterm()
     expect since.exit_codes() == [0]
     elapsed_ms = checkpoint().at - since.at
     expect elapsed_ms < 1000
-    expect receive("ann") == "The server is shutting down.\n"
+    expect heard_by("ann") == "The server is shutting down.\n"
   })
 }
