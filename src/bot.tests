@@ -8,7 +8,7 @@ fn View.out_of_place(self) -> Int {
   @hand.map(card => cube_count - @lay(card).matched).min() else panic("no cards")
 }
 
-test "it claims before, between or after its moves, and otherwise makes no third" (seed: Int) {
+test "a computer player claims before, between or after its moves, and makes no third" (seed: Int) {
   level = each(Level.all)
   var plan = route.empty()
   for moves_left in 0..=2 {
@@ -20,7 +20,7 @@ test "it claims before, between or after its moves, and otherwise makes no third
   expect choose(level, view, edit plan, seed) == :done
 }
 
-test "it heads for its nearest card, and doesn't open the same way each time" {
+test "a computer player heads for its nearest card, and doesn't open the same way each time" {
   level = each(Level.all)
   hand: [Card; 3] =
     each([:key, :mug, :chair], [:ring, :needle, :anchor], [:padlock, :basket, :pipe])
@@ -48,7 +48,7 @@ const thin_ring = """
   .####.. .......
   """
 
-test "it finds its way out of a dead end" {
+test "a computer player finds its way out of a dead end" {
   level = each(Level.all)
   clay = Lump.of(grid.from_drawing(thin_ring, Cell { x: 0, y: 0, z: 3 })) else panic("not a lump")
   var view = View { ..view_with(clay, [:needle]), allowance: 8 }
@@ -80,7 +80,7 @@ fn left_alone(level: Level, cells: Str, hand: [Card], moves: Int) -> Int {
 const cornered =
   "1a2 1a3 2a2 2a3 3a3 4b1 4f1 4b2 4c2 4d2 4f2 4g2 4a3 4b3 4c3 4d3 4e3 4f3 4b4 4d4 4e4 4b5 4c5 4d5"
 
-test "it gets to a card, though the way out of a dead end begins with a step back" {
+test "a computer player gets to a card, though the way out of a dead end begins with a step back" {
   expect left_alone(each(Level.all), cornered, [:hanger, each(:chair, :frame)], 20) == 8
 }
 
@@ -88,6 +88,6 @@ test "it gets to a card, though the way out of a dead end begins with a step bac
 const false_key =
   "3b4 4b3 4b4 4b5 4c3 4c5 4d3 4d4 4d5 5c5 6a4 6a5 6b5 6b6 6b7 6c3 6c4 6c5 6c7 6d3 6d4 6d5 6d7 6e7"
 
-test "it starts over at the hole, if the nearest fits are all dead ends" {
+test "a computer player starts over at the hole, if the nearest fits are all dead ends" {
   expect left_alone(each(Level.all), false_key, [:key, :hanger], 30) == 8
 }

@@ -38,7 +38,7 @@ test "a card's fit to the doughnut is the best that there is" {
 
 type FewCells = List<Cell> where it.size <= 8
 
-test "so is any shape's fit to any other" (clay: FewCells, shape: FewCells) {
+test "any shape's fit to any other is the best that there is" (clay: FewCells, shape: FewCells) {
   fit = best(Set.of(clay), shape)
   expect fit.matched == best_by_trying_everything(Set.of(clay), shape)
   expect fit.matched == shape.count(cube => fit.place(cube) is some(cell) and clay.has(cell))

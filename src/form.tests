@@ -194,7 +194,9 @@ test "the form agrees with homology as a solid block is eaten away" {
   expect seen.size == 5  // Every verdict but a pinch came up.
 }
 
-test "so it does for a box of any proportions, anywhere in the grid" (seed: Int) {
+test "the form agrees with homology for a box of any proportions, anywhere in the grid" (
+  seed: Int,
+) {
   var rng = random.new(seed), sizes = [rng.between(3, side), rng.between(3, 4), rng.between(1, 3)]
   rng.shuffle(edit sizes)
   [width, height, depth] = sizes
@@ -208,7 +210,7 @@ test "so it does for a box of any proportions, anywhere in the grid" (seed: Int)
   _ = eat_away(box, 2 * box.size, edit rng)
 }
 
-test "and for the whole grid, which has no air in it at first" {
+test "the form agrees with homology for the whole grid, which has no air in it at first" {
   var rng = random.new(1)
   seen = eat_away(box_at(origin, side, side, side), 120, edit rng)
   expect seen.has(:no_hole) and seen.has(:hollow)

@@ -71,7 +71,7 @@ test "a player who can claim after two moves keeps the turn, but gets no third" 
   expect game.current().name == "bob" and game.moves_left == 2
 }
 
-test "so does one who can't, if the clay is close to a card that's elsewhere" {
+test "a player keeps the turn after two moves if the clay is close to a card that they don't hold" {
   var game = three_players(pipe_with_a_tail(four_off))
   game.players[0].hand = [:key, :mug, :anchor]
   game.move("ann", cell("1g2"), cell("3c2"))
@@ -94,7 +94,7 @@ test "the allowance grows every second round up to eight, and a claim resets it"
   expect game.allowance == 3
 }
 
-test "one round isn't taken for two when players leave" {
+test "the allowance doesn't take one round for two when players leave" {
   var game = three_players()
   game.pass_turns(2)
   game.remove("ann")

@@ -1,6 +1,8 @@
 expect Cell { x: 1, y: 4, z: 2 }.name() == "3b5"
 
-test "a cell's name reads back" (cell: Cell) { expect Cell.from_name(cell.name()) == cell }
+test "a cell's name reads back as that cell" (cell: Cell) {
+  expect Cell.from_name(cell.name()) == cell
+}
 
 test "a name outside the grid is no cell" {
   name = each("", "3b", "3b22", "0a1", "8a1", "1h1", "1a0", "1a8", "b32", "1é")

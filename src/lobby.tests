@@ -76,7 +76,8 @@ fn pass_time(time: Duration) {
   tasks.cancel_when(() => { _ = tasks.sleep(time) }, running_time.keep_ticking)
 }
 
-test "what comes too late is refused, even if no alarm has rung" with Lobby = new() {
+test "a play that comes after its turn's time is refused, even if no alarm has rung"
+    with Lobby = new() {
   (first, _second) = start_timed_game()
   pass_time(10s)
   first.play([each("move 4b2 5c3", "claim mug", "done")])
@@ -140,8 +141,7 @@ test "each room's turn runs out on time, whenever the others began" (starts: Sta
   )
 }
 
-test "when a pass and a question race the clock, the first's turn ends just once"
-    with Lobby = new() {
+test "when a pass and a question race the clock, the turn ends just once" with Lobby = new() {
   (first, second) = start_timed_game()
   simulate(
     only: [],

@@ -45,7 +45,7 @@ test "the hole can't be opened, plugged or doubled" {
   expect refusal(lump, "1b1", "1e5") == :lifting(:no_hole)
 }
 
-test "a cup can't be given a lid" {
+test "a move can't seal a hollow, by giving a cup a lid" {
   cup = drawn("###.. ##### #..\n###.. #.#.# #..\n###.. ##### ...")
   expect refusal(cup, "3a1", "3b2") == :placing(:hollow)
 }

@@ -1,7 +1,7 @@
 import random
 import ./room
 
-test "the hour starts again with my turn, even if the one before it took no time" {
+test "the hour of silence starts again with my turn, even if the one before it took no time" {
   start = MonotonicTime.distant_past() + 12h
   var rng = random.new(1), studio = room.new(), quiet = new(start)
   for name in ["ann", "bob"] { studio.join(name) }

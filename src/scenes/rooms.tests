@@ -29,7 +29,7 @@ test "a name has to be plain, and free in its room" with scenarios {
   })
 }
 
-test "of six who join at once, four get in" with scenarios {
+test "of six who join a room at once, four get in" with scenarios {
   with_server(() => {
     replies = simulate(only: [], () => tasks.map_index(6, i => join("studio", "p{i}")))
     expect replies.count(reply => reply == "Refused: that room is full.\n") == 2

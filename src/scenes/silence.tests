@@ -35,7 +35,7 @@ test "a long line costs nobody their place, but an hour's silence does" with sce
   })
 }
 
-test "nor does it keep a lone player's place for good" with scenarios {
+test "a line that never ends doesn't save a lone player from the hour of silence" with scenarios {
   with_server(() => {
     _ = start_game(["ann"], seconds: 10)
     _ = send("ann", "x".repeat(each(10, 5_000)))
