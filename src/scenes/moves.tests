@@ -44,6 +44,26 @@ test "a refusal is explained to that player alone, and changes nothing" with sce
   })
 }
 
+test "a move that would spoil the clay's form is refused, with the harm that it would do"
+    with scenarios {
+  with_server(() => {
+    (earlier, refused, harm) = each(
+      ("move 4b2 4c4", "move 4e2 4d4", "setting it down there would close the hole"),
+      ("", "move 4b4 4c4", "setting it down there would make a second hole"),
+      ("", "move 4c3 4c4", "setting it down there would pinch the clay at an edge or a corner"),
+      ("move 4b4 4a6", "move 4a4 5c3", "lifting that cube would break the hole open"),
+      ("move 4e6 3e5", "move 4e5 5c3", "lifting that cube would break the clay apart"),
+      ("move 4e2 4c4", "move 4b4 5c3", "lifting that cube would make a second hole"),
+    )
+
+    _ = start_game(["ann"])
+    expect not send("ann", "{earlier}\n").contains("Refused")
+    before = send("ann", "look\n")
+    expect send("ann", "{refused}\n") == "Refused: {harm}.\n"
+    expect send("ann", "look\n") == before
+  })
+}
+
 test "when both players send three moves at once, nobody makes more than two" with scenarios {
   with_server(() => {
     (first, second) = start_game().pair()

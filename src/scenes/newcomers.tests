@@ -11,10 +11,11 @@ const too_busy =
 
 const still_in_line = "That room is busy, so you're waiting in line to join it.\n"
 
-// A hundred visitors a second join the studio and quit, and read until they've heard these words.
-fn rush(count: Int, until: Str) -> List<Text> {
+// Visitors join the studio and quit, and read until they've heard these words. With no gap between
+// them, the first few would fill the room, and the rest would be refused without a wait.
+fn rush(count: Int, until: Str, gap: Duration = 10ms) -> List<Text> {
   tasks.map_index(count, i => {
-    _ = tasks.sleep(10ms * i)
+    _ = tasks.sleep(gap * i)
     told = send("p{i}", "join studio p{i}\nquit\n", until)
     close("p{i}")
     told
@@ -88,5 +89,26 @@ test "those who give up waiting to join don't hold up the rest for long" with sc
     expect checkpoint().at - started_at <= 2_000
     heard = heard_by("ann")
     expect heard.count(" joined. ") == heard.count(" left.") + 1
+  })
+}
+
+test "someone whose wait to join ends in a refusal may join another room" with scenarios {
+  with_server(() => {
+    _ = join("studio", "ann")
+    connect("bob")
+    (_, heard_early) = tasks.all(
+      () => rush(200, "Goodbye.\n", gap: 1ms),
+      () => {
+        wait(500ms)
+        expect send("bob", "join studio bob\n", until: "\n") == still_in_line
+        heard = send("ann", "start\n", until: "You have 2 moves left.")
+        expect send("bob", "", until: "Refused").replace(still_in_line, "")
+          == "Refused: a game is under way in that room.\n"
+        heard
+      },
+    )
+
+    expect send("bob", "join attic bob\n") == "bob joined. In the room: bob.\n{bot_hint}"
+    expect not (heard_early + heard_by("ann")).contains("bob")
   })
 }

@@ -29,6 +29,17 @@ test "a name has to be plain, and free in its room" with scenarios {
   })
 }
 
+test "the names of a room and a person may have 16 characters, in either case" with scenarios {
+  with_server(() => {
+    for name in ["first", "bob", "cy"] { connect(name) }
+    _ = send("first", "JOIN Studio4567890123 ABCDEFGHIJKLMNOP\n")
+    expect send("bob", "join sTUDIO4567890123 bob\n")
+      == "bob joined. In the room: abcdefghijklmnop, bob.\n"
+    expect send("cy", "join studio45678901234 cy\n")
+      == "Refused: a name is up to 16 letters (a to z) and digits.\n"
+  })
+}
+
 test "of six who join a room at once, four get in" with scenarios {
   with_server(() => {
     replies = simulate(only: [], () => tasks.map_index(6, i => join("studio", "p{i}")))
