@@ -1,4 +1,4 @@
-import ./grid
+import /test/helpers/clays
 
 fn view_with(take clay: Lump, hand: [Card], moves_left: MovesLeft = 2) -> View {
   View { clay, allowance: 3, moves_left, hand, unseen: Card.all.filter(card => not hand.has(card)) }
@@ -50,7 +50,7 @@ const thin_ring = """
 
 test "a computer player finds its way out of a dead end" {
   level = each(Level.all)
-  clay = Lump.of(grid.from_drawing(thin_ring, Cell { x: 0, y: 0, z: 3 })) else panic("not a lump")
+  clay = clays.of_drawing(thin_ring, corner: "4a1")
   var view = View { ..view_with(clay, [:needle]), allowance: 8 }
   var plan = route.empty()
   expect view.out_of_place() == 9
@@ -65,8 +65,7 @@ test "a computer player finds its way out of a dead end" {
 
 // Returns how far it is from a card after that many moves at most, with nobody pulling against it.
 fn left_alone(level: Level, cells: Str, hand: [Card], moves: Int) -> Int {
-  cubes = Set.of(cells.words().filter_map(name => Cell.from_name(name)))
-  var view = View { ..view_with(Lump.of(cubes) else panic("not a lump"), hand), allowance: 8 }
+  var view = View { ..view_with(clays.of_names(cells), hand), allowance: 8 }
   var plan = route.empty()
   for seed in 0..moves {
     :move(from, to) = choose(level, view, edit plan, seed) else break
@@ -76,12 +75,8 @@ fn left_alone(level: Level, cells: Str, hand: [Card], moves: Int) -> Int {
   view.out_of_place()
 }
 
-// People pulled the clay toward 1a1, and it was left like this.
-const cornered =
-  "1a2 1a3 2a2 2a3 3a3 4b1 4f1 4b2 4c2 4d2 4f2 4g2 4a3 4b3 4c3 4d3 4e3 4f3 4b4 4d4 4e4 4b5 4c5 4d5"
-
 test "a computer player gets to a card, though the way out of a dead end begins with a step back" {
-  expect left_alone(each(Level.all), cornered, [:hanger, each(:chair, :frame)], 20) == 8
+  expect left_alone(each(Level.all), clays.cornered, [:hanger, each(:chair, :frame)], 20) == 8
 }
 
 // Slice 6 is much like the key, but the hole is in slice 4.

@@ -1,6 +1,4 @@
-import ./grid
-
-fn cell(name: Str) -> Cell { Cell.from_name(name) else panic("not a cell") }
+import /test/helpers/clays { cell }
 
 // Ann is to play, and then Bob and Cy.
 fn three_players(take clay: Lump = lump.doughnut()) -> Game {
@@ -39,18 +37,14 @@ test "a turn is two moves, and a refused move isn't one of them" {
 }
 
 // A pipe with three or four cubes taken off its end, and stuck on in a line.
-fn pipe_with_a_tail(drawing: Str) -> Lump {
-  Lump.of(grid.from_drawing(drawing)) else panic("not a lump")
-}
-
 const three_off = "###... ###... ###...\n#.#### #.#... #.#...\n###... ###... ......"
 const four_off = "###.... ###.... ###....\n#.##### #.#.... #......\n###.... ###.... ......."
 
 test "a claim needs the turn, the card, and at most three cubes out of place" {
-  var game = three_players(pipe_with_a_tail(four_off))
+  var game = three_players(clays.of_drawing(four_off))
   expect game.claim_card("ann", :pipe) fails Foul.too_far(4)
 
-  game = three_players(pipe_with_a_tail(three_off))
+  game = three_players(clays.of_drawing(three_off))
   expect game.claim_card("bob", :pipe) fails Foul.not_your_turn
   expect game.claim_card("ann", :chair) fails Foul.not_your_card
   game.claim_card("ann", :pipe)
@@ -63,7 +57,7 @@ test "a claim needs the turn, the card, and at most three cubes out of place" {
 }
 
 test "a player who can claim after two moves keeps the turn, but gets no third" {
-  var game = three_players(pipe_with_a_tail(four_off))
+  var game = three_players(clays.of_drawing(four_off))
   game.move("ann", cell("1g2"), cell("3c2"))
   game.move("ann", cell("1f2"), cell("3c3"))
   expect game.move("ann", cell("1e2"), cell("3b3")) fails Foul.no_moves_left
@@ -72,7 +66,7 @@ test "a player who can claim after two moves keeps the turn, but gets no third" 
 }
 
 test "a player keeps the turn after two moves if the clay is close to a card that they don't hold" {
-  var game = three_players(pipe_with_a_tail(four_off))
+  var game = three_players(clays.of_drawing(four_off))
   game.players[0].hand = [:key, :mug, :anchor]
   game.move("ann", cell("1g2"), cell("3c2"))
   game.move("ann", cell("1f2"), cell("3c3"))
@@ -155,7 +149,7 @@ test "when a player leaves, only their own turn is cut short" {
 }
 
 test "a player takes back their own moves, last first, and has them to make again" {
-  var game = three_players(pipe_with_a_tail(four_off))
+  var game = three_players(clays.of_drawing(four_off))
   start = copy game.clay
   game.move("ann", cell("1g2"), cell("3c2"))
   midway = copy game.clay

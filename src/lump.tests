@@ -1,9 +1,6 @@
 import random
+import /test/helpers/clays { cell }
 import ./grid { Shift }
-
-fn cell(name: Str) -> Cell { Cell.from_name(name) else panic("not a cell") }
-
-fn drawn(drawing: Str) -> Lump { Lump.of(grid.from_drawing(drawing)) else panic("not a lump") }
 
 // Tries a move, and returns why it was refused.
 fn refusal(take lump: Lump, from: Str, to: Str) -> BadMove? {
@@ -26,7 +23,7 @@ test "a cube goes from the surface to an empty cell on it" {
 }
 
 test "the hole can't be opened, plugged or doubled" {
-  lump = drawn("""
+  lump = clays.of_drawing("""
     #####..
     #.###..
     #######
@@ -46,7 +43,7 @@ test "the hole can't be opened, plugged or doubled" {
 }
 
 test "a move can't seal a hollow, by giving a cup a lid" {
-  cup = drawn("###.. ##### #..\n###.. #.#.# #..\n###.. ##### ...")
+  cup = clays.of_drawing("###.. ##### #..\n###.. #.#.# #..\n###.. ##### ...")
   expect refusal(cup, "3a1", "3b2") == :placing(:hollow)
 }
 

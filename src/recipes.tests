@@ -1,10 +1,11 @@
 // Moves that turn the doughnut into each card. A search found them, and they may not be the fewest.
+import /test/helpers/clays { cell }
 import ./cards { Card }
 import ./grid { Cell }
 
 pub fn moves_to(card: Card) -> List<(Cell, Cell)> {
   recipe(card).words().map(move => {
-    cells = move.split('-').map(name => Cell.from_name(name) else panic("not a cell"))
+    cells = move.split('-').map(name => cell(name))
     (cells[0], cells[1])
   })
 }

@@ -1,3 +1,4 @@
+import /test/helpers/clays { cell }
 import ./grid
 import ./recipes
 
@@ -194,8 +195,7 @@ test "whatever players do and when, the clock agrees with a countdown" (events: 
       :looks => room.act(name, :look, now, edit rng)
       :moves => {
         // One cube goes out and back. Whether that ends the turn is no concern of the clock.
-        [home, away] = ["4b2", "5c3"].map(cell => Cell.from_name(cell) else panic("not a cell"))
-          else panic("two cells")
+        (home, away) = (cell("4b2"), cell("5c3"))
         is_home = room.game().clay.cubes.has(home)
         room.act(name, if is_home { :move(home, away) } else { :move(away, home) }, now, edit rng)
         if place == 0 { model.cubes_moved += 1 }

@@ -1,4 +1,5 @@
 import random
+import /test/helpers/clays
 import ./recipes
 import ./rotation
 
@@ -12,7 +13,7 @@ fn marks_in(text: Str) -> Map<Cell, Text> {
 
     for i, row in words.chunks(8).list() {
       for x, mark in row[1..] {
-        cell = Cell.from_name("{slices[i]}{Char("abcdefg"[x])}{row[0]}") else panic("not a cell")
+        cell = clays.cell("{slices[i]}{Char("abcdefg"[x])}{row[0]}")
         if mark != "." { marks[cell] = mark }
       }
     }

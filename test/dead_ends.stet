@@ -9,10 +9,11 @@ import /src/game
 import /src/grid { Cell }
 import /src/lump { Lump }
 import /src/route
+import ./helpers/clays
 
 // Each of these is at most 9 moves from being close enough to any card.
 const hard_clays = [
-  "1a2 1a3 2a2 2a3 3a3 4b1 4f1 4b2 4c2 4d2 4f2 4g2 4a3 4b3 4c3 4d3 4e3 4f3 4b4 4d4 4e4 4b5 4c5 4d5",
+  clays.cornered,
   "1a1 1a2 1a3 1b1 1b2 1b3 1c1 1c2 1c3 2a3 3a3 3c3 4a3 4b3 4b4 4b5 4c3 4c4 4c5 4d3 4d5 4e3 4e4 4e5",
   "1a1 1a2 1a3 1a4 1b2 1b3 2a1 2a2 2a3 3a1 3a3 4a1 4a3 4b3 4c3 4c4 4c5 4d3 4d5 4e3 4e4 4e5 5a1 5a3",
   "1b2 2a2 2a3 2b2 2b3 3a2 3a3 3b2 3b3 4a3 4b1 4b2 4b3 4b4 4b5 4c1 4c2 4c4 4c5 4d1 4d2 4d3 4d4 4d5",
@@ -38,8 +39,7 @@ fn main() {
 
   var is_ok = true
   for number, names in hard_clays {
-    cubes = Set.of(names.words().filter_map(name => Cell.from_name(name)))
-    clay = Lump.of(cubes) else panic("not a lump")
+    clay = clays.of_names(names)
     rounds = Level.all.flat_map(level => hands().map(hand => time_a_claim(level, clay, hand)))
     if not check("clay {number + 1}", rounds, rounds_to_claim, 100) { is_ok = false }
   }
