@@ -7,8 +7,8 @@ import ./fit
 import ./form
 import ./game { Allowance, Game, MovesLeft, can_be_laid_close, moves_per_turn }
 import ./grid { Cell }
-import ./lump { Lump, cube_count }
-import ./route { Move, Route }
+import ./lump { Lump, Move, cube_count }
+import ./route { Route }
 
 pub type Level = easy | hard
 pub data Bot { level: Level, number: Int } where number >= 1
@@ -71,7 +71,7 @@ fn View.lay(self, card: Card) -> Overlay {
 pub fn choose(level: Level, view: View, edit plan: Route, seed: Int) -> Action {
   // It only does what the rules allow, and it claims whenever it can.
   claim match result {
-    :move(from, to) => view.moves_left > 0 and view.clay.allows(from, to)
+    :move(move) => view.moves_left > 0 and view.clay.allows(move)
     :claim_card(card) => view.hand.has(card) and can_be_laid_close(view.clay, card, view.allowance)
     :done => true
     else => false
@@ -95,7 +95,7 @@ pub fn choose(level: Level, view: View, edit plan: Route, seed: Int) -> Action {
     return :done
   }
 
-  if next_on_route(view.clay, plan) is some(move) { return :move(move.from, move.to) }
+  if next_on_route(view.clay, plan) is some(move) { return :move(move) }
 
   wanted = held[nearest].wanted
   var moves = every_move(view.clay)
@@ -108,15 +108,15 @@ pub fn choose(level: Level, view: View, edit plan: Route, seed: Int) -> Action {
     gains.sort_by_int(move => (pulls.get(move.from) else 0) - (pulls.get(move.to) else 0))
   }
 
-  if first_allowed(view.clay, gains) is some(move) { return :move(move.from, move.to) }
+  if first_allowed(view.clay, gains) is some(move) { return :move(move) }
 
   plan = route.find(view.clay, view.hand, held[nearest].matched, edit rng)
-  if next_on_route(view.clay, plan) is some(move) { return :move(move.from, move.to) }
+  if next_on_route(view.clay, plan) is some(move) { return :move(move) }
 
   // With no way in sight, it waits for the allowance if that's enough, or else stirs the clay.
   if out_of_place <= game.most_allowance { return :done }
   move = first_allowed(view.clay, moves) else return :done
-  :move(move.from, move.to)
+  :move(move)
 }
 
 fn next_on_route(clay: Lump, plan: Route) -> Move? {
@@ -152,14 +152,14 @@ fn pulls_on_cells(held: [Overlay], unseen: [Overlay], edit rng: random.Rng) -> M
 }
 
 fn first_allowed(clay: Lump, moves: [Move]) -> Move? {
-  claim if result is some(move) { clay.allows(move.from, move.to) }
+  claim if result is some(move) { clay.allows(move) }
 
   var trial = copy clay, stuck = Set<Cell>()
   for move in moves {
     invariant identical(trial, clay)
 
     if stuck.has(move.from) { continue }
-    trial.move(move.from, move.to) catch why {
+    trial.move(move) catch why {
       if why is :lifting(_) { stuck.add(move.from) }
       continue
     }

@@ -29,8 +29,8 @@ test "a computer player heads for its nearest card, and doesn't open the same wa
     var view = view_with(lump.doughnut(), hand), plan = route.empty()
     before = view.out_of_place()
     action = choose(level, view, edit plan, seed)
-    :move(from, to) = action else panic("it didn't move")
-    view.clay.move(from, to)
+    :move(move) = action else panic("it didn't move")
+    view.clay.move(move)
     expect view.out_of_place() == before - 1
     openings.push_unique(action)
   }
@@ -55,8 +55,8 @@ test "a computer player finds its way out of a dead end" {
   var plan = route.empty()
   expect view.out_of_place() == 9
   for seed in 0..20 {
-    :move(from, to) = choose(level, view, edit plan, seed) else break
-    view.clay.move(from, to)
+    :move(move) = choose(level, view, edit plan, seed) else break
+    view.clay.move(move)
     if seed == 0 { expect view.out_of_place() >= 9 }
   }
 
@@ -68,8 +68,8 @@ fn left_alone(level: Level, cells: Str, hand: [Card], moves: Int) -> Int {
   var view = View { ..view_with(clays.of_names(cells), hand), allowance: 8 }
   var plan = route.empty()
   for seed in 0..moves {
-    :move(from, to) = choose(level, view, edit plan, seed) else break
-    view.clay.move(from, to)
+    :move(move) = choose(level, view, edit plan, seed) else break
+    view.clay.move(move)
   }
 
   view.out_of_place()

@@ -8,6 +8,6 @@ test "every card has a shape that the clay could take" {
 test "the doughnut can be sculpted into every card exactly" {
   card = each(Card.all)
   var clay = lump.doughnut()
-  for (from, to) in recipes.moves_to(card) { clay.move(from, to) }
+  for move in recipes.moves_to(card) { clay.move(move) }
   expect fit.best(clay.cubes, card.shape().cubes.keys()).matched == lump.cube_count
 }

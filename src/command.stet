@@ -2,6 +2,7 @@
 import ./bot { Level }
 import ./cards { Card }
 import ./grid { Cell }
+import ./lump { Move }
 import ./turn_clock { TurnSeconds, least_seconds, most_seconds, usual_seconds }
 
 const max_name_size = 16
@@ -22,7 +23,7 @@ pub type Action =
   | look
   | hand
   | fit(Card)
-  | move(from: Cell, to: Cell)
+  | move(Move)
   | undo
   | claim_card(Card)
   | done
@@ -53,7 +54,7 @@ pub fn parse(line: [u8]) -> Command? {
     ["look"] => :act(:look)
     ["hand"] => :act(:hand)
     ["fit", name] => :act(:fit(parse_card(name)))
-    ["move", from, to] => :act(:move(parse_cell(from), parse_cell(to)))
+    ["move", from, to] => :act(:move(Move { from: parse_cell(from), to: parse_cell(to) }))
     ["move", ..] => fail BadCommand { advice: "give two cells, as in: move 4b2 5c3" }
     ["undo"] => :act(:undo)
     ["undo", ..] => fail BadCommand { advice: "type undo by itself, to take back your last move" }

@@ -1,5 +1,6 @@
 import random
 import ./cards { Card }
+import ./lump { Move }
 
 // Judges a drawing against the low walls of the grid, and again against the high ones.
 fn flaw_of(drawing: Str) -> Flaw? {
@@ -225,7 +226,7 @@ test "wherever moves take a card's shape, homology finds one piece and one hole"
     from = clay.cubes.key_at(rng.below(clay.cubes.size))
     beside = clay.cubes.key_at(rng.below(clay.cubes.size))
     to = beside.shifted(face_steps[rng.below(6)]) else continue
-    clay.move(from, to) catch _ { continue }
+    clay.move(Move { from, to }) catch _ { continue }
     moves_made += 1
 
     for shape in [clay.cubes.filter(cube => cube != to), clay.cubes] {

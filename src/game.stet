@@ -4,8 +4,8 @@ part proofs/game
 import random
 import ./cards { Card, Difficulty }
 import ./fit { Fit }
-import ./grid { Cell, Shift }
-import ./lump { Lump, cube_count }
+import ./grid { Shift }
+import ./lump { Lump, Move, cube_count }
 import ./rotation { Rotation }
 
 pub const max_players = 4  // The deck has four cards of each difficulty.
@@ -30,7 +30,7 @@ pub data Player {
   undos_left: UndosLeft = undos_per_game,
 }
 
-pub data MadeMove { from: Cell, to: Cell, clay_before: Lump }
+pub data MadeMove { move: Move, clay_before: Lump }
 
 pub type Game {
   pub readonly clay: Lump,
@@ -55,10 +55,9 @@ pub type Game {
 // Each move was allowed, and made the clay that the next began with. The last made this clay.
 spec fn lead_to(moves: [MadeMove], clay: Lump) -> Bool {
   opaque
-  every i, move in moves {
+  every i, made in moves {
     after = if i + 1 < moves.size { moves[i + 1].clay_before } else { clay }
-    move.clay_before.allows(move.from, move.to)
-      and after.is_after_move(move.clay_before, move.from, move.to)
+    made.clay_before.allows(made.move) and after.is_after_move(made.clay_before, made.move)
   }
 }
 
@@ -159,12 +158,12 @@ spec fn Game.is_after_quiet_turn(self, before: Game) -> Bool {
 
 // That one cube has moved, and everyone has kept their cards. It used up one of the turn's moves,
 // or else passed the turn on.
-pub spec fn Game.is_after_move(self, before: Game, from: Cell, to: Cell) -> Bool {
+pub spec fn Game.is_after_move(self, before: Game, move: Move) -> Bool {
   opaque
-  @clay.is_after_move(before.clay, from, to)
+  @clay.is_after_move(before.clay, move)
     and @players == before.players
     and if before.moves_left > 1 or is_close_to_a_card(@clay, before.allowance) {
-      identical(@moves_made, before.moves_made + [MadeMove { from, to, clay_before: before.clay }])
+      identical(@moves_made, before.moves_made + [MadeMove { move, clay_before: before.clay }])
         and @moves_left == before.moves_left - 1
         and identical(self, Game {
           ..before,
@@ -180,19 +179,19 @@ pub spec fn Game.is_after_move(self, before: Game, from: Cell, to: Cell) -> Bool
 
 // The last move ends the turn, unless the clay is now close enough to a card. That's any card in
 // the deck, since everyone sees whose turn it is, and mustn't learn from that who holds what.
-pub fn Game.move(edit self, name: Str, from: Cell, to: Cell) {
+pub fn Game.move(edit self, name: Str, move: Move) {
   claim succeeds
-    == ((old self).current().name == name and old @moves_left > 0 and (old @clay).allows(from, to))
+    == ((old self).current().name == name and old @moves_left > 0 and (old @clay).allows(move))
 
   // A refused move changes nothing, and costs nothing.
   claim if fails { identical(self, old self) }
-  claim if succeeds { @is_after_move(old self, from, to) }
+  claim if succeeds { @is_after_move(old self, move) }
 
   @check_turn(name)
   if @moves_left == 0 { fail Foul.no_moves_left }
   clay_before = copy @clay
-  @clay.move(from, to)
-  @moves_made.push(MadeMove { from, to, clay_before })
+  @clay.move(move)
+  @moves_made.push(MadeMove { move, clay_before })
   @moves_left -= 1
   @has_moved = true
   if @moves_left == 0 and not Card.all.any(card => @is_close_enough(card)) { @end_turn_quietly() }
@@ -234,8 +233,7 @@ pub fn Game.undo(edit self, name: Str) -> MadeMove {
 
   // Just that cube goes back, by a way that keeps the clay's form while it's lifted.
   claim if succeeds {
-    (old @clay).is_after_move(@clay, result.from, result.to)
-      and @clay.allows(result.from, result.to)
+    (old @clay).is_after_move(@clay, result.move) and @clay.allows(result.move)
   }
 
   if @current().name != name or @moves_made.is_empty() { fail Foul.nothing_to_undo }
@@ -249,8 +247,8 @@ pub fn Game.undo(edit self, name: Str) -> MadeMove {
 }
 
 // A move and then its undo leave the clay exactly as it was, and cost the turn nothing.
-pub proof fn undo_reverses_move(before: Game, moved: Game, undone: Game, from: Cell, to: Cell) {
-  require moved.is_after_move(before, from, to), undone.is_after_undo(moved)
+pub proof fn undo_reverses_move(before: Game, moved: Game, undone: Game, move: Move) {
+  require moved.is_after_move(before, move), undone.is_after_undo(moved)
 
   claim identical(undone.clay, before.clay)
   claim undone.turn == before.turn and undone.moves_left == before.moves_left

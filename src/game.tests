@@ -1,4 +1,4 @@
-import /test/helpers/clays { cell }
+import /test/helpers/clays { from_to }
 
 // Ann is to play, and then Bob and Cy.
 fn three_players(take clay: Lump = lump.doughnut()) -> Game {
@@ -25,14 +25,14 @@ test "everyone is dealt a card of each difficulty, and no card is dealt twice" (
 
 test "a turn is two moves, and a refused move isn't one of them" {
   var game = three_players()
-  expect game.move("bob", cell("4b2"), cell("5e5")) fails Foul.not_your_turn
+  expect game.move("bob", from_to("4b2", "5e5")) fails Foul.not_your_turn
   expect game.end_turn("bob") fails Foul.not_your_turn
-  expect game.move("ann", cell("4b2"), cell("7g7")) fails lump.BadMove.placing(:not_one_piece)
+  expect game.move("ann", from_to("4b2", "7g7")) fails lump.BadMove.placing(:not_one_piece)
   expect game == three_players()
 
-  game.move("ann", cell("4b2"), cell("5e5"))
+  game.move("ann", from_to("4b2", "5e5"))
   expect game.current().name == "ann" and game.moves_left == 1
-  game.move("ann", cell("4e2"), cell("5e4"))
+  game.move("ann", from_to("4e2", "5e4"))
   expect game.current().name == "bob" and game.moves_left == 2
 }
 
@@ -58,9 +58,9 @@ test "a claim needs the turn, the card, and at most three cubes out of place" {
 
 test "a player who can claim after two moves keeps the turn, but gets no third" {
   var game = three_players(clays.of_drawing(four_off))
-  game.move("ann", cell("1g2"), cell("3c2"))
-  game.move("ann", cell("1f2"), cell("3c3"))
-  expect game.move("ann", cell("1e2"), cell("3b3")) fails Foul.no_moves_left
+  game.move("ann", from_to("1g2", "3c2"))
+  game.move("ann", from_to("1f2", "3c3"))
+  expect game.move("ann", from_to("1e2", "3b3")) fails Foul.no_moves_left
   game.claim_card("ann", :pipe)
   expect game.current().name == "bob" and game.moves_left == 2
 }
@@ -68,8 +68,8 @@ test "a player who can claim after two moves keeps the turn, but gets no third" 
 test "a player keeps the turn after two moves if the clay is close to a card that they don't hold" {
   var game = three_players(clays.of_drawing(four_off))
   game.players[0].hand = [:key, :mug, :anchor]
-  game.move("ann", cell("1g2"), cell("3c2"))
-  game.move("ann", cell("1f2"), cell("3c3"))
+  game.move("ann", from_to("1g2", "3c2"))
+  game.move("ann", from_to("1f2", "3c3"))
   expect game.claim_card("ann", :pipe) fails Foul.not_your_card
   game.end_turn("ann")
   expect game.current().name == "bob" and game.moves_left == 2
@@ -139,7 +139,7 @@ test "when a player leaves, only their own turn is cut short" {
   var game = three_players()
   names = game.players.map(player => player.name)
   game.pass_turns(turn)
-  game.move(names[turn], cell("4b2"), cell("5e5"))
+  game.move(names[turn], from_to("4b2", "5e5"))
   game.remove(names[leaver])
   if leaver == turn {
     expect game.current().name == names[(turn + 1) % 3] and game.moves_left == 2
@@ -151,14 +151,14 @@ test "when a player leaves, only their own turn is cut short" {
 test "a player takes back their own moves, last first, and has them to make again" {
   var game = three_players(clays.of_drawing(four_off))
   start = copy game.clay
-  game.move("ann", cell("1g2"), cell("3c2"))
+  game.move("ann", from_to("1g2", "3c2"))
   midway = copy game.clay
-  game.move("ann", cell("1f2"), cell("3c3"))
+  game.move("ann", from_to("1f2", "3c3"))
   expect game.undo("bob") fails Foul.nothing_to_undo
 
-  expect game.undo("ann").from == cell("1f2")
+  expect game.undo("ann").move == from_to("1f2", "3c3")
   expect game.clay == midway and game.moves_left == 1
-  expect game.undo("ann").from == cell("1g2")
+  expect game.undo("ann").move == from_to("1g2", "3c2")
   expect game.clay.cubes.keys() == start.cubes.keys() and game.moves_left == 2
   expect game.undo("ann") fails Foul.nothing_to_undo
   expect game.players.map(player => player.undos_left) == [1, 3, 3]
@@ -167,12 +167,12 @@ test "a player takes back their own moves, last first, and has them to make agai
 test "a player's three undos have to last the whole game" {
   var game = three_players()
   for _ in 0..3 {
-    game.move("ann", cell("4b2"), cell("5c3"))
+    game.move("ann", from_to("4b2", "5c3"))
     _ = game.undo("ann")
     game.pass_turns(3)
   }
 
-  game.move("ann", cell("4b2"), cell("5c3"))
+  game.move("ann", from_to("4b2", "5c3"))
   before = copy game
   expect game.undo("ann") fails Foul.no_undos_left
   expect game == before
@@ -182,9 +182,9 @@ test "however a turn ends, nobody can take back its moves, then or later" {
   var game = three_players()
   ending = each("move", "pass", "claim", "leave")
   if ending == "claim" { game.pass_turns(30) }
-  game.move("ann", cell("4b2"), cell("5c3"))
+  game.move("ann", from_to("4b2", "5c3"))
   match ending {
-    "move" => game.move("ann", cell("4e2"), cell("5d3"))
+    "move" => game.move("ann", from_to("4e2", "5d3"))
     "pass" => game.end_turn("ann")
     "claim" => game.claim_card("ann", :key)
     else => game.remove("ann")
@@ -201,7 +201,7 @@ test "however a turn ends, nobody can take back its moves, then or later" {
 test "someone else's leaving doesn't cost a player their undo" {
   var game = three_players()
   game.pass_turns(1)
-  game.move("bob", cell("4b2"), cell("5c3"))
+  game.move("bob", from_to("4b2", "5c3"))
   game.remove(each("ann", "cy"))
   _ = game.undo("bob")
   expect game.clay == lump.doughnut() and game.current().undos_left == 2

@@ -28,39 +28,41 @@ pub fn doughnut() -> Lump {
     else panic("the doughnut is drawn wrongly")
 }
 
+pub data Move { from: Cell, to: Cell }
+
 pub type BadMove = no_cube | occupied | lifting(Flaw) | placing(Flaw)
 
 // Lifts a cube off the surface and sets it down somewhere else on it. The form is also checked
 // while the cube is lifted, or one move could break the hole open and close a different one.
-pub fn Lump.move(edit self, from: Cell, to: Cell) {
-  claim succeeds == (old self).allows(from, to)
-  claim if succeeds { @is_after_move(old self, from, to) }
+pub fn Lump.move(edit self, move: Move) {
+  claim succeeds == (old self).allows(move)
+  claim if succeeds { @is_after_move(old self, move) }
 
   // A refused move leaves the lump untouched.
   claim if fails { identical(self, old self) }
 
-  if not @cubes.has(from) { fail BadMove.no_cube }
-  if @cubes.has(to) { fail BadMove.occupied }
+  if not @cubes.has(move.from) { fail BadMove.no_cube }
+  if @cubes.has(move.to) { fail BadMove.occupied }
 
-  lifted = without(@cubes, from)
+  lifted = without(@cubes, move.from)
   if form.flaw(lifted) is some(flaw) { fail BadMove.lifting(flaw) }
-  placed = including(lifted, to)
+  placed = including(lifted, move.to)
   if form.flaw(placed) is some(flaw) { fail BadMove.placing(flaw) }
   @cubes = placed
 }
 
 // The move can be made, and the form holds both midway and afterward.
-pub spec fn Lump.allows(self, from: Cell, to: Cell) -> Bool {
-  @cubes.has(from)
-    and not @cubes.has(to)
-    and is_ring(without(@cubes, from))
-    and is_ring(including(without(@cubes, from), to))
+pub spec fn Lump.allows(self, move: Move) -> Bool {
+  @cubes.has(move.from)
+    and not @cubes.has(move.to)
+    and is_ring(without(@cubes, move.from))
+    and is_ring(including(without(@cubes, move.from), move.to))
 }
 
-// One cube has gone from `from` to `to`, and no other has moved.
-pub spec fn Lump.is_after_move(self, before: Lump, from: Cell, to: Cell) -> Bool {
+// That one cube has moved, and no other has.
+pub spec fn Lump.is_after_move(self, before: Lump, move: Move) -> Bool {
   every cell: Cell {
-    @cubes.has(cell) == (cell == to or (cell != from and before.cubes.has(cell)))
+    @cubes.has(cell) == (cell == move.to or (cell != move.from and before.cubes.has(cell)))
   }
 }
 

@@ -1,11 +1,11 @@
 import random
-import /test/helpers/clays { cell }
+import /test/helpers/clays
 import ./grid { Shift }
 
 // Tries a move, and returns why it was refused.
 fn refusal(take lump: Lump, from: Str, to: Str) -> BadMove? {
   before = copy lump.cubes
-  lump.move(cell(from), cell(to)) catch e {
+  lump.move(clays.from_to(from, to)) catch e {
     expect lump.cubes == before
     return e
   }
@@ -76,7 +76,7 @@ test "along a random walk, a move is allowed just when the local model allows it
       and not form.has_pinch(placed)
 
     before = copy lump.cubes
-    lump.move(from, to) catch _ {}
+    lump.move(Move { from, to }) catch _ {}
     expect lump.cubes == if is_allowed { placed } else { before }
     if is_allowed { moves_made += 1 }
   }

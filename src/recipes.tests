@@ -1,18 +1,15 @@
 // Moves that turn the doughnut into each card. A search found them, and they may not be the fewest.
-import /test/helpers/clays { cell }
+import /test/helpers/clays
 import ./cards { Card }
-import ./grid { Cell }
+import ./lump { Move }
 
-pub fn moves_to(card: Card) -> List<(Cell, Cell)> {
-  recipe(card).words().map(move => {
-    cells = move.split('-').map(name => cell(name))
-    (cells[0], cells[1])
-  })
+pub fn moves_to(card: Card) -> List<Move> {
+  recipe(card).words().map(pair => clays.from_to(pair[..3], pair[4..]))
 }
 
 // The same moves undone, which lead back to the doughnut.
-pub fn moves_from(card: Card) -> List<(Cell, Cell)> {
-  moves_to(card).reversed().map(((from, to)) => (to, from))
+pub fn moves_from(card: Card) -> List<Move> {
+  moves_to(card).reversed().map(move => Move { from: move.to, to: move.from })
 }
 
 fn recipe(card: Card) -> Str {

@@ -6,8 +6,7 @@ import ./bot { Bot, Level }
 import ./cards { Card }
 import ./command { Action }
 import ./game { Foul, Game, max_players, moves_per_turn }
-import ./grid { Cell }
-import ./lump { BadMove, Lump }
+import ./lump { BadMove, Move }
 import ./route { Route }
 import ./turn_clock { TurnClock, TurnSeconds }
 import ./wording
@@ -210,7 +209,7 @@ pub fn Room.act(edit self, name: Str, action: Action, now: MonotonicTime, edit r
     :look => @tell(name, wording.overview(@game()))
     :hand => @tell(name, wording.hand(@game(), name))
     :fit(card) => @tell(name, wording.comparison(@game(), card))
-    :move(from, to) => @move(name, from, to, now)
+    :move(move) => @move(name, move, now)
     :undo => @undo(name, now)
     :claim_card(card) => @claim_card(name, card, now)
     :done => @end_turn(name, now)
@@ -226,7 +225,7 @@ pub fn Room.act(edit self, name: Str, action: Action, now: MonotonicTime, edit r
 // The action is a move, an undo, a claim or a pass that the rules allow.
 spec fn is_play(playing: Game, name: Str, action: Action) -> Bool {
   playing.current().name == name and match action {
-    :move(from, to) => playing.moves_left > 0 and playing.clay.allows(from, to)
+    :move(move) => playing.moves_left > 0 and playing.clay.allows(move)
     :undo => playing.moves_left < moves_per_turn and playing.current().undos_left > 0
     :claim_card(card) => playing.current().hand.has(card)
       and game.can_be_laid_close(playing.clay, card, playing.allowance)
@@ -237,7 +236,7 @@ spec fn is_play(playing: Game, name: Str, action: Action) -> Bool {
 
 spec fn is_after_play(after: Game, before: Game, action: Action) -> Bool {
   match action {
-    :move(from, to) => after.is_after_move(before, from, to)
+    :move(move) => after.is_after_move(before, move)
     :undo => after.is_after_undo(before)
     :claim_card(card) => after.is_after_claim(before, card)
     :done => after.is_after_pass(before)
@@ -414,17 +413,17 @@ fn show_hands(edit seats: List<Seat>, playing: Game) {
   }
 }
 
-fn Room.move(edit self, name: Str, from: Cell, to: Cell, now: MonotonicTime) {
-  @game().move(name, from, to)
+fn Room.move(edit self, name: Str, move: Move, now: MonotonicTime) {
+  @game().move(name, move)
   @clock.note_play(name, now)
-  @tell_everyone(wording.moved(@game(), name, from, to))
+  @tell_everyone(wording.moved(@game(), name, move))
   if @game().moves_left == moves_per_turn { @begin_turn(now) } else { @prompt() }
 }
 
 fn Room.undo(edit self, name: Str, now: MonotonicTime) {
   undone = @game().undo(name)
   @clock.note_play(name, now)
-  @tell_everyone(wording.took_back(@game(), name, undone.from, undone.to))
+  @tell_everyone(wording.took_back(@game(), name, undone.move))
   @prompt()
 }
 

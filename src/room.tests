@@ -1,5 +1,5 @@
-import /test/helpers/clays { cell }
-import ./grid
+import /test/helpers/clays { from_to }
+import ./grid { Cell }
 import ./recipes
 
 const noon = MonotonicTime.distant_past() + 12h
@@ -29,19 +29,19 @@ fn beginners_action(playing: Game, edit rng: random.Rng) -> Action {
 
   fit = playing.best_fit(card)
   wanted = card.shape().cubes.filter_map(cube => fit.place(cube))
-  var moves = List<(Cell, Cell)>()
+  var moves = List<Move>()
   for from in playing.clay.cubes {
     for to in grid.every_cell() {
-      if playing.clay.cubes.any(cube => are_neighbors(cube, to)) { moves.push((from, to)) }
+      if playing.clay.cubes.any(cube => are_neighbors(cube, to)) { moves.push(Move { from, to }) }
     }
   }
 
   rng.shuffle(edit moves)
-  moves.sort_by(((from, to)) => (wanted.has(from), not wanted.has(to)))
-  for (from, to) in moves {
+  moves.sort_by(move => (wanted.has(move.from), not wanted.has(move.to)))
+  for move in moves {
     var clay = copy playing.clay
-    clay.move(from, to) catch _ { continue }
-    return :move(from, to)
+    clay.move(move) catch _ { continue }
+    return :move(move)
   }
 
   :done
@@ -195,9 +195,9 @@ test "whatever players do and when, the clock agrees with a countdown" (events: 
       :looks => room.act(name, :look, now, edit rng)
       :moves => {
         // One cube goes out and back. Whether that ends the turn is no concern of the clock.
-        (home, away) = (cell("4b2"), cell("5c3"))
-        is_home = room.game().clay.cubes.has(home)
-        room.act(name, if is_home { :move(home, away) } else { :move(away, home) }, now, edit rng)
+        (out, back) = (from_to("4b2", "5c3"), from_to("5c3", "4b2"))
+        is_home = room.game().clay.cubes.has(out.from)
+        room.act(name, :move(if is_home { out } else { back }), now, edit rng)
         if place == 0 { model.cubes_moved += 1 }
         if place == 0 and room.game().moves_left == 2 { model.end_turn(false) }
       }
@@ -265,9 +265,9 @@ test "a computer player keeps to its plan through other players' turns" {
     var rng = random.new(seed), room = room_with_bots(["ann"], [:hard], edit rng), now = noon
 
     // The frame is a thin ring, which it takes several moves to draw in.
-    for (from, to) in recipes.moves_to(:frame) {
+    for move in recipes.moves_to(:frame) {
       name = copy room.game().current().name
-      room.game().move(name, from, to)
+      room.game().move(name, move)
       room.game().end_turn(name)
     }
 

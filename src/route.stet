@@ -3,8 +3,7 @@ import random
 import ./bitmap { Bitmap }
 import ./cards { Card }
 import ./fit { Fit }
-import ./grid { Cell }
-import ./lump { Lump, cube_count }
+import ./lump { Lump, Move, cube_count }
 
 // These keep a search to a few milliseconds. Many short ones find more than one long one does,
 // since a fit that looks near may lie round another hole than the clay's.
@@ -13,8 +12,6 @@ const most_clays_per_fit = 200
 
 // A cube that's out of place counts for as much as this many lifts and placings.
 const cost_per_cube = 8
-
-pub data Move { from: Cell, to: Cell }
 
 // Clays that are each a move from the one before. A route may begin with a step back, so it has to
 // be remembered, or the next move would only undo that step.

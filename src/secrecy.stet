@@ -61,7 +61,7 @@ pub fn acting_keeps_secrets(
       starting_keeps_secrets(edit a, edit b, viewer, name, seconds, now, edit rng, edit other_rng)
     :look | :hand | :fit(_) =>
       asking_keeps_secrets(edit a, edit b, viewer, name, action, now, edit rng)
-    :move(from, to) => moving_keeps_secrets(edit a, edit b, viewer, name, from, to, now, edit rng)
+    :move(move) => moving_keeps_secrets(edit a, edit b, viewer, name, move, now, edit rng)
     :undo => undoing_keeps_secrets(edit a, edit b, viewer, name, now, edit rng)
     :claim_card(card) => claiming_keeps_secrets(edit a, edit b, viewer, name, card, now, edit rng)
     :done => passing_keeps_secrets(edit a, edit b, viewer, name, now, edit rng)
@@ -139,24 +139,23 @@ fn moving_keeps_secrets(
   edit b: Room,
   viewer: Str,
   name: Str,
-  from: Cell,
-  to: Cell,
+  move: Move,
   now: MonotonicTime,
   edit rng: random.Rng,
 ) -> ProofOnly<Bool> {
   proved require a.looks_like(b, viewer)
   claim result
 
-  a.act(name, :move(from, to), now, edit rng)
-  b.act(name, :move(from, to), now, edit rng)
+  a.act(name, :move(move), now, edit rng)
+  b.act(name, :move(move), now, edit rng)
 
   // These aren't needed, but they make the search much shorter.
   proof if a.playing is some(x) and b.playing is some(y) {
     prove identical(x.clay, y.clay)
     prove x.moves_left == y.moves_left
     prove x.looks_like(y, viewer)
-    prove if wording.moved(x, name, from, to) returns one
-        and wording.moved(y, name, from, to) returns other {
+    prove if wording.moved(x, name, move) returns one
+        and wording.moved(y, name, move) returns other {
       one == other
     }
   }

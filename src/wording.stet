@@ -4,8 +4,7 @@ part proofs/wording
 import ./cards { Card, Difficulty }
 import ./form { Flaw }
 import ./game { Foul, Game, Player, undos_per_game }
-import ./grid { Cell }
-import ./lump { BadMove }
+import ./lump { BadMove, Move }
 import ./picture
 import ./room { Refusal }
 
@@ -185,13 +184,15 @@ pub fn comparison(game: Game, card: Card) -> Text {
   text
 }
 
-pub fn moved(game: Game, name: Str, from: Cell, to: Cell) -> Text {
-  "{name} moved {from.name()} to {to.name()}.\n{picture.after_move(game.clay.cubes, to)}"
+pub fn moved(game: Game, name: Str, move: Move) -> Text {
+  "{name} moved {from_and_to(move)}.\n{picture.after_move(game.clay.cubes, move.to)}"
 }
 
-pub fn took_back(game: Game, name: Str, from: Cell, to: Cell) -> Text {
-  "{name} took back {from.name()} to {to.name()}.\n{picture.after_move(game.clay.cubes, from)}"
+pub fn took_back(game: Game, name: Str, move: Move) -> Text {
+  "{name} took back {from_and_to(move)}.\n{picture.after_move(game.clay.cubes, move.from)}"
 }
+
+fn from_and_to(move: Move) -> Text { "{move.from.name()} to {move.to.name()}" }
 
 pub fn claimed(game: Game, name: Str, card: Card) -> Text {
   "{name} claimed the {card.name}, with {cubes(game.out_of_place(card))} out of place!\n"

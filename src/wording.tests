@@ -2,6 +2,7 @@ import random
 import /test/helpers/clays
 import ./recipes
 import ./rotation
+import ./grid { Cell }
 
 // Reads a picture back as a player would, by its slices' headings, and returns the marks in it.
 fn marks_in(text: Str) -> Map<Cell, Text> {
@@ -58,9 +59,9 @@ fn check_comparison(playing: Game, card: Card) -> Int {
 
 test "fit shows each card truly, all the way from the doughnut to any card" {
   var rng = random.new(1), playing = game.deal(["ann"], edit rng), times_outside = 0
-  for (from, to) in recipes.moves_to(each(Card.all)) {
+  for move in recipes.moves_to(each(Card.all)) {
     times_outside += Card.all.count(card => check_comparison(playing, card) > 0)
-    playing.move("ann", from, to)
+    playing.move("ann", move)
     playing.end_turn("ann")
   }
 

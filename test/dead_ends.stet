@@ -7,7 +7,7 @@ import /src/command { Action }
 import /src/form
 import /src/game
 import /src/grid { Cell }
-import /src/lump { Lump }
+import /src/lump { Lump, Move }
 import /src/route
 import ./helpers/clays
 
@@ -82,8 +82,8 @@ fn time_a_claim(level: Level, clay: Lump, hand: [Card]) -> Int {
   var rng = random.new(hand.sum(card => 1 << Int(card))), round = 1, plan = route.empty()
   while round <= rounds_to_claim {
     match bot.choose(level, view, edit plan, rng.below(1 << 60)) {
-      :move(from, to) => {
-        view.clay.move(from, to) catch _ { panic("a move was refused") }
+      :move(move) => {
+        view.clay.move(move) catch _ { panic("a move was refused") }
         view.moves_left -= 1
       }
       :claim_card(_) => break
@@ -117,7 +117,7 @@ fn time_a_win(level: Level, habit: Habit, seed: Int) -> Int {
     }
 
     match action {
-      :move(from, to) => playing.move(name, from, to)
+      :move(move) => playing.move(name, move)
       :claim_card(card) => playing.claim_card(name, card)
       :done => playing.end_turn(name)
       else => panic("{name} didn't play")
@@ -130,16 +130,16 @@ fn time_a_win(level: Level, habit: Habit, seed: Int) -> Int {
 }
 
 fn shaping_move(clay: Lump, habit: Habit, focus: Cell, edit rng: random.Rng) -> Action {
-  var moves = List<(Cell, Cell)>()
+  var moves = List<Move>()
   beside =
     clay.cubes.keys().flat_map(cube => form.face_steps.filter_map(step => cube.shifted(step)))
   empty = Set.of(beside).difference(clay.cubes).keys().sorted_by(cell => cell.name())
   for from in clay.cubes.keys().sorted_by(cell => cell.name()) {
-    for to in empty { moves.push((from, to)) }
+    for to in empty { moves.push(Move { from, to }) }
   }
 
   if habit is not :to_1a1 { rng.shuffle(edit moves) }
-  moves.sort_by_int(((from, to)) => match habit {
+  moves.sort_by_int((Move { from, to }) => match habit {
     :to_1a1 => (to.x + to.y + to.z) - (from.x + from.y + from.z)
     :to_a_cell => steps(to, focus) - steps(from, focus)
     :from_a_cell => steps(from, focus) - steps(to, focus)
@@ -147,14 +147,14 @@ fn shaping_move(clay: Lump, habit: Habit, focus: Cell, edit rng: random.Rng) -> 
   })
 
   var trial = copy clay, stuck = Set<Cell>()
-  for (from, to) in moves {
-    if stuck.has(from) { continue }
-    trial.move(from, to) catch why {
-      if why is :lifting(_) { stuck.add(from) }
+  for move in moves {
+    if stuck.has(move.from) { continue }
+    trial.move(move) catch why {
+      if why is :lifting(_) { stuck.add(move.from) }
       continue
     }
 
-    return :move(from, to)
+    return :move(move)
   }
 
   :done

@@ -4,7 +4,7 @@ import random
 import /src/bot { Level }
 import /src/command { Action }
 import /src/game { Game }
-import /src/grid { Cell }
+import /src/lump { Move }
 import /src/route
 
 const usual_games = 50
@@ -56,7 +56,7 @@ fn play(level: Level, opponent: Opponent, seed: Int) -> Outcome {
     }
 
     match action {
-      :move(from, to) => playing.move(name, from, to)
+      :move(move) => playing.move(name, move)
       :claim_card(card) => playing.claim_card(name, card)
       :done => playing.end_turn(name)
       else => panic("{name} didn't play")
@@ -80,16 +80,16 @@ fn plain_action(playing: Game, edit rng: random.Rng) -> Action {
 
   fit = playing.best_fit(card)
   wanted = Set.of(card.shape().cubes.filter_map(cube => fit.place(cube)))
-  var moves = List<(Cell, Cell)>()
+  var moves = List<Move>()
   for x in playing.clay.cubes.difference(wanted) {
-    for o in wanted.difference(playing.clay.cubes) { moves.push((x, o)) }
+    for o in wanted.difference(playing.clay.cubes) { moves.push(Move { from: x, to: o }) }
   }
 
   rng.shuffle(edit moves)
-  for (x, o) in moves {
+  for move in moves {
     var clay = copy playing.clay
-    clay.move(x, o) catch _ { continue }
-    return :move(x, o)
+    clay.move(move) catch _ { continue }
+    return :move(move)
   }
 
   :done

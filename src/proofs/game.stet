@@ -34,16 +34,13 @@ pub proof fn moving_hides_hands(
   b: Game,
   old_a: Game,
   old_b: Game,
-  from: Cell,
-  to: Cell,
+  move: Move,
   viewer: Str,
 ) {
-  about old_a.looks_like(old_b, viewer),
-    a.is_after_move(old_a, from, to),
-    b.is_after_move(old_b, from, to)
+  about old_a.looks_like(old_b, viewer), a.is_after_move(old_a, move), b.is_after_move(old_b, move)
 
   require old_a.looks_like(old_b, viewer), identical(a.clay, b.clay)
-  require a.is_after_move(old_a, from, to), b.is_after_move(old_b, from, to)
+  require a.is_after_move(old_a, move), b.is_after_move(old_b, move)
 
   claim a.looks_like(b, viewer)
 }

@@ -2,7 +2,7 @@
 // network and clock, so a wait takes no time and a race can be repeated.
 import server/scenarios { checkpoint, wait, write_bytes, write_bytes_until }
 import ../cards { Card }
-import ../grid { Cell }
+import ../lump { Move }
 
 // Opens a connection of this name, unless it's open already, and reads past the welcome.
 pub fn connect(name: Str) { _ = send(name, "") }
@@ -93,11 +93,11 @@ pub fn cards_in(text: Str) -> List<Card> {
   line.words().filter_map(word => Card.from_name(word))
 }
 
-fn move_line(move: (Cell, Cell)) -> Text { "move {move.0.name()} {move.1.name()}\n" }
+fn move_line(move: Move) -> Text { "move {move.from.name()} {move.to.name()}\n" }
 
 // The sculptor makes one move a turn while the other passes, and makes the last two in one turn.
 // Returns the answer to the last.
-pub fn sculpt(sculptor: Str, other: Str, moves: [(Cell, Cell)]) -> Text {
+pub fn sculpt(sculptor: Str, other: Str, moves: [Move]) -> Text {
   for move in moves[..moves.size - 2] {
     expect not send(sculptor, "{move_line(move)}done\n").contains("Refused")
     _ = send(other, "done\n")
