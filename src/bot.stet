@@ -63,7 +63,7 @@ fn View.lay(self, card: Card) -> Overlay {
 
   shape = card.shape().cubes.keys()
   best = fit.best(@clay.cubes, shape)
-  Overlay { matched: best.matched, wanted: Set.of(shape.filter_map(cube => best.place(cube))) }
+  Overlay { matched: best.matched, wanted: Set.of(best.wanted(shape)) }
 }
 
 // Claims a card if it can, and otherwise works toward the nearest in its hand. `plan` is its way

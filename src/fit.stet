@@ -8,6 +8,9 @@ pub data Fit { rotation: Rotation, shift: Shift, matched: Int }
 // Where a shape's cube lands, or none if that's outside the grid.
 pub fn Fit.place(self, cube: Cell) -> Cell? { @rotation.turn(cube).shifted(@shift) }
 
+// The cells in which the fit wants a cube. That leaves out any that are outside the grid.
+pub fn Fit.wanted(self, shape: [Cell]) -> List<Cell> { shape.filter_map(cube => @place(cube)) }
+
 // How many of a shape's cubes land on clay, once it's turned and shifted.
 pub spec fn overlap(clay: Set<Cell>, shape: [Cell], turning: Rotation, shift: Shift) -> Int {
   shape.count(cube => lands_on(clay, turning.turn(cube), shift))

@@ -62,7 +62,7 @@ fn nearest_fits(base: Bitmap, hand: [Card], to_beat: Int, edit rng: random.Rng) 
   rng.shuffle(edit fits)
   fits.sort_by_int(((_, each)) => -each.matched)
   for (card, each) in fits {
-    wanted = bitmap.of(card.shape().cubes.filter_map(cube => each.place(cube)))
+    wanted = bitmap.of(each.wanted(card.shape().cubes.keys()))
     if wanted.size() > to_beat { nearest.push_unique(wanted) }
     if nearest.size == most_fits { break }
   }

@@ -176,7 +176,7 @@ pub fn comparison(game: Game, card: Card) -> Text {
   shape = card.shape().cubes.keys()
   var text =
     "The {card.name} at its best fit, with {cubes(game.out_of_place(card))} out of place:\n"
-  text.add(picture.overlay(game.clay.cubes, Set.of(shape.filter_map(cube => fit.place(cube)))))
+  text.add(picture.overlay(game.clay.cubes, Set.of(fit.wanted(shape))))
   text.add("# fits, x is out of place, and o is where a cube is wanted.\n")
 
   outside = fit.count_outside(shape)
