@@ -10,7 +10,12 @@ import ./grid { Cell }
 import ./lump { Lump, Move, cube_count }
 import ./route { Route }
 
-pub type Level = easy | hard
+// This is all that the levels differ in.
+pub table Level | may_stop_early: Bool | thwarts_others: Bool {
+  easy          | true                 | false
+  hard          | false                | true
+}
+
 pub data Bot { level: Level, number: Int } where number >= 1
 
 // A person's name can't have a hyphen, so it's never one of these.
@@ -56,18 +61,20 @@ pub proof fn view_hides_hands(a: Game, b: Game) {
 }
 
 // A card at its best fit, as `fit` would show it.
-data Overlay { matched: Int, wanted: Set<Cell> }
+data Overlay { card: Card, matched: Int, wanted: Set<Cell> }
+
+fn Overlay.out_of_place(self) -> Int { cube_count - @matched }
 
 fn View.lay(self, card: Card) -> Overlay {
   claim (cube_count - result.matched <= @allowance) == can_be_laid_close(@clay, card, @allowance)
 
   shape = card.shape().cubes.keys()
   best = fit.best(@clay.cubes, shape)
-  Overlay { matched: best.matched, wanted: Set.of(best.wanted(shape)) }
+  Overlay { card, matched: best.matched, wanted: Set.of(best.wanted(shape)) }
 }
 
-// Claims a card if it can, and otherwise works toward the nearest in its hand. `plan` is its way
-// out of a dead end, which the caller keeps from one choice to the next.
+// Tries each tactic in turn, to claim a card or else to work toward the nearest in its hand. `plan`
+// is its way out of a dead end, which the caller keeps from one choice to the next.
 pub fn choose(level: Level, view: View, edit plan: Route, seed: Int) -> Action {
   // It only does what the rules allow, and it claims whenever it can.
   claim match result {
@@ -83,55 +90,68 @@ pub fn choose(level: Level, view: View, edit plan: Route, seed: Int) -> Action {
 
   var rng = random.new(seed)
   held = view.hand.map(card => view.lay(card))
-  nearest = held.find_max_by(overlay => overlay.matched) else panic("a player always has a card")
-  out_of_place = cube_count - held[nearest].matched
-  if out_of_place <= view.allowance {
+  nearest = held.max_by(overlay => overlay.matched) else panic("a player always has a card")
+  if nearest.out_of_place() <= view.allowance {
     plan = route.empty()
-    return :claim_card(view.hand[nearest])
+    return :claim_card(nearest.card)
   }
 
-  if view.moves_left == 0 { return :done }
-  if level is :easy and view.moves_left < moves_per_turn and rng.chance(chance_to_stop_early) {
-    return :done
-  }
+  if view.moves_left == 0 or stops_early(level, view, edit rng) { return :done }
+  if keep_to_plan(view.clay, plan) is some(move) { return :move(move) }
 
-  if next_on_route(view.clay, plan) is some(move) { return :move(move) }
+  moves = shuffled_moves(view.clay, edit rng)
+  if step_nearer(level, view, held, nearest, moves, edit rng) is some(move) { return :move(move) }
 
-  wanted = held[nearest].wanted
-  var moves = every_move(view.clay)
-  rng.shuffle(edit moves)
+  plan = route.find(view.clay, view.hand, nearest.matched, edit rng)
+  if keep_to_plan(view.clay, plan) is some(move) { return :move(move) }
+  if stir(view.clay, nearest, moves) is some(move) { return :move(move) }
+  :done
+}
+
+fn stops_early(level: Level, view: View, edit rng: random.Rng) -> Bool {
+  level.may_stop_early and view.moves_left < moves_per_turn and rng.chance(chance_to_stop_early)
+}
+
+fn keep_to_plan(clay: Lump, plan: Route) -> Move? {
+  first_allowed(clay, [try plan.next_move(clay)])
+}
+
+// Picks one of the moves from an x to an o of the nearest card.
+fn step_nearer(
+  level: Level,
+  view: View,
+  held: [Overlay],
+  nearest: Overlay,
+  moves: [Move],
+  edit rng: random.Rng,
+) -> Move? {
+  wanted = nearest.wanted
   var gains = moves.filter(move => not wanted.has(move.from) and wanted.has(move.to))
 
-  // Once the allowance can't grow, hard ones that went on thwarting each other might never finish.
-  if level is :hard and view.allowance < game.most_allowance {
+  // Once the allowance can't grow, players that went on thwarting each other might never finish.
+  if level.thwarts_others and view.allowance < game.most_allowance {
     pulls = pulls_on_cells(held, view.unseen.map(card => view.lay(card)), edit rng)
     gains.sort_by_int(move => (pulls.get(move.from) else 0) - (pulls.get(move.to) else 0))
   }
 
-  if first_allowed(view.clay, gains) is some(move) { return :move(move) }
-
-  plan = route.find(view.clay, view.hand, held[nearest].matched, edit rng)
-  if next_on_route(view.clay, plan) is some(move) { return :move(move) }
-
-  // With no way in sight, it waits for the allowance if that's enough, or else stirs the clay.
-  if out_of_place <= game.most_allowance { return :done }
-  move = first_allowed(view.clay, moves) else return :done
-  :move(move)
+  first_allowed(view.clay, gains)
 }
 
-fn next_on_route(clay: Lump, plan: Route) -> Move? {
-  first_allowed(clay, [try plan.next_move(clay)])
+// With no way in sight, any move will do, unless it's enough to wait for the allowance to grow.
+fn stir(clay: Lump, nearest: Overlay, moves: [Move]) -> Move? {
+  if nearest.out_of_place() <= game.most_allowance { none } else { first_allowed(clay, moves) }
 }
 
 fn beside(cell: Cell) -> List<Cell> { form.face_steps.filter_map(step => cell.shifted(step)) }
 
 // From each cube to each empty cell beside the clay, whether or not that's allowed.
-fn every_move(clay: Lump) -> List<Move> {
+fn shuffled_moves(clay: Lump, edit rng: random.Rng) -> List<Move> {
   var moves = List<Move>()
   for to in Set.of(clay.cubes.keys().flat_map(beside)).difference(clay.cubes) {
     for from in clay.cubes { moves.push(Move { from, to }) }
   }
 
+  rng.shuffle(edit moves)
   moves
 }
 

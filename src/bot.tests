@@ -5,7 +5,7 @@ fn view_with(take clay: Lump, hand: [Card], moves_left: MovesLeft = 2) -> View {
 }
 
 fn View.out_of_place(self) -> Int {
-  @hand.map(card => cube_count - @lay(card).matched).min() else panic("no cards")
+  @hand.map(card => @lay(card).out_of_place()).min() else panic("no cards")
 }
 
 test "a computer player claims before, between or after its moves, and makes no third" (seed: Int) {
