@@ -1,5 +1,5 @@
-// How a computer player chooses what to do. It's given a View and not the Game, so it can't see
-// anyone else's cards.
+// A computer player, and how it chooses what to do. It's given a View and not the Game, so it can't
+// see anyone else's cards.
 import random
 import ./cards { Card }
 import ./command { Action }
@@ -16,7 +16,18 @@ pub table Level | may_stop_early: Bool | thwarts_others: Bool {
   hard          | false                | true
 }
 
-pub data Bot { level: Level, number: Int } where number >= 1
+pub type Bot {
+  pub readonly level: Level,
+  pub readonly number: Int,
+
+  // When it was last asked to play.
+  pub readonly paused_at: MonotonicTime = MonotonicTime.distant_past(),
+
+  // Its way out of a dead end, which is as secret as its cards.
+  pub readonly plan: Route = route.empty(),
+} where number >= 1
+
+pub fn new(level: Level, number: Int = 1) -> Bot { Bot { level, number } }
 
 // A person's name can't have a hyphen, so it's never one of these.
 pub fn Bot.name(self) -> Text { "{@level.name}bot-{@number}" }
@@ -24,6 +35,16 @@ pub fn Bot.name(self) -> Text { "{@level.name}bot-{@number}" }
 // It waits this long before each action, so that people can follow. The rule is 0.5 to 1.5 seconds,
 // and a busy server is more likely to stretch a pause than to shorten it.
 pub const pause = 900ms
+
+pub fn Bot.begin_pause(edit self, now: MonotonicTime) { @paused_at = now }
+
+pub fn Bot.due_at(self) -> MonotonicTime { @paused_at + pause }
+
+pub fn Bot.forget_plan(edit self) { @plan = route.empty() }
+
+pub spec fn Bot.differs_at_most_in_plan(self, other: Bot) -> Bool {
+  self == Bot { ..other, plan: @plan }
+}
 
 // This sets how often an easy one wins. test/strength.stet measures that.
 const chance_to_stop_early = 0.17
@@ -73,9 +94,8 @@ fn View.lay(self, card: Card) -> Overlay {
   Overlay { card, matched: best.matched, wanted: Set.of(best.wanted(shape)) }
 }
 
-// Tries each tactic in turn, to claim a card or else to work toward the nearest in its hand. `plan`
-// is its way out of a dead end, which the caller keeps from one choice to the next.
-pub fn choose(level: Level, view: View, edit plan: Route, seed: Int) -> Action {
+// Tries each tactic in turn, to claim a card or else to work toward the nearest in its hand.
+pub fn Bot.choose(edit self, view: View, seed: Int) -> Action {
   // It only does what the rules allow, and it claims whenever it can.
   claim match result {
     :move(move) => view.moves_left > 0 and view.clay.allows(move)
@@ -92,33 +112,31 @@ pub fn choose(level: Level, view: View, edit plan: Route, seed: Int) -> Action {
   held = view.hand.map(card => view.lay(card))
   nearest = held.max_by(overlay => overlay.matched) else panic("a player always has a card")
   if nearest.out_of_place() <= view.allowance {
-    plan = route.empty()
+    @forget_plan()
     return :claim_card(nearest.card)
   }
 
-  if view.moves_left == 0 or stops_early(level, view, edit rng) { return :done }
-  if keep_to_plan(view.clay, plan) is some(move) { return :move(move) }
+  if view.moves_left == 0 or @stops_early(view, edit rng) { return :done }
+  if @keep_to_plan(view.clay) is some(move) { return :move(move) }
 
   moves = shuffled_moves(view.clay, edit rng)
-  if step_nearer(level, view, held, nearest, moves, edit rng) is some(move) { return :move(move) }
+  if @step_nearer(view, held, nearest, moves, edit rng) is some(move) { return :move(move) }
 
-  plan = route.find(view.clay, view.hand, nearest.matched, edit rng)
-  if keep_to_plan(view.clay, plan) is some(move) { return :move(move) }
+  @plan = route.find(view.clay, view.hand, nearest.matched, edit rng)
+  if @keep_to_plan(view.clay) is some(move) { return :move(move) }
   if stir(view.clay, nearest, moves) is some(move) { return :move(move) }
   :done
 }
 
-fn stops_early(level: Level, view: View, edit rng: random.Rng) -> Bool {
-  level.may_stop_early and view.moves_left < moves_per_turn and rng.chance(chance_to_stop_early)
+fn Bot.stops_early(self, view: View, edit rng: random.Rng) -> Bool {
+  @level.may_stop_early and view.moves_left < moves_per_turn and rng.chance(chance_to_stop_early)
 }
 
-fn keep_to_plan(clay: Lump, plan: Route) -> Move? {
-  first_allowed(clay, [try plan.next_move(clay)])
-}
+fn Bot.keep_to_plan(self, clay: Lump) -> Move? { first_allowed(clay, [try @plan.next_move(clay)]) }
 
 // Picks one of the moves from an x to an o of the nearest card.
-fn step_nearer(
-  level: Level,
+fn Bot.step_nearer(
+  self,
   view: View,
   held: [Overlay],
   nearest: Overlay,
@@ -129,7 +147,7 @@ fn step_nearer(
   var gains = moves.filter(move => not wanted.has(move.from) and wanted.has(move.to))
 
   // Once the allowance can't grow, players that went on thwarting each other might never finish.
-  if level.thwarts_others and view.allowance < game.most_allowance {
+  if @level.thwarts_others and view.allowance < game.most_allowance {
     pulls = pulls_on_cells(held, view.unseen.map(card => view.lay(card)), edit rng)
     gains.sort_by_int(move => (pulls.get(move.from) else 0) - (pulls.get(move.to) else 0))
   }

@@ -10,14 +10,14 @@ fn View.out_of_place(self) -> Int {
 
 test "a computer player claims before, between or after its moves, and makes no third" (seed: Int) {
   level = each(Level.all)
-  var plan = route.empty()
+  var player = new(level)
   for moves_left in 0..=2 {
     view = view_with(Card.mug.shape(), [:key, :mug, :pipe], moves_left)
-    expect choose(level, view, edit plan, seed) == :claim_card(:mug)
+    expect player.choose(view, seed) == :claim_card(:mug)
   }
 
   view = view_with(Card.mug.shape(), [:key, :needle, :pipe], 0)
-  expect choose(level, view, edit plan, seed) == :done
+  expect player.choose(view, seed) == :done
 }
 
 test "a computer player heads for its nearest card, and doesn't open the same way each time" {
@@ -26,9 +26,9 @@ test "a computer player heads for its nearest card, and doesn't open the same wa
     each([:key, :mug, :chair], [:ring, :needle, :anchor], [:padlock, :basket, :pipe])
   var openings = List<Action>()
   for seed in 0..8 {
-    var view = view_with(lump.doughnut(), hand), plan = route.empty()
+    var view = view_with(lump.doughnut(), hand), player = new(level)
     before = view.out_of_place()
-    action = choose(level, view, edit plan, seed)
+    action = player.choose(view, seed)
     :move(move) = action else panic("it didn't move")
     view.clay.move(move)
     expect view.out_of_place() == before - 1
@@ -52,10 +52,10 @@ test "a computer player finds its way out of a dead end" {
   level = each(Level.all)
   clay = clays.of_drawing(thin_ring, corner: "4a1")
   var view = View { ..view_with(clay, [:needle]), allowance: 8 }
-  var plan = route.empty()
+  var player = new(level)
   expect view.out_of_place() == 9
   for seed in 0..20 {
-    :move(move) = choose(level, view, edit plan, seed) else break
+    :move(move) = player.choose(view, seed) else break
     view.clay.move(move)
     if seed == 0 { expect view.out_of_place() >= 9 }
   }
@@ -66,9 +66,9 @@ test "a computer player finds its way out of a dead end" {
 // Returns how far it is from a card after that many moves at most, with nobody pulling against it.
 fn left_alone(level: Level, cells: Str, hand: [Card], moves: Int) -> Int {
   var view = View { ..view_with(clays.of_names(cells), hand), allowance: 8 }
-  var plan = route.empty()
+  var player = new(level)
   for seed in 0..moves {
-    :move(move) = choose(level, view, edit plan, seed) else break
+    :move(move) = player.choose(view, seed) else break
     view.clay.move(move)
   }
 

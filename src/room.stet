@@ -7,7 +7,7 @@ import ./cards { Card }
 import ./command { Action }
 import ./game { Foul, Game, max_players, moves_per_turn }
 import ./lump { BadMove, Move }
-import ./route { Route }
+import ./route
 import ./turn_clock { TurnClock, TurnSeconds }
 import ./wording
 
@@ -18,14 +18,28 @@ const farewell = "You fell too far behind. Goodbye.\n"
 // What someone has yet to be sent. If `is_last` is set, their connection ends after that.
 pub data Outbox { text: Text = "", is_last: Bool = false }
 
-data Seat { name: Text, outbox: Outbox = Outbox {}, bot: Bot? = none }
+type Occupant = person(Outbox) | computer(Bot)
+data Seat { name: Text, occupant: Occupant }
+
+fn Seat.is_person(self) -> Bool { @occupant is :person(_) }
+
+fn Seat.bot(self) -> edit Bot? {
+  if edit @occupant is :computer(seated) { seated } else { none }
+}
+
+// A person has none.
+fn Seat.number(self) -> Int? { @bot()?.number }
+
+// A computer player needs no news, since it looks at the game when it's due to play.
+fn Seat.tell(edit self, text: Str) {
+  if edit @occupant is :person(outbox) { outbox.add(text) }
+}
 
 // While there's a game, its players are just those who have seats.
 pub type Room {
   seats: List<Seat> = [],
   playing: Game? = none,
   clock: TurnClock = turn_clock.new(turn_clock.usual_seconds),  // Each game gets a new one.
-  plans: Map<Text, Route> = Map(),  // by the computer player's name, and as secret as its cards
 }
 
 pub type Refusal = name_taken | room_full | game_under_way | no_such_bot | no_game | too_busy
@@ -40,7 +54,7 @@ pub fn Room.is_empty(self) -> Bool { @seats.is_empty() }
 
 pub fn Room.seats_taken(self) -> Int { @seats.size }
 
-fn Room.people(self) -> Int { @seats.count(seat => seat.bot is none) }
+fn Room.people(self) -> Int { @seats.count(seat => seat.is_person()) }
 
 pub fn Room.join(edit self, name: Str) {
   claim identical(@playing, old @playing) and @clock == old @clock
@@ -48,7 +62,7 @@ pub fn Room.join(edit self, name: Str) {
   // Computer players never keep a person out between games, and a refused join removes nobody.
   claim succeeds
     == (old @playing is none
-      and (old @seats).count(seat => seat.bot is none) < max_players
+      and (old @seats).count(seat => seat.is_person()) < max_players
       and every seat in old @seats { seat.name != name })
   claim if fails { identical(self, old self) }
 
@@ -59,38 +73,37 @@ pub fn Room.join(edit self, name: Str) {
   if @people() >= max_players { fail Refusal.room_full }
   if @playing is not none { fail Refusal.game_under_way }
   @make_way()
-  @seat(Seat { name })
+  @seat(Seat { name, occupant: :person(Outbox {}) })
   if @seats.size == 1 { @tell(name, wording.bot_hint) }
 }
 
 // If the room is full, the computer player with the highest number leaves.
 fn Room.make_way(edit self) {
   if @seats.size < max_players { return }
-  @unseat(@seats.find_max_by(seat => seat.bot?.number else 0) else panic("the room is full"))
+  @unseat(@seats.find_max_by(seat => seat.number() else 0) else panic("the room is full"))
 }
 
 fn Room.add_bot(edit self, level: Level) {
   if @playing is not none { fail Refusal.game_under_way }
   if @seats.size >= max_players { fail Refusal.room_full }
 
-  // Nobody reads its outbox, so that starts out closed.
-  added = Bot { level, number: free_number(@seats) }
-  @seat(Seat { name: added.name(), outbox: Outbox { is_last: true }, bot: added })
+  added = bot.new(level, free_number(@seats))
+  @seat(Seat { name: added.name(), occupant: :computer(added) })
 }
 
 // The lowest that no computer player has.
 fn free_number(seats: [Seat]) -> Int {
-  claim result >= 1 and not seats.any(seat => seat.bot?.number == result)
-  claim every lower in 1..result { seats.any(seat => seat.bot?.number == lower) }
+  claim result >= 1 and not seats.any(seat => seat.number() == result)
+  claim every lower in 1..result { seats.any(seat => seat.number() == lower) }
 
   var number = 1
-  while seats.any(seat => seat.bot?.number == number) { number += 1 }
+  while seats.any(seat => seat.number() == number) { number += 1 }
   number
 }
 
 fn Room.drop_bot(edit self, name: Str) {
   if @playing is not none { fail Refusal.game_under_way }
-  at = @seats.find_where(seat => seat.name == name and seat.bot is not none)
+  at = @seats.find_where(seat => seat.name == name and not seat.is_person())
     else fail Refusal.no_such_bot
   @unseat(at)
 }
@@ -112,7 +125,7 @@ pub fn Room.leave(edit self, name: Str, now: MonotonicTime) {
 
   // The room is emptied just when the leaver was its last person.
   claim (old @seats).find_where(seat => seat.name == name) is some(at)
-    and @seats.is_empty() == every i, seat in old @seats { i == at or seat.bot is not none }
+    and @seats.is_empty() == every i, seat in old @seats { i == at or not seat.is_person() }
   claim if old @playing is some(before) and @playing is some(after) {
     identical(after.clay, before.clay)
       and after.allowance == before.allowance
@@ -186,7 +199,7 @@ pub fn Room.act(edit self, name: Str, action: Action, now: MonotonicTime, edit r
     action is :start(seconds)
       and @clock.seconds == seconds
       and @clock.began_at == now
-      and @clock.quiet_since == now
+      and @pauses_from(now)
       and @clock.absent.is_empty()
   }
 
@@ -195,10 +208,10 @@ pub fn Room.act(edit self, name: Str, action: Action, now: MonotonicTime, edit r
     if is_play(before, name, action) {
       is_new_turn = action is not :undo and after.moves_left == moves_per_turn
       @clock.runs_from(if is_new_turn { now } else { old @clock.began_at }, old @clock)
-        and @clock.quiet_since == now
+        and @pauses_from(now)
         and @clock.absent == (old @clock.absent).filter(each => each != name)
     } else {
-      @clock == old @clock
+      @clock == old @clock and @bot_to_play() == (old self).bot_to_play()
     }
   }
 
@@ -250,7 +263,7 @@ pub fn Room.is_timed(self) -> Bool { @playing is not none and @people() > 1 }
 // Two or more people are playing, and the turn has had all of its time.
 spec fn Room.is_overdue(self, now: MonotonicTime) -> Bool {
   @playing is not none
-    and @seats.count(seat => seat.bot is none) >= 2
+    and @seats.count(seat => seat.is_person()) >= 2
     and now >= @clock.began_at + @clock.seconds * 1s
 }
 
@@ -267,27 +280,34 @@ pub fn Room.clock_alarm(self) -> MonotonicTime? {
 // The same for run_bot.
 pub fn Room.bot_alarm(self) -> MonotonicTime? {
   // Nor can a computer player's pause.
-  claim if @bot_to_play() is not none {
-    result is some(alarm) and alarm <= @clock.quiet_since + bot.pause
+  claim if @bot_to_play() is some(player) {
+    result is some(alarm) and alarm <= player.paused_at + bot.pause
   }
 
-  if @bot_to_play() is none { none } else { @bot_due_at() }
+  @bot_to_play()?.due_at()
 }
 
 // The computer player whose turn it is, if it's one's.
-fn Room.bot_to_play(self) -> Bot? {
+fn Room.bot_to_play(self) -> read Bot? {
   playing = try @playing
-  @seats.first_where(seat => seat.name == playing.current().name)?.bot
+  @seats.first_where(seat => seat.name == playing.current().name)?.bot()
 }
 
-fn Room.bot_due_at(self) -> MonotonicTime { @clock.quiet_since + bot.pause }
+// If it's a computer player's turn, its pause is timed from that moment.
+spec fn Room.pauses_from(self, moment: MonotonicTime) -> Bool {
+  if @bot_to_play() is some(player) { player.paused_at == moment }
+}
+
+spec fn Room.plan_of(self, name: Str) -> route.Route? {
+  @seats.first_where(seat => seat.name == name)?.bot()?.plan
+}
 
 // It's a computer player's turn, and it has paused for long enough.
 spec fn Room.is_bot_due(self, now: MonotonicTime) -> Bool {
   @playing is some(playing)
     and @seats.find_where(seat => seat.name == playing.current().name) is some(at)
-    and @seats[at].bot is not none
-    and now >= @clock.quiet_since + bot.pause
+    and @seats[at].occupant is :computer(player)
+    and now >= player.paused_at + bot.pause
 }
 
 // If it's a computer player's turn and it has paused for long enough, it acts as a person would.
@@ -297,7 +317,7 @@ pub fn Room.run_bot(edit self, now: MonotonicTime, edit rng: random.Rng) {
 
   // Otherwise it makes a move, a claim or a pass that the rules allow, and so the game goes on.
   claim if (old self).is_bot_due(now) and old @playing is some(before) and @playing is some(after) {
-    @clock.quiet_since == now and any action: Action {
+    @pauses_from(now) and any action: Action {
       action is not :undo
         and is_play(before, before.current().name, action)
         and is_after_play(after, before, action)
@@ -307,21 +327,19 @@ pub fn Room.run_bot(edit self, now: MonotonicTime, edit rng: random.Rng) {
   // Its plan tells of its cards, so it's never handed to another player.
   claim every other: Text {
     if old @playing is some(before) and before.current().name != other {
-      @plans.get(other) == (old @plans).get(other)
+      @plan_of(other) == (old self).plan_of(other)
     }
   }
 
-  (action, plan) = @bot_action(now, rng.below(Int.max_value())) else return
-  name = copy (@playing else panic("only a game has turns")).current().name
-  @plans[name] = plan
+  (name, action) = @let_bot_choose(now, rng.below(Int.max_value())) else return
   @act(name, action, now, edit rng)
 }
 
-// What it does, and its plan after that.
-fn Room.bot_action(self, now: MonotonicTime, seed: Int) -> (Action, Route)? {
-  claim (result is not none) == @is_bot_due(now)
-  claim if result is some((action, _)) and @playing is some(playing) {
-    is_play(playing, playing.current().name, action)
+// Returns the name of the computer player that's due to play, and what it does.
+fn Room.let_bot_choose(edit self, now: MonotonicTime, seed: Int) -> (Text, Action)? {
+  claim (result is not none) == (old self).is_bot_due(now)
+  claim if result is some((name, action)) and @playing is some(playing) {
+    is_play(playing, name, action)
       and action is not :undo
       // It claims whenever it can.
       and every card in playing.current().hand {
@@ -331,12 +349,12 @@ fn Room.bot_action(self, now: MonotonicTime, seed: Int) -> (Action, Route)? {
       }
   }
 
-  level = (try @bot_to_play()).level
-  if now < @bot_due_at() { return none }
   playing = try @playing
-  var plan = @plans.get(playing.current().name) else route.empty()
-  action = bot.choose(level, bot.view_of(playing), edit plan, seed)
-  (action, plan)
+  name = playing.current().name
+  edit seat = @seats.first_where(seat => seat.name == name) else return none
+  edit player = seat.bot() else return none
+  if now < player.due_at() { return none }
+  (name, player.choose(bot.view_of(playing), seed))
 }
 
 // Warns the player whose turn it is, or ends their turn, if it's time to. Returns their name if
@@ -397,39 +415,43 @@ fn Room.start(
   if @playing is not none { fail Refusal.game_under_way }
   @playing = game.deal(@names(), edit rng)
   @clock = turn_clock.new(seconds)
-  @plans.clear()
   @tell_everyone(wording.started(@game(), name))
   if @is_timed() { @tell_everyone(wording.turn_length(seconds)) }
-  show_hands(edit @seats, @playing else panic("the game was just dealt"))
+  deal_in(edit @seats, @playing else panic("the game was just dealt"))
   @begin_turn(now)
 }
 
-// This leaves out the first player, who is shown their cards when they're prompted.
-fn show_hands(edit seats: List<Seat>, playing: Game) {
-  claim hands_are_shown(seats, old seats, playing)
+// People are shown their cards, apart from the first player, who sees them when they're prompted.
+fn deal_in(edit seats: List<Seat>, playing: Game) {
+  claim are_dealt_in(seats, old seats, playing)
 
   for edit seat in seats {
-    if seat.name != playing.current().name { seat.outbox.add(wording.hand(playing, seat.name)) }
+    match edit seat.occupant {
+      :person(outbox) => {
+        if seat.name != playing.current().name { outbox.add(wording.hand(playing, seat.name)) }
+      }
+      :computer(player) => player.forget_plan()
+    }
   }
 }
 
 fn Room.move(edit self, name: Str, move: Move, now: MonotonicTime) {
   @game().move(name, move)
-  @clock.note_play(name, now)
+  @clock.note_play(name)
   @tell_everyone(wording.moved(@game(), name, move))
-  if @game().moves_left == moves_per_turn { @begin_turn(now) } else { @prompt() }
+  if @game().moves_left == moves_per_turn { @begin_turn(now) } else { @prompt(now) }
 }
 
 fn Room.undo(edit self, name: Str, now: MonotonicTime) {
   undone = @game().undo(name)
-  @clock.note_play(name, now)
+  @clock.note_play(name)
   @tell_everyone(wording.took_back(@game(), name, undone.move))
-  @prompt()
+  @prompt(now)
 }
 
 fn Room.claim_card(edit self, name: Str, card: Card, now: MonotonicTime) {
   @game().claim_card(name, card)
-  @clock.note_play(name, now)
+  @clock.note_play(name)
   @tell_everyone(wording.claimed(@game(), name, card))
   winner = @game().winner() else return @begin_turn(now)
   @tell_everyone(wording.won(winner))
@@ -438,21 +460,26 @@ fn Room.claim_card(edit self, name: Str, card: Card, now: MonotonicTime) {
 
 fn Room.end_turn(edit self, name: Str, now: MonotonicTime) {
   @game().end_turn(name)
-  @clock.note_play(name, now)
+  @clock.note_play(name)
   @begin_turn(now)
 }
 
 fn Room.begin_turn(edit self, now: MonotonicTime) {
   @clock.begin_turn(now)
   @tell_everyone(wording.whose_turn(@playing else panic("only a game has turns")))
-  @prompt()
+  @prompt(now)
 }
 
-// Tells the player whose turn it is how their cards stand, and what they can do.
-fn Room.prompt(edit self) {
+// Asks the player whose turn it is to play. A person is told how their cards stand and what they
+// can do, and a computer player begins its pause.
+fn Room.prompt(edit self, now: MonotonicTime) {
   playing = @playing else panic("only a game has turns")
-  name = copy playing.current().name
-  @tell(name, wording.hand(playing, name) + wording.choices(playing))
+  name = playing.current().name
+  at = @seat_of(name)
+  match edit @seats[at].occupant {
+    :person(outbox) => outbox.add(wording.hand(playing, name) + wording.choices(playing))
+    :computer(player) => player.begin_pause(now)
+  }
 }
 
 pub fn Room.standing(self, name: Str) -> Standing {
@@ -460,13 +487,18 @@ pub fn Room.standing(self, name: Str) -> Standing {
   if playing.current().name == name { :to_play(@clock.began_at, @is_timed()) } else { :waiting }
 }
 
-pub fn Room.has_output(self, name: Str) -> Bool { @seats[@seat_of(name)].outbox.text != "" }
+pub fn Room.has_output(self, name: Str) -> Bool { @outbox_of(name).text != "" }
 
 pub fn Room.take_output(edit self, name: Str) -> Outbox {
   claim identical(@playing, old @playing) and @clock == old @clock
+  claim @bot_to_play() == (old self).bot_to_play()
 
-  at = @seat_of(name)
-  replace(edit @seats[at].outbox, Outbox {})
+  replace(edit @outbox_of(name), Outbox {})
+}
+
+fn Room.outbox_of(self, name: Str) -> edit Outbox {
+  if edit @seats[@seat_of(name)].occupant is :person(outbox) { return outbox }
+  panic("only people read")
 }
 
 fn Room.names(self) -> List<Text> { @seats.map(seat => seat.name) }
@@ -480,14 +512,14 @@ fn Room.tell(edit self, name: Str, text: Str) {
   claim identical(@playing, old @playing) and @clock == old @clock
 
   at = @seat_of(name)
-  @seats[at].outbox.add(text)
+  @seats[at].tell(text)
 }
 
 fn Room.tell_everyone(edit self, text: Str) {
   claim all_are_told(@seats, old @seats, text)
   claim identical(@playing, old @playing) and @clock == old @clock
 
-  for edit seat in @seats { seat.outbox.add(text) }
+  for edit seat in @seats { seat.tell(text) }
 }
 
 fn Outbox.add(edit self, text: Str) {

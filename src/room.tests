@@ -272,7 +272,7 @@ test "a computer player keeps to its plan through other players' turns" {
     }
 
     while copy room.playing is some(playing) {
-      planned = room.plans.get("hardbot-1")?.next_move(playing.clay)
+      planned = room.seats[1].bot()?.plan.next_move(playing.clay)
       _ = room.take_output("ann")
       now += 1s
       room.act("ann", :done, now, edit rng)

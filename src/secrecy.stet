@@ -8,7 +8,6 @@ spec fn Room.looks_like(self, other: Room, viewer: Str) -> Bool {
   seats_look_alike(@seats, other.seats, viewer)
     and @game_looks_like(other, viewer)
     and @clock == other.clock
-    and @plans.get(viewer) == other.plans.get(viewer)
 }
 
 spec fn Room.game_looks_like(self, other: Room, viewer: Str) -> Bool {
@@ -23,8 +22,12 @@ spec fn seats_look_alike(a: [Seat], b: [Seat], viewer: Str) -> Bool {
   opaque
   a.size == b.size and every i, seat in a {
     seat.name == b[i].name
-      and seat.bot == b[i].bot
-      and (seat.name != viewer or seat.outbox == b[i].outbox)
+      and (seat.name != viewer or seat.occupant == b[i].occupant)
+      and match (seat.occupant, b[i].occupant) {
+        (:person(_), :person(_)) => true
+        (:computer(one), :computer(other)) => one.differs_at_most_in_plan(other)
+        else => false
+      }
   }
 }
 
@@ -254,15 +257,22 @@ pub fn timing_keeps_secrets(
   proof_only(is_same_alarm and is_same_dismissal and a.looks_like(b, viewer))
 }
 
-// A computer player does the same thing at the same time, whatever cards the others hold. Its
-// action then goes through Room.act, so acting_keeps_secrets covers what anyone is told of it.
-pub proof fn bots_play_blind(a: Room, b: Room, now: MonotonicTime, seed: Int) {
-  require a.playing is some(playing) and a.looks_like(b, playing.current().name)
-  claim a.bot_action(now, seed) == b.bot_action(now, seed)
+// A computer player does the same thing at the same time, and is left with the same plan, whatever
+// cards the others hold. Its action then goes through Room.act, so acting_keeps_secrets covers what
+// anyone is told of it.
+pub fn bots_play_blind(
+  edit a: Room,
+  edit b: Room,
+  name: Str,
+  now: MonotonicTime,
+  seed: Int,
+) -> ProofOnly<Bool> {
+  proved require a.playing?.current().name == name, a.looks_like(b, name)
+  claim result
 
-  prove a.bot_to_play() == b.bot_to_play()
-
-  if a.playing is some(x) and b.playing is some(y) { bot.view_hides_hands(x, y) }
+  proof if a.playing is some(x) and b.playing is some(y) { bot.view_hides_hands(x, y) }
+  is_same_choice = a.let_bot_choose(now, seed) == b.let_bot_choose(now, seed)
+  proof_only(is_same_choice and a.looks_like(b, name))
 }
 
 // The refusals are compared too, since they go to someone who has no outbox.
@@ -276,7 +286,7 @@ pub fn joining_keeps_secrets(
   claim result
 
   proof compare_seats(a.seats, b.seats, viewer)
-  proof if a.seats.find_max_by(seat => seat.bot?.number else 0) is some(at) {
+  proof if a.seats.find_max_by(seat => seat.number() else 0) is some(at) {
     prove seats_look_alike(a.seats.without(at), b.seats.without(at), viewer)
   }
 
@@ -313,8 +323,7 @@ proof fn compare_games(a: Room, b: Room, viewer: Str) {
 
 proof fn compare_seats(a: [Seat], b: [Seat], viewer: Str) {
   require seats_look_alike(a, b, viewer)
-  claim a.count(seat => seat.bot is none) == b.count(seat => seat.bot is none)
-  claim a.find_max_by(seat => seat.bot?.number else 0)
-    == b.find_max_by(seat => seat.bot?.number else 0)
+  claim a.count(seat => seat.is_person()) == b.count(seat => seat.is_person())
+  claim a.find_max_by(seat => seat.number() else 0) == b.find_max_by(seat => seat.number() else 0)
   claim free_number(a) == free_number(b)
 }

@@ -15,9 +15,6 @@ pub type TurnClock {
   pub readonly began_at: MonotonicTime = MonotonicTime.distant_past(),
   has_warned: Bool = false,
 
-  // When this turn began, or when its last move was made.
-  pub readonly quiet_since: MonotonicTime = MonotonicTime.distant_past(),
-
   // Those who missed their last turn, and haven't played since.
   pub readonly absent: List<Text> = [],
 }
@@ -26,7 +23,6 @@ pub fn new(seconds: TurnSeconds) -> TurnClock { TurnClock { seconds } }
 
 pub fn TurnClock.begin_turn(edit self, now: MonotonicTime) {
   @began_at = now
-  @quiet_since = now
   @has_warned = false
 }
 
@@ -47,7 +43,4 @@ pub fn TurnClock.note_warning(edit self) { @has_warned = true }
 
 pub fn TurnClock.note_miss(edit self, name: Str) { @absent.push(name) }
 
-pub fn TurnClock.note_play(edit self, name: Str, now: MonotonicTime) {
-  @quiet_since = now
-  @absent.retain(each => each != name)
-}
+pub fn TurnClock.note_play(edit self, name: Str) { @absent.retain(each => each != name) }

@@ -8,7 +8,6 @@ import /src/form
 import /src/game
 import /src/grid { Cell }
 import /src/lump { Lump, Move }
-import /src/route
 import ./helpers/clays
 
 // Each of these is at most 9 moves from being close enough to any card.
@@ -79,9 +78,9 @@ fn hands() -> List<List<Card>> {
 fn time_a_claim(level: Level, clay: Lump, hand: [Card]) -> Int {
   unseen = Card.all.filter(card => not hand.has(card))
   var view = View { clay, allowance: 8, moves_left: 2, hand, unseen }
-  var rng = random.new(hand.sum(card => 1 << Int(card))), round = 1, plan = route.empty()
+  var rng = random.new(hand.sum(card => 1 << Int(card))), round = 1, player = bot.new(level)
   while round <= rounds_to_claim {
-    match bot.choose(level, view, edit plan, rng.below(1 << 60)) {
+    match player.choose(view, rng.below(1 << 60)) {
       :move(move) => {
         view.clay.move(move) catch _ { panic("a move was refused") }
         view.moves_left -= 1
@@ -102,14 +101,14 @@ fn time_a_win(level: Level, habit: Habit, seed: Int) -> Int {
   var rng = random.new(seed), playing = game.deal(["bot", "ann", "bob", "cy"], edit rng)
   shaping_rounds = if habit is :to_1a1 { 8 } else { rng.between(3, 12) }
   focus = rng.choice(grid.every_cell()) else panic("the grid has cells")
-  var turns = 0, plan = route.empty()
+  var turns = 0, player = bot.new(level)
   loop {
     round = turns / playing.players.size + 1 - shaping_rounds
     if playing.winner() is not none or round > rounds_to_win { return max(round, 0) }
 
     name = copy playing.current().name
     action = if name == "bot" {
-      bot.choose(level, bot.view_of(playing), edit plan, rng.below(1 << 60))
+      player.choose(bot.view_of(playing), rng.below(1 << 60))
     } else if round <= 0 and playing.moves_left > 0 {
       shaping_move(playing.clay, habit, focus, edit rng)
     } else {

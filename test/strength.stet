@@ -5,7 +5,6 @@ import /src/bot { Level }
 import /src/command { Action }
 import /src/game { Game }
 import /src/lump { Move }
-import /src/route
 
 const usual_games = 50
 
@@ -43,11 +42,11 @@ data Outcome { has_won: Bool, rounds: Int }
 
 fn play(level: Level, opponent: Opponent, seed: Int) -> Outcome {
   var rng = random.new(seed), playing = game.deal(["bot", "ann"], edit rng), turns = 0
-  var plan = route.empty()
+  var player = bot.new(level)
   while playing.winner() is none {
     name = copy playing.current().name
     action = if name == "bot" {
-      bot.choose(level, bot.view_of(playing), edit plan, rng.below(1 << 60))
+      player.choose(bot.view_of(playing), rng.below(1 << 60))
     } else {
       match opponent {
         :plain => plain_action(playing, edit rng)

@@ -2,17 +2,20 @@
 // rooms, the lemmas show that the seats still look alike, and the prover applies them by itself.
 part of room
 
+spec fn Outbox.is_told(self, before: Outbox, text: Str) -> Bool {
+  is_full = before.text.size + text.size > max_outbox_size
+  if before.is_last {
+    self == before
+  } else {
+    @is_last == is_full and @text == before.text + if is_full { farewell } else { text }
+  }
+}
+
 spec fn Seat.is_told(self, before: Seat, text: Str) -> Bool {
-  was = before.outbox
-  is_full = was.text.size + text.size > max_outbox_size
-  @name == before.name
-    and @bot == before.bot
-    and if was.is_last {
-      @outbox == was
-    } else {
-      @outbox.is_last == is_full
-        and @outbox.text == was.text + if is_full { farewell } else { text }
-    }
+  @name == before.name and match before.occupant {
+    :person(was) => @occupant is :person(outbox) and outbox.is_told(was, text)
+    :computer(_) => @occupant == before.occupant
+  }
 }
 
 spec fn one_is_told(seats: [Seat], before: [Seat], name: Str, text: Str) -> Bool {
@@ -29,10 +32,15 @@ spec fn all_are_told(seats: [Seat], before: [Seat], text: Str) -> Bool {
   seats.size == before.size and every i, seat in seats { seat.is_told(before[i], text) }
 }
 
-spec fn hands_are_shown(seats: [Seat], before: [Seat], playing: Game) -> Bool {
+spec fn are_dealt_in(seats: [Seat], before: [Seat], playing: Game) -> Bool {
   opaque
   seats.size == before.size and every i, seat in before {
-    if seat.name == playing.current().name {
+    if seat.occupant is :computer(was) {
+      seats[i].name == seat.name
+        and seats[i].occupant is :computer(player)
+        and player.differs_at_most_in_plan(was)
+        and player.plan == route.empty()
+    } else if seat.name == playing.current().name {
       seats[i] == seat
     } else {
       wording.hand(playing, seat.name) returns _
@@ -85,7 +93,7 @@ proof fn telling_all(
   claim seats_look_alike(a, b, viewer)
 }
 
-proof fn showing_hands(
+proof fn dealing_in(
   a: [Seat],
   b: [Seat],
   old_a: [Seat],
@@ -95,12 +103,12 @@ proof fn showing_hands(
   viewer: Str,
 ) {
   about seats_look_alike(old_a, old_b, viewer),
-    hands_are_shown(a, old_a, game_a),
-    hands_are_shown(b, old_b, game_b)
+    are_dealt_in(a, old_a, game_a),
+    are_dealt_in(b, old_b, game_b)
 
   require seats_look_alike(old_a, old_b, viewer),
-    hands_are_shown(a, old_a, game_a),
-    hands_are_shown(b, old_b, game_b)
+    are_dealt_in(a, old_a, game_a),
+    are_dealt_in(b, old_b, game_b)
   require game_a.looks_like(game_b, viewer)
 
   claim seats_look_alike(a, b, viewer)
@@ -111,7 +119,7 @@ proof fn telling_all_keeps_people(seats: [Seat], before: [Seat], text: Str) {
 
   require all_are_told(seats, before, text)
 
-  claim seats.count(seat => seat.bot is none) == before.count(seat => seat.bot is none)
+  claim seats.count(seat => seat.is_person()) == before.count(seat => seat.is_person())
 }
 
 proof fn telling_one_keeps_people(seats: [Seat], before: [Seat], name: Str, text: Str) {
@@ -119,5 +127,5 @@ proof fn telling_one_keeps_people(seats: [Seat], before: [Seat], name: Str, text
 
   require one_is_told(seats, before, name, text)
 
-  claim seats.count(seat => seat.bot is none) == before.count(seat => seat.bot is none)
+  claim seats.count(seat => seat.is_person()) == before.count(seat => seat.is_person())
 }
