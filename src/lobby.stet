@@ -6,7 +6,8 @@ import shared_state { KeyQueue, SharedState, Table, Tx, Visitor }
 import tasks
 import ./bot
 import ./command { Action }
-import ./room { Outbox, Refusal, Room, Standing }
+import ./outbox { Outbox }
+import ./room { Refusal, Room, Standing }
 import ./running_time
 
 const room_changed = tasks.Notify.new()

@@ -202,7 +202,7 @@ test "when undos race each other and the clock, a move is taken back once at mos
 fn Member.read_slowly(self) {
   while @news().wait_until(forever, () => @has_output()) {
     text = @take_output().text
-    expect text.size < room.max_outbox_size / 8
+    expect text.size < outbox.max_size / 8
     if tasks.sleep(100us * text.size) is not :woke { return }
     if text.contains("It's {@name}'s turn") { @act(:done) }
   }

@@ -1,5 +1,5 @@
 // The people and computer players in one room, their game, and what each of them is told.
-part secrecy, proofs/telling
+part secrecy
 
 import random
 import ./bot { Bot, Level }
@@ -7,37 +7,15 @@ import ./cards { Card }
 import ./command { Action }
 import ./game { Foul, Game, max_players, moves_per_turn }
 import ./lump { BadMove, Move }
+import ./outbox { Outbox }
 import ./route
+import ./seats { Seats }
 import ./turn_clock { TurnClock, TurnSeconds }
 import ./wording
 
-// Someone who falls this far behind in reading is disconnected.
-pub const max_outbox_size = 64 << 10
-const farewell = "You fell too far behind. Goodbye.\n"
-
-// What someone has yet to be sent. If `is_last` is set, their connection ends after that.
-pub data Outbox { text: Text = "", is_last: Bool = false }
-
-type Occupant = person(Outbox) | computer(Bot)
-data Seat { name: Text, occupant: Occupant }
-
-fn Seat.is_person(self) -> Bool { @occupant is :person(_) }
-
-fn Seat.bot(self) -> edit Bot? {
-  if edit @occupant is :computer(seated) { seated } else { none }
-}
-
-// A person has none.
-fn Seat.number(self) -> Int? { @bot()?.number }
-
-// A computer player needs no news, since it looks at the game when it's due to play.
-fn Seat.tell(edit self, text: Str) {
-  if edit @occupant is :person(outbox) { outbox.add(text) }
-}
-
 // While there's a game, its players are just those who have seats.
 pub type Room {
-  seats: List<Seat> = [],
+  seats: Seats = seats.new(),
   playing: Game? = none,
   clock: TurnClock = turn_clock.new(turn_clock.usual_seconds),  // Each game gets a new one.
 }
@@ -52,9 +30,7 @@ pub fn new() -> Room { Room {} }
 
 pub fn Room.is_empty(self) -> Bool { @seats.is_empty() }
 
-pub fn Room.seats_taken(self) -> Int { @seats.size }
-
-fn Room.people(self) -> Int { @seats.count(seat => seat.is_person()) }
+pub fn Room.seats_taken(self) -> Int { @seats.taken.size }
 
 pub fn Room.join(edit self, name: Str) {
   claim identical(@playing, old @playing) and @clock == old @clock
@@ -62,61 +38,29 @@ pub fn Room.join(edit self, name: Str) {
   // Computer players never keep a person out between games, and a refused join removes nobody.
   claim succeeds
     == (old @playing is none
-      and (old @seats).count(seat => seat.is_person()) < max_players
-      and every seat in old @seats { seat.name != name })
+      and (old @seats.taken).count(seat => seat.is_person()) < max_players
+      and every seat in old @seats.taken { seat.name != name })
   claim if fails { identical(self, old self) }
 
   // No person loses their seat to make way.
-  claim if succeeds { @people() == (old self).people() + 1 }
+  claim if succeeds { @seats.people() == (old @seats).people() + 1 }
 
-  if @seats.any(seat => seat.name == name) { fail Refusal.name_taken }
-  if @people() >= max_players { fail Refusal.room_full }
+  if @seats.has(name) { fail Refusal.name_taken }
+  if @seats.people() >= max_players { fail Refusal.room_full }
   if @playing is not none { fail Refusal.game_under_way }
-  @make_way()
-  @seat(Seat { name, occupant: :person(Outbox {}) })
-  if @seats.size == 1 { @tell(name, wording.bot_hint) }
-}
-
-// If the room is full, the computer player with the highest number leaves.
-fn Room.make_way(edit self) {
-  if @seats.size < max_players { return }
-  @unseat(@seats.find_max_by(seat => seat.number() else 0) else panic("the room is full"))
+  @seats.add_person(name)
 }
 
 fn Room.add_bot(edit self, level: Level) {
   if @playing is not none { fail Refusal.game_under_way }
-  if @seats.size >= max_players { fail Refusal.room_full }
-
-  added = bot.new(level, free_number(@seats))
-  @seat(Seat { name: added.name(), occupant: :computer(added) })
-}
-
-// The lowest that no computer player has.
-fn free_number(seats: [Seat]) -> Int {
-  claim result >= 1 and not seats.any(seat => seat.number() == result)
-  claim every lower in 1..result { seats.any(seat => seat.number() == lower) }
-
-  var number = 1
-  while seats.any(seat => seat.number() == number) { number += 1 }
-  number
+  if @seats.is_full() { fail Refusal.room_full }
+  @seats.add_bot(level)
 }
 
 fn Room.drop_bot(edit self, name: Str) {
   if @playing is not none { fail Refusal.game_under_way }
-  at = @seats.find_where(seat => seat.name == name and not seat.is_person())
-    else fail Refusal.no_such_bot
-  @unseat(at)
-}
-
-fn Room.seat(edit self, take newcomer: Seat) {
-  name = copy newcomer.name
-  @seats.push(newcomer)
-  @tell_everyone(wording.joined(name, @names()))
-}
-
-fn Room.unseat(edit self, at: Int) {
-  leaver = @seats.remove(at)
-  @tell_everyone("{leaver.name} left.\n")
+  if @seats.bot_named(name) is none { fail Refusal.no_such_bot }
+  @seats.remove(name)
 }
 
 pub fn Room.leave(edit self, name: Str, now: MonotonicTime) {
@@ -124,8 +68,8 @@ pub fn Room.leave(edit self, name: Str, now: MonotonicTime) {
   claim (@playing is none) == (old @playing is none or @seats.is_empty())
 
   // The room is emptied just when the leaver was its last person.
-  claim (old @seats).find_where(seat => seat.name == name) is some(at)
-    and @seats.is_empty() == every i, seat in old @seats { i == at or not seat.is_person() }
+  claim (old @seats.taken).find_where(seat => seat.name == name) is some(at)
+    and @seats.is_empty() == every i, seat in old @seats.taken { i == at or not seat.is_person() }
   claim if old @playing is some(before) and @playing is some(after) {
     identical(after.clay, before.clay)
       and after.allowance == before.allowance
@@ -158,12 +102,8 @@ pub fn Room.leave(edit self, name: Str, now: MonotonicTime) {
       )
   }
 
-  @unseat(@seat_of(name))
-  if @people() == 0 {
-    @seats.clear()
-    @playing = none
-  }
-
+  @seats.remove(name)
+  if @seats.is_empty() { @playing = none }
   edit playing = @playing else return
   was_their_turn = playing.current().name == name
   playing.remove(name)
@@ -219,15 +159,15 @@ pub fn Room.act(edit self, name: Str, action: Action, now: MonotonicTime, edit r
     :add_bot(level) => @add_bot(level)
     :drop_bot(bot_name) => @drop_bot(bot_name)
     :start(seconds) => @start(name, seconds, now, edit rng)
-    :look => @tell(name, wording.overview(@game()))
-    :hand => @tell(name, wording.hand(@game(), name))
-    :fit(card) => @tell(name, wording.comparison(@game(), card))
+    :look => @seats.tell(name, wording.overview(@game()))
+    :hand => @seats.tell(name, wording.hand(@game(), name))
+    :fit(card) => @seats.tell(name, wording.comparison(@game(), card))
     :move(move) => @move(name, move, now)
     :undo => @undo(name, now)
     :claim_card(card) => @claim_card(name, card, now)
     :done => @end_turn(name, now)
   } catch e {
-    @tell(name, match e {
+    @seats.tell(name, match e {
       Refusal(refusal) => wording.room_refusal(refusal)
       Foul(foul) => wording.foul(foul)
       BadMove(bad_move) => wording.bad_move(bad_move)
@@ -258,12 +198,12 @@ spec fn is_after_play(after: Game, before: Game, action: Action) -> Bool {
 }
 
 // A game with one person has no clock.
-pub fn Room.is_timed(self) -> Bool { @playing is not none and @people() > 1 }
+pub fn Room.is_timed(self) -> Bool { @playing is not none and @seats.people() > 1 }
 
 // Two or more people are playing, and the turn has had all of its time.
 spec fn Room.is_overdue(self, now: MonotonicTime) -> Bool {
   @playing is not none
-    and @seats.count(seat => seat.is_person()) >= 2
+    and @seats.taken.count(seat => seat.is_person()) >= 2
     and now >= @clock.began_at + @clock.seconds * 1s
 }
 
@@ -290,7 +230,7 @@ pub fn Room.bot_alarm(self) -> MonotonicTime? {
 // The computer player whose turn it is, if it's one's.
 fn Room.bot_to_play(self) -> read Bot? {
   playing = try @playing
-  @seats.first_where(seat => seat.name == playing.current().name)?.bot()
+  @seats.bot_named(playing.current().name)
 }
 
 // If it's a computer player's turn, its pause is timed from that moment.
@@ -298,15 +238,13 @@ spec fn Room.pauses_from(self, moment: MonotonicTime) -> Bool {
   if @bot_to_play() is some(player) { player.paused_at == moment }
 }
 
-spec fn Room.plan_of(self, name: Str) -> route.Route? {
-  @seats.first_where(seat => seat.name == name)?.bot()?.plan
-}
+spec fn Room.plan_of(self, name: Str) -> route.Route? { @seats.bot_named(name)?.plan }
 
 // It's a computer player's turn, and it has paused for long enough.
 spec fn Room.is_bot_due(self, now: MonotonicTime) -> Bool {
   @playing is some(playing)
-    and @seats.find_where(seat => seat.name == playing.current().name) is some(at)
-    and @seats[at].occupant is :computer(player)
+    and @seats.taken.find_where(seat => seat.name == playing.current().name) is some(at)
+    and @seats.taken[at].occupant is :computer(player)
     and now >= player.paused_at + bot.pause
 }
 
@@ -351,8 +289,7 @@ fn Room.let_bot_choose(edit self, now: MonotonicTime, seed: Int) -> (Text, Actio
 
   playing = try @playing
   name = playing.current().name
-  edit seat = @seats.first_where(seat => seat.name == name) else return none
-  edit player = seat.bot() else return none
+  edit player = @seats.bot_named(name) else return none
   if now < player.due_at() { return none }
   (name, player.choose(bot.view_of(playing), seed))
 }
@@ -388,7 +325,7 @@ pub fn Room.run_clock(edit self, now: MonotonicTime) -> Text? {
   name = copy playing.current().name
   if now < @clock.ends_at() {
     @clock.note_warning()
-    @tell(name, "You have {turn_clock.warning_seconds} seconds left.\n")
+    @seats.tell(name, "You have {turn_clock.warning_seconds} seconds left.\n")
     return none
   }
 
@@ -396,10 +333,10 @@ pub fn Room.run_clock(edit self, now: MonotonicTime) -> Text? {
   is_second_miss = is_miss and @clock.absent.has(name)
   if is_miss { @clock.note_miss(name) }
   playing.end_turn(name) catch _ { panic("it's their turn") }
-  @tell_everyone("{name} ran out of time.\n")
+  @seats.tell_everyone("{name} ran out of time.\n")
   @begin_turn(now)
   if not is_second_miss { return none }
-  @tell(name, "You missed two turns in a row. Goodbye.\n")
+  @seats.tell(name, "You missed two turns in a row. Goodbye.\n")
   name
 }
 
@@ -413,48 +350,34 @@ fn Room.start(
   edit rng: random.Rng,
 ) {
   if @playing is not none { fail Refusal.game_under_way }
-  @playing = game.deal(@names(), edit rng)
+  @playing = game.deal(@seats.names(), edit rng)
   @clock = turn_clock.new(seconds)
-  @tell_everyone(wording.started(@game(), name))
-  if @is_timed() { @tell_everyone(wording.turn_length(seconds)) }
-  deal_in(edit @seats, @playing else panic("the game was just dealt"))
+  @seats.tell_everyone(wording.started(@game(), name))
+  if @is_timed() { @seats.tell_everyone(wording.turn_length(seconds)) }
+  @seats.deal_in(@playing else panic("the game was just dealt"))
   @begin_turn(now)
-}
-
-// People are shown their cards, apart from the first player, who sees them when they're prompted.
-fn deal_in(edit seats: List<Seat>, playing: Game) {
-  claim are_dealt_in(seats, old seats, playing)
-
-  for edit seat in seats {
-    match edit seat.occupant {
-      :person(outbox) => {
-        if seat.name != playing.current().name { outbox.add(wording.hand(playing, seat.name)) }
-      }
-      :computer(player) => player.forget_plan()
-    }
-  }
 }
 
 fn Room.move(edit self, name: Str, move: Move, now: MonotonicTime) {
   @game().move(name, move)
   @clock.note_play(name)
-  @tell_everyone(wording.moved(@game(), name, move))
+  @seats.tell_everyone(wording.moved(@game(), name, move))
   if @game().moves_left == moves_per_turn { @begin_turn(now) } else { @prompt(now) }
 }
 
 fn Room.undo(edit self, name: Str, now: MonotonicTime) {
   undone = @game().undo(name)
   @clock.note_play(name)
-  @tell_everyone(wording.took_back(@game(), name, undone.move))
+  @seats.tell_everyone(wording.took_back(@game(), name, undone.move))
   @prompt(now)
 }
 
 fn Room.claim_card(edit self, name: Str, card: Card, now: MonotonicTime) {
   @game().claim_card(name, card)
   @clock.note_play(name)
-  @tell_everyone(wording.claimed(@game(), name, card))
+  @seats.tell_everyone(wording.claimed(@game(), name, card))
   winner = @game().winner() else return @begin_turn(now)
-  @tell_everyone(wording.won(winner))
+  @seats.tell_everyone(wording.won(winner))
   @playing = none
 }
 
@@ -466,20 +389,12 @@ fn Room.end_turn(edit self, name: Str, now: MonotonicTime) {
 
 fn Room.begin_turn(edit self, now: MonotonicTime) {
   @clock.begin_turn(now)
-  @tell_everyone(wording.whose_turn(@playing else panic("only a game has turns")))
+  @seats.tell_everyone(wording.whose_turn(@playing else panic("only a game has turns")))
   @prompt(now)
 }
 
-// Asks the player whose turn it is to play. A person is told how their cards stand and what they
-// can do, and a computer player begins its pause.
 fn Room.prompt(edit self, now: MonotonicTime) {
-  playing = @playing else panic("only a game has turns")
-  name = playing.current().name
-  at = @seat_of(name)
-  match edit @seats[at].occupant {
-    :person(outbox) => outbox.add(wording.hand(playing, name) + wording.choices(playing))
-    :computer(player) => player.begin_pause(now)
-  }
+  @seats.prompt(@playing else panic("only a game has turns"), now)
 }
 
 pub fn Room.standing(self, name: Str) -> Standing {
@@ -487,43 +402,11 @@ pub fn Room.standing(self, name: Str) -> Standing {
   if playing.current().name == name { :to_play(@clock.began_at, @is_timed()) } else { :waiting }
 }
 
-pub fn Room.has_output(self, name: Str) -> Bool { @outbox_of(name).text != "" }
+pub fn Room.has_output(self, name: Str) -> Bool { @seats.outbox_of(name).text != "" }
 
 pub fn Room.take_output(edit self, name: Str) -> Outbox {
   claim identical(@playing, old @playing) and @clock == old @clock
   claim @bot_to_play() == (old self).bot_to_play()
 
-  replace(edit @outbox_of(name), Outbox {})
-}
-
-fn Room.outbox_of(self, name: Str) -> edit Outbox {
-  if edit @seats[@seat_of(name)].occupant is :person(outbox) { return outbox }
-  panic("only people read")
-}
-
-fn Room.names(self) -> List<Text> { @seats.map(seat => seat.name) }
-
-fn Room.seat_of(self, name: Str) -> Int {
-  @seats.find_where(seat => seat.name == name) else panic("only those who joined use a room")
-}
-
-fn Room.tell(edit self, name: Str, text: Str) {
-  claim one_is_told(@seats, old @seats, name, text)
-  claim identical(@playing, old @playing) and @clock == old @clock
-
-  at = @seat_of(name)
-  @seats[at].tell(text)
-}
-
-fn Room.tell_everyone(edit self, text: Str) {
-  claim all_are_told(@seats, old @seats, text)
-  claim identical(@playing, old @playing) and @clock == old @clock
-
-  for edit seat in @seats { seat.tell(text) }
-}
-
-fn Outbox.add(edit self, text: Str) {
-  if @is_last { return }
-  @is_last = @text.size + text.size > max_outbox_size
-  @text.add(if @is_last { farewell } else { text })
+  replace(edit @seats.outbox_of(name), Outbox {})
 }

@@ -17,7 +17,7 @@ test "someone who never reads is cut off, and the others miss nothing" {
 
   output = room.take_output("bob")
   expect output.is_last and output.text.ends_with("\nYou fell too far behind. Goodbye.\n")
-  expect output.text.size < max_outbox_size + 100
+  expect output.text.size < outbox.max_size + 100
 }
 
 // Plays as a beginner would. It claims a card if it can, and otherwise looks for a move from an x
@@ -89,19 +89,20 @@ test "whatever people do, the players are just those in the room" (steps: List<S
   for step in steps {
     match step {
       :join(person) => room.join("p{person}") catch _ {}
-      :drop(person, number) => if room.names().has("p{person}") {
+      :drop(person, number) => if room.seats.names().has("p{person}") {
         room.act("p{person}", :drop_bot("easybot-{number}"), noon, edit rng)
       }
-      :leave(person) => if room.names().has("p{person}") { room.leave("p{person}", noon) }
+      :leave(person) => if room.seats.names().has("p{person}") { room.leave("p{person}", noon) }
       :act(person, action) => {
-        if room.names().has("p{person}") { room.act("p{person}", action, noon, edit rng) }
+        if room.seats.names().has("p{person}") { room.act("p{person}", action, noon, edit rng) }
       }
     }
 
-    expect room.seats.size <= max_players and Set.of(room.names()).size == room.seats.size
-    expect room.is_empty() or room.names().any(name => name.starts_with("p"))
+    expect room.seats.taken.size <= max_players
+      and Set.of(room.seats.names()).size == room.seats.taken.size
+    expect room.is_empty() or room.seats.names().any(name => name.starts_with("p"))
     if room.playing is some(playing) {
-      expect playing.players.map(player => player.name).sorted() == room.names().sorted()
+      expect playing.players.map(player => player.name).sorted() == room.seats.names().sorted()
     }
   }
 }
@@ -172,13 +173,13 @@ test "whatever players do and when, the clock agrees with a countdown" (events: 
   for event in events {
     for _ in 0..event.delay * seconds / 60 {
       now += 1s
-      for name in room.names() { _ = room.take_output(name) }
+      for name in room.seats.names() { _ = room.take_output(name) }
       playing = copy model.line_up[0]
       expected = model.tick()
       expect (room.clock_alarm() == now) == not expected.is_empty()
 
       dismissed = room.run_clock(now)
-      for name in room.names() {
+      for name in room.seats.names() {
         told = room.take_output(name).text
         expect told.lines()
             .filter(line => ["seconds", "time", "missed"].any(word => line.contains(word)))
@@ -219,7 +220,7 @@ test "whatever players do and when, the clock agrees with a countdown" (events: 
     }
 
     expect room.game().current().name == model.line_up[0]
-    expect room.names().sorted() == model.line_up.sorted()
+    expect room.seats.names().sorted() == model.line_up.sorted()
   }
 }
 
@@ -272,7 +273,7 @@ test "a computer player keeps to its plan through other players' turns" {
     }
 
     while copy room.playing is some(playing) {
-      planned = room.seats[1].bot()?.plan.next_move(playing.clay)
+      planned = room.seats.bot_named("hardbot-1")?.plan.next_move(playing.clay)
       _ = room.take_output("ann")
       now += 1s
       room.act("ann", :done, now, edit rng)

@@ -5,7 +5,7 @@ part of room
 
 // The rooms differ at most in other players' cards and plans, and in what they have been told.
 spec fn Room.looks_like(self, other: Room, viewer: Str) -> Bool {
-  seats_look_alike(@seats, other.seats, viewer)
+  @seats.look_like(other.seats, viewer)
     and @game_looks_like(other, viewer)
     and @clock == other.clock
 }
@@ -15,19 +15,6 @@ spec fn Room.game_looks_like(self, other: Room, viewer: Str) -> Bool {
     (some(a), some(b)) => a.looks_like(b, viewer)
     (none, none) => true
     else => false
-  }
-}
-
-spec fn seats_look_alike(a: [Seat], b: [Seat], viewer: Str) -> Bool {
-  opaque
-  a.size == b.size and every i, seat in a {
-    seat.name == b[i].name
-      and (seat.name != viewer or seat.occupant == b[i].occupant)
-      and match (seat.occupant, b[i].occupant) {
-        (:person(_), :person(_)) => true
-        (:computer(one), :computer(other)) => one.differs_at_most_in_plan(other)
-        else => false
-      }
   }
 }
 
@@ -83,7 +70,7 @@ fn seating_keeps_secrets(
   proved require a.looks_like(b, viewer), action is :add_bot(_) | :drop_bot(_)
   claim result
 
-  proof compare_seats(a.seats, b.seats, viewer)
+  proof seats.compare(a.seats, b.seats, viewer)
   a.act(name, action, now, edit rng)
   b.act(name, action, now, edit rng)
   proof_only(a.looks_like(b, viewer))
@@ -103,7 +90,7 @@ fn starting_keeps_secrets(
   proved require a.looks_like(b, viewer)
   claim result
 
-  proof compare_seats(a.seats, b.seats, viewer)
+  proof seats.compare(a.seats, b.seats, viewer)
   a.act(name, :start(seconds), now, edit rng)
   b.act(name, :start(seconds), now, edit other_rng)
   prove a.clock == b.clock
@@ -229,12 +216,6 @@ pub fn leaving_keeps_secrets(
   proved require a.looks_like(b, viewer)
   claim result
 
-  prove a.seats.find_where(seat => seat.name == name)
-    == b.seats.find_where(seat => seat.name == name)
-  proof if a.seats.find_where(seat => seat.name == name) is some(at) {
-    prove seats_look_alike(a.seats.without(at), b.seats.without(at), viewer)
-  }
-
   a.leave(name, now)
   b.leave(name, now)
   proof compare_games(a, b, viewer)
@@ -285,11 +266,7 @@ pub fn joining_keeps_secrets(
   proved require a.looks_like(b, viewer)
   claim result
 
-  proof compare_seats(a.seats, b.seats, viewer)
-  proof if a.seats.find_max_by(seat => seat.number() else 0) is some(at) {
-    prove seats_look_alike(a.seats.without(at), b.seats.without(at), viewer)
-  }
-
+  proof seats.compare(a.seats, b.seats, viewer)
   is_same_answer = a.try_to_join(name) == b.try_to_join(name)
   proof_only(is_same_answer and a.looks_like(b, viewer))
 }
@@ -319,11 +296,4 @@ proof fn compare_games(a: Room, b: Room, viewer: Str) {
   claim if a.playing is some(x) and b.playing is some(y) { wording.reads_alike(x, y, viewer) }
 
   if a.playing is some(x) and b.playing is some(y) { wording.hides_hands(x, y, viewer) }
-}
-
-proof fn compare_seats(a: [Seat], b: [Seat], viewer: Str) {
-  require seats_look_alike(a, b, viewer)
-  claim a.count(seat => seat.is_person()) == b.count(seat => seat.is_person())
-  claim a.find_max_by(seat => seat.number() else 0) == b.find_max_by(seat => seat.number() else 0)
-  claim free_number(a) == free_number(b)
 }

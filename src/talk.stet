@@ -4,6 +4,7 @@ import tasks
 import server/listener
 import ./command
 import ./lobby { Member }
+import ./outbox
 import ./room
 import ./running_time
 import ./silence { Silence, max_silence }
@@ -15,7 +16,7 @@ pub const options: listener.Options = listener.Options {
   idle_timeout: max_silence,  // next_line adjusts this for someone who is in a game.
   shutdown_timeout: 4s,
   files_per_connection: 0,
-  memory_per_connection: room.max_outbox_size + (20 << 10),
+  memory_per_connection: outbox.max_size + (20 << 10),
   limits: tasks.Limits { cpu: :per_slice(10s), memory: 4 << 20 },
 }
 
