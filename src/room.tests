@@ -4,6 +4,8 @@ import ./recipes
 
 const noon = MonotonicTime.distant_past() + 12h
 
+fn Room.playing(self) -> read Game { @game() else panic("there's no game") }
+
 test "someone who never reads is cut off, and the others miss nothing" {
   var room = new()
   room.join("ann")
@@ -58,7 +60,7 @@ test "beginners finish a game, and nobody is told of another's card until it's c
   room.act("p0", :start(300), noon, edit rng)
 
   var actions = 0
-  while copy room.playing is some(playing) {
+  while copy room.game() is some(playing) {
     for player in playing.players {
       room.act(player.name, :look, noon, edit rng)
       room.act(player.name, :hand, noon, edit rng)
@@ -78,7 +80,7 @@ test "beginners finish a game, and nobody is told of another's card until it's c
 
   expect room.take_output("p0").text.ends_with("! Type start to play again.\n")
   room.act("p0", :start(300), noon, edit rng)
-  expect room.game().clay == lump.doughnut()
+  expect room.playing().clay == lump.doughnut()
 }
 
 type Person = Int where 0 <= it < 5
@@ -101,7 +103,7 @@ test "whatever people do, the players are just those in the room" (steps: List<S
     expect room.seats.taken.size <= max_players
       and Set.of(room.seats.names()).size == room.seats.taken.size
     expect room.is_empty() or room.seats.names().any(name => name.starts_with("p"))
-    if room.playing is some(playing) {
+    if room.game() is some(playing) {
       expect playing.players.map(player => player.name).sorted() == room.seats.names().sorted()
     }
   }
@@ -165,7 +167,7 @@ test "whatever players do and when, the clock agrees with a countdown" (events: 
   for i in 0..max_players { room.join("p{i}") }
   room.act("p0", :start(seconds), now, edit rng)
   var model = Countdown {
-    line_up: room.game().players.map(each => each.name),
+    line_up: room.playing().players.map(each => each.name),
     seconds,
     left: seconds,
   }
@@ -197,10 +199,10 @@ test "whatever players do and when, the clock agrees with a countdown" (events: 
       :moves => {
         // One cube goes out and back. Whether that ends the turn is no concern of the clock.
         (out, back) = (from_to("4b2", "5c3"), from_to("5c3", "4b2"))
-        is_home = room.game().clay.cubes.has(out.from)
+        is_home = room.playing().clay.cubes.has(out.from)
         room.act(name, :move(if is_home { out } else { back }), now, edit rng)
         if place == 0 { model.cubes_moved += 1 }
-        if place == 0 and room.game().moves_left == 2 { model.end_turn(false) }
+        if place == 0 and room.playing().moves_left == 2 { model.end_turn(false) }
       }
       :undoes => {
         _ = room.take_output(name)
@@ -219,7 +221,7 @@ test "whatever players do and when, the clock agrees with a countdown" (events: 
       }
     }
 
-    expect room.game().current().name == model.line_up[0]
+    expect room.playing().current().name == model.line_up[0]
     expect room.seats.names().sorted() == model.line_up.sorted()
   }
 }
@@ -235,7 +237,7 @@ fn room_with_bots(people: [Str], levels: [Level], edit rng: random.Rng) -> Room 
 test "computer players finish a game, act only when their alarm rings, and name no card early" {
   levels: [Level; 3] = each([:easy, :easy, :easy], [:easy, :hard, :hard], [:hard, :hard, :hard])
   var rng = random.new(1), room = room_with_bots(["ann"], levels, edit rng), now = noon
-  while copy room.playing is some(playing) {
+  while copy room.game() is some(playing) {
     told = room.take_output("ann").text
     for player in playing.players {
       if player.name != "ann" { expect not player.hand.any(card => told.contains(card.name)) }
@@ -254,7 +256,7 @@ test "computer players finish a game, act only when their alarm rings, and name 
     expect room == before and 500ms <= alarm - now <= 1500ms
     now = alarm
     room.run_bot(now, edit rng)
-    expect room.playing != before.playing and now < noon + 10m
+    expect room.game() != before.game() and now < noon + 10m
   }
 
   expect room.take_output("ann").text.ends_with("! Type start to play again.\n")
@@ -267,12 +269,11 @@ test "a computer player keeps to its plan through other players' turns" {
 
     // The frame is a thin ring, which it takes several moves to draw in.
     for move in recipes.moves_to(:frame) {
-      name = copy room.game().current().name
-      room.game().move(name, move)
-      room.game().end_turn(name)
+      name = copy room.playing().current().name
+      for action in [Action.move(move), :done] { room.act(name, action, now, edit rng) }
     }
 
-    while copy room.playing is some(playing) {
+    while copy room.game() is some(playing) {
       planned = room.seats.bot_named("hardbot-1")?.plan.next_move(playing.clay)
       _ = room.take_output("ann")
       now += 1s
@@ -294,7 +295,7 @@ test "a computer player keeps to its plan through other players' turns" {
 test "a server that's overloaded doesn't put a computer player out" {
   var rng = random.new(1), room = room_with_bots(["ann", "bob"], [:easy], edit rng), now = noon
   for _ in 0..9 {
-    name = copy room.game().current().name
+    name = copy room.playing().current().name
     if name == "easybot-1" {
       now += 10s
       expect room.run_clock(now) is none

@@ -7,11 +7,11 @@ part of room
 spec fn Room.looks_like(self, other: Room, viewer: Str) -> Bool {
   @seats.look_like(other.seats, viewer)
     and @game_looks_like(other, viewer)
-    and @clock == other.clock
+    and @session?.clock == other.session?.clock
 }
 
 spec fn Room.game_looks_like(self, other: Room, viewer: Str) -> Bool {
-  match (@playing, other.playing) {
+  match (@game(), other.game()) {
     (some(a), some(b)) => a.looks_like(b, viewer)
     (none, none) => true
     else => false
@@ -22,8 +22,8 @@ spec fn Room.game_looks_like(self, other: Room, viewer: Str) -> Bool {
 // in just one of the rooms.
 spec fn gives_away(a: Room, b: Room, name: Str, action: Action) -> Bool {
   action is :claim_card(card)
-    and a.playing is some(x)
-    and b.playing is some(y)
+    and a.game() is some(x)
+    and b.game() is some(y)
     and x.current().name == name
     and game.can_be_laid_close(x.clay, card, x.allowance)
     and x.current().hand.has(card) != y.current().hand.has(card)
@@ -93,10 +93,10 @@ fn starting_keeps_secrets(
   proof seats.compare(a.seats, b.seats, viewer)
   a.act(name, :start(seconds), now, edit rng)
   b.act(name, :start(seconds), now, edit other_rng)
-  prove a.clock == b.clock
+  prove a.session?.clock == b.session?.clock
   proof if a.game_looks_like(b, viewer) {
     compare_games(a, b, viewer)
-    prove if a.playing is some(x) and b.playing is some(y) {
+    prove if a.game() is some(x) and b.game() is some(y) {
       if wording.started(x, name) returns one and wording.started(y, name) returns other {
         one == other
       }
@@ -140,7 +140,7 @@ fn moving_keeps_secrets(
   b.act(name, :move(move), now, edit rng)
 
   // These aren't needed, but they make the search much shorter.
-  proof if a.playing is some(x) and b.playing is some(y) {
+  proof if a.game() is some(x) and b.game() is some(y) {
     prove identical(x.clay, y.clay)
     prove x.moves_left == y.moves_left
     prove x.looks_like(y, viewer)
@@ -248,10 +248,10 @@ pub fn bots_play_blind(
   now: MonotonicTime,
   seed: Int,
 ) -> ProofOnly<Bool> {
-  proved require a.playing?.current().name == name, a.looks_like(b, name)
+  proved require a.game()?.current().name == name, a.looks_like(b, name)
   claim result
 
-  proof if a.playing is some(x) and b.playing is some(y) { bot.view_hides_hands(x, y) }
+  proof if a.game() is some(x) and b.game() is some(y) { bot.view_hides_hands(x, y) }
   is_same_choice = a.let_bot_choose(now, seed) == b.let_bot_choose(now, seed)
   proof_only(is_same_choice and a.looks_like(b, name))
 }
@@ -293,7 +293,7 @@ pub fn reading_keeps_secrets(
 
 proof fn compare_games(a: Room, b: Room, viewer: Str) {
   require a.game_looks_like(b, viewer)
-  claim if a.playing is some(x) and b.playing is some(y) { wording.reads_alike(x, y, viewer) }
+  claim if a.game() is some(x) and b.game() is some(y) { wording.reads_alike(x, y, viewer) }
 
-  if a.playing is some(x) and b.playing is some(y) { wording.hides_hands(x, y, viewer) }
+  if a.game() is some(x) and b.game() is some(y) { wording.hides_hands(x, y, viewer) }
 }
