@@ -1,5 +1,6 @@
-// The people and computer players in one room, their game, and what each of them is told.
-part secrecy
+// One room: who may join it, and what comes of each action there. Its parts have what happens with
+// time alone, when a turn runs out or a computer player is due to play.
+part room/timing, room/bots, secrecy
 
 import random
 import ./bot { Bot, Level }
@@ -207,136 +208,6 @@ spec fn is_after_play(after: Game, before: Game, action: Action) -> Bool {
     :done => after.is_after_pass(before)
     :add_bot(_) | :drop_bot(_) | :start(_) | :look | :hand | :fit(_) => false
   }
-}
-
-pub fn Room.is_timed(self) -> Bool { @session is not none and session.is_timed(@seats) }
-
-// Two or more people are playing, and the turn has had all of its time.
-spec fn Room.is_overdue(self, now: MonotonicTime) -> Bool {
-  @session is some(playing)
-    and @seats.taken.count(seat => seat.is_person()) >= 2
-    and now >= playing.clock.began_at + playing.clock.seconds * 1s
-}
-
-// When run_clock will next have something to do, if nobody does anything first.
-pub fn Room.clock_alarm(self) -> MonotonicTime? {
-  // No turn can outlast its time without an alarm.
-  claim every now: MonotonicTime {
-    if @is_overdue(now) { result is some(alarm) and alarm <= now }
-  }
-
-  if @is_timed() { @session?.clock.next_alarm() } else { none }
-}
-
-// The same for run_bot.
-pub fn Room.bot_alarm(self) -> MonotonicTime? {
-  // Nor can a computer player's pause.
-  claim if @bot_to_play() is some(player) {
-    result is some(alarm) and alarm <= player.paused_at + bot.pause
-  }
-
-  @bot_to_play()?.due_at()
-}
-
-// The computer player whose turn it is, if it's one's.
-fn Room.bot_to_play(self) -> read Bot? {
-  playing = try @game()
-  @seats.bot_named(playing.current().name)
-}
-
-// If it's a computer player's turn, its pause is timed from that moment.
-spec fn Room.pauses_from(self, moment: MonotonicTime) -> Bool {
-  if @bot_to_play() is some(player) { player.paused_at == moment }
-}
-
-spec fn Room.plan_of(self, name: Str) -> route.Route? { @seats.bot_named(name)?.plan }
-
-// It's a computer player's turn, and it has paused for long enough.
-spec fn Room.is_bot_due(self, now: MonotonicTime) -> Bool {
-  @game() is some(playing)
-    and @seats.taken.find_where(seat => seat.name == playing.current().name) is some(at)
-    and @seats.taken[at].occupant is :computer(player)
-    and now >= player.paused_at + bot.pause
-}
-
-// If it's a computer player's turn and it has paused for long enough, it acts as a person would.
-pub fn Room.run_bot(edit self, now: MonotonicTime, edit rng: random.Rng) {
-  // It never acts in a person's turn, or before its pause is over.
-  claim if not (old self).is_bot_due(now) { identical(self, old self) }
-
-  // Otherwise it makes a move, a claim or a pass that the rules allow, and so the game goes on.
-  claim if (old self).is_bot_due(now)
-      and (old self).game() is some(before)
-      and @game() is some(after) {
-    @pauses_from(now) and any action: Action {
-      action is not :undo
-        and is_play(before, before.current().name, action)
-        and is_after_play(after, before, action)
-    }
-  }
-
-  // Its plan tells of its cards, so it's never handed to another player.
-  claim every other: Text {
-    if (old self).game() is some(before) and before.current().name != other {
-      @plan_of(other) == (old self).plan_of(other)
-    }
-  }
-
-  (name, action) = @let_bot_choose(now, rng.below(Int.max_value())) else return
-  @act(name, action, now, edit rng)
-}
-
-// Returns the name of the computer player that's due to play, and what it does.
-fn Room.let_bot_choose(edit self, now: MonotonicTime, seed: Int) -> (Text, Action)? {
-  claim (result is not none) == (old self).is_bot_due(now)
-  claim if result is some((name, action)) and @game() is some(playing) {
-    is_play(playing, name, action)
-      and action is not :undo
-      // It claims whenever it can.
-      and every card in playing.current().hand {
-        if game.can_be_laid_close(playing.clay, card, playing.allowance) {
-          action is :claim_card(_)
-        }
-      }
-  }
-
-  playing = (try @session).game
-  name = playing.current().name
-  edit player = @seats.bot_named(name) else return none
-  if now < player.due_at() { return none }
-  (name, player.choose(bot.view_of(playing), seed))
-}
-
-// Warns the player whose turn it is, or ends their turn, if it's time to. Returns their name if
-// they've now missed two in a row. They've been told so, and the caller has to make them leave.
-pub fn Room.run_clock(edit self, now: MonotonicTime) -> Text? {
-  // A turn that has time left goes on as it was, and so does a lone player's.
-  claim if not (old self).is_overdue(now) {
-    identical(@game(), (old self).game())
-      and result is none
-      and if old @session is some(before) and @session is some(after) {
-        after.clock.runs_from(before.clock.began_at, before.clock)
-          and after.clock.absent == before.clock.absent
-      }
-  }
-
-  // Any other ends as a pass would end it. However late this call is, the next one is whole.
-  claim if (old self).is_overdue(now) and old @session is some(before) {
-    (name, absent) = (before.game.current().name, before.clock.absent)
-    is_missed = not before.game.has_moved and (old self).bot_to_play() is none
-    @session is some(after)
-      and after.game.is_after_pass(before.game)
-      and after.clock.runs_from(now, before.clock)
-      and after.clock.absent == (if is_missed { absent + [name] } else { absent })
-      and (result is not none) == (is_missed and absent.has(name))
-      and (result is none or result == name)
-  }
-
-  edit playing = @session else return none
-  if not session.is_timed(@seats) or now < playing.clock.next_alarm() { return none }
-  if now >= playing.clock.ends_at() { return playing.time_out(edit @seats, now) }
-  playing.warn(edit @seats)
-  none
 }
 
 pub fn Room.standing(self, name: Str) -> Standing {
