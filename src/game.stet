@@ -14,7 +14,8 @@ pub const cards_to_win = 2
 pub const undos_per_game = 3
 
 // The allowance is how many cubes may be out of place in a claim. Players who pull toward different
-// cards can hold the clay between them, so it grows while nobody claims.
+// cards can hold the clay between them, so it grows while nobody claims. Stopping it at 6 would let
+// some games drag.
 pub const least_allowance = 3
 pub const most_allowance = 8
 pub const rounds_to_loosen = 2
@@ -43,7 +44,7 @@ pub type Game {
 
   // Whose turns have ended since the last claim, or since the allowance last grew. A mere count
   // wouldn't say how many rounds that is, once someone has left.
-  quiet_turns: List<Text> = [],
+  turns_without_claim: List<Text> = [],
 }
   claim @turn < @players.size
 
@@ -77,7 +78,7 @@ pub spec fn Game.looks_like(self, other: Game, viewer: Str) -> Bool {
     and identical(@moves_made, other.moves_made)
     and @has_moved == other.has_moved
     and @allowance == other.allowance
-    and @quiet_turns == other.quiet_turns
+    and @turns_without_claim == other.turns_without_claim
     and @players.size == other.players.size
     and every i, player in @players {
       player.name == other.players[i].name
@@ -146,13 +147,13 @@ spec fn Game.is_next_turn(self, before: Game) -> Bool {
 
 // One more turn has gone by without a claim. The allowance loosens by one, unless someone who is
 // still playing hasn't yet had enough such turns.
-spec fn Game.is_after_quiet_turn(self, before: Game) -> Bool {
+spec fn Game.is_after_turn_without_claim(self, before: Game) -> Bool {
   opaque
-  ended = before.quiet_turns + [before.current().name]
+  ended = before.turns_without_claim + [before.current().name]
   if any player in before.players { ended.count(name => name == player.name) < rounds_to_loosen } {
-    @quiet_turns == ended and @allowance == before.allowance
+    @turns_without_claim == ended and @allowance == before.allowance
   } else {
-    @quiet_turns.is_empty() and @allowance == min(before.allowance + 1, most_allowance)
+    @turns_without_claim.is_empty() and @allowance == min(before.allowance + 1, most_allowance)
   }
 }
 
@@ -173,7 +174,7 @@ pub spec fn Game.is_after_move(self, before: Game, move: Move) -> Bool {
           has_moved: true,
         })
     } else {
-      @is_next_turn(before) and @is_after_quiet_turn(before)
+      @is_next_turn(before) and @is_after_turn_without_claim(before)
     }
 }
 
@@ -194,7 +195,9 @@ pub fn Game.move(edit self, name: Str, move: Move) {
   @moves_made.push(MadeMove { move, clay_before })
   @moves_left -= 1
   @has_moved = true
-  if @moves_left == 0 and not Card.all.any(card => @is_close_enough(card)) { @end_turn_quietly() }
+  if @moves_left == 0 and not Card.all.any(card => @is_close_enough(card)) {
+    @end_turn_without_claim()
+  }
 }
 
 // The clay is just as it was before the last move, which the player has to make again. It cost them
@@ -270,7 +273,7 @@ pub spec fn Game.is_after_claim(self, before: Game, card: Card) -> Bool {
     and identical(@clay, before.clay)
     and @is_next_turn(before)
     and @allowance == least_allowance
-    and @quiet_turns.is_empty()
+    and @turns_without_claim.is_empty()
 }
 
 pub fn Game.claim_card(edit self, name: Str, card: Card) {
@@ -288,13 +291,13 @@ pub fn Game.claim_card(edit self, name: Str, card: Card) {
   edit player = @players[@turn]
   player.claimed.push(player.hand.remove(at))
   @allowance = least_allowance
-  @quiet_turns.clear()
+  @turns_without_claim.clear()
   @next_turn()
 }
 
 pub spec fn Game.is_after_pass(self, before: Game) -> Bool {
   @is_next_turn(before)
-    and @is_after_quiet_turn(before)
+    and @is_after_turn_without_claim(before)
     and identical(@clay, before.clay)
     and @players == before.players
 }
@@ -305,7 +308,7 @@ pub fn Game.end_turn(edit self, name: Str) {
   claim if succeeds { @is_after_pass(old self) }
 
   @check_turn(name)
-  @end_turn_quietly()
+  @end_turn_without_claim()
 }
 
 // Takes a player out, with their cards. A game can't lose its last player, so drop it instead.
@@ -350,10 +353,12 @@ fn Game.check_turn(self, name: Str) {
   if @current().name != name { fail Foul.not_your_turn }
 }
 
-fn Game.end_turn_quietly(edit self) {
-  @quiet_turns.push(@current().name)
-  if @players.all(player => @quiet_turns.count(name => name == player.name) >= rounds_to_loosen) {
-    @quiet_turns.clear()
+fn Game.end_turn_without_claim(edit self) {
+  @turns_without_claim.push(@current().name)
+  if @players.all(
+    player => @turns_without_claim.count(name => name == player.name) >= rounds_to_loosen
+  ) {
+    @turns_without_claim.clear()
     if @allowance < most_allowance { @allowance += 1 }
   }
 

@@ -7,7 +7,7 @@ pub const max_silence = 1h
 // goes by the real time, so it's kept out of a timed turn, which a stall can make longer than that.
 pub type Silence { last_line_at: MonotonicTime, since: MonotonicTime, standing: Standing }
 
-pub fn new(now: MonotonicTime) -> Silence {
+pub fn Silence.new(now: MonotonicTime) -> Silence {
   Silence { last_line_at: now, since: now, standing: :between_games }
 }
 

@@ -22,7 +22,7 @@ pub const options: listener.Options = listener.Options {
 
 pub fn handle_connection(edit connection: listener.Connection) {
   connection.send(wording.welcome)
-  var member: Member? = none, quiet = silence.new(Clock.monotonic()), is_too_long = false
+  var member: Member? = none, silence = Silence(Clock.monotonic()), is_too_long = false
   loop {
     running_time.note_work()
     if member is some(seated) {
@@ -31,7 +31,7 @@ pub fn handle_connection(edit connection: listener.Connection) {
       if output.is_last { return }
     }
 
-    line = next_line(edit connection, member, edit quiet, edit is_too_long) else continue
+    line = next_line(edit connection, member, edit silence, edit is_too_long) else continue
     parsed = command.parse(line) catch e {
       connection.send(wording.refused(e.advice))
       continue
@@ -84,11 +84,11 @@ fn join_in_turn(edit connection: listener.Connection, room_name: Str, name: Str)
 fn next_line(
   edit connection: listener.Connection,
   member: Member?,
-  edit quiet: Silence,
+  edit silence: Silence,
   edit is_too_long: Bool,
 ) -> List<u8>? {
-  if member is some(seated) { quiet.note_standing(seated.standing(), Clock.monotonic()) }
-  connection.idle_timeout = quiet.limit()
+  if member is some(seated) { silence.note_standing(seated.standing(), Clock.monotonic()) }
+  connection.idle_timeout = silence.limit()
   connection.mark_idle()  // A shutdown doesn't wait for a connection that is between requests.
   line = (if member is some(seated) {
     try connection.read_line_or(max_line_size, seated.news(), () => seated.has_output())
@@ -97,11 +97,11 @@ fn next_line(
   }) catch :too_long {
     connection.skip(connection.buffered().find_or_end('\n'))
     is_too_long = true
-    quiet.note_line(Clock.monotonic())
+    silence.note_line(Clock.monotonic())
     return none
   }
 
-  quiet.note_line(Clock.monotonic())
+  silence.note_line(Clock.monotonic())
   if not is_too_long { return line }
   is_too_long = false
   connection.send(wording.refused("that line is too long"))

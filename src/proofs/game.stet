@@ -3,12 +3,14 @@
 part of game
 
 pub proof fn loosening_hides_hands(a: Game, b: Game, old_a: Game, old_b: Game, viewer: Str) {
-  about old_a.looks_like(old_b, viewer), a.is_after_quiet_turn(old_a), b.is_after_quiet_turn(old_b)
+  about old_a.looks_like(old_b, viewer),
+    a.is_after_turn_without_claim(old_a),
+    b.is_after_turn_without_claim(old_b)
 
   require old_a.looks_like(old_b, viewer)
-  require a.is_after_quiet_turn(old_a), b.is_after_quiet_turn(old_b)
+  require a.is_after_turn_without_claim(old_a), b.is_after_turn_without_claim(old_b)
 
-  claim a.allowance == b.allowance and a.quiet_turns == b.quiet_turns
+  claim a.allowance == b.allowance and a.turns_without_claim == b.turns_without_claim
 }
 
 pub proof fn claiming_hides_hands(
