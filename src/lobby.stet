@@ -4,7 +4,6 @@ import random
 import rate_limit { Bucket }
 import shared_state { KeyQueue, SharedState, Table, Tx, Visitor }
 import tasks
-import ./bot
 import ./command { Action }
 import ./outbox { Outbox }
 import ./room { Refusal, Room, Standing }
@@ -21,27 +20,11 @@ const newcomer_limit = rate_limit.BucketLimit { n: 40, per: 1s, burst: 40 }
 // A room that's too busy for a newcomer is ready for one after this long.
 pub const newcomer_gap = newcomer_limit.per / newcomer_limit.n
 
-// Finding the next alarm looks at every room, so alarms that are close together share one search.
-const shortest_sleep = 50ms
-
-// No alarm rings sooner than this after it's set, so keep_time never has to be woken for a new one.
-const longest_sleep = bot.pause
-
-// Each of these has a task of its own, so that none waits for another's backlog. That goes for the
-// computer players in timed games too, whose turns could otherwise run out while they waited.
-//
-// News goes out and commands come in between batches. A computer player thinks for milliseconds.
-table Chore    | batch_size: Int {
-  clocks       | 64
-  timed_bots   | 1
-  untimed_bots | 1
-}
-
 pub shared port Lobby = SharedState<Rooms>
 
 // A room lasts only while someone is in it, so the limit on connections also limits these.
 pub type Rooms {
-  by_name: Table<Text, Room> = Table(),
+  pub readonly by_name: Table<Text, Room> = Table(),
   member_ids: Table<(Text, Text), Int> = Table(),  // by the names of the room and the member
   last_id: Int = 0,
 
@@ -101,7 +84,8 @@ fn Rooms.count_newcomer(edit self, room_name: Str, now: MonotonicTime) {
 }
 
 // A place in a room. However its connection ends, even in a panic, the cleanup gives it up.
-pub unique type Member { id: Int, room_name: Text, name: Text } cleanup leave(id, room_name, name)
+pub unique type Member { id: Int, room_name: Text, pub readonly name: Text }
+  cleanup leave(id, room_name, name)
 
 pub fn join(room_name: Str, name: Str) -> Member {
   now = running_time.now()
@@ -140,7 +124,7 @@ fn Rooms.unseat(edit self, room_name: Str, name: Str, now: MonotonicTime) {
 pub fn Member.act(self, action: Action) {
   now = running_time.now()
   shared_state.change(Lobby, (rooms, tx) => {
-    // What comes too late is refused, even if keep_time hasn't got to this room yet.
+    // What comes too late is refused, even if this room's alarm hasn't rung yet.
     rooms.run_clock(edit tx, @room_name, now)
     if rooms.dismissed.has(@id) { return }
 
@@ -185,65 +169,20 @@ pub fn Member.take_output(self) -> Outbox {
   })
 }
 
-// Runs every room's clock and its computer players. That isn't left to a person's task, which may
-// be stuck in a write.
-pub fn keep_time() {
-  tasks.all(
-    running_time.keep_ticking,
-    () => tasks.each_index(Chore.all.size, i => Chore.all[i].keep_up()),
-  )
-}
-
-fn Chore.keep_up(self) {
-  while tasks.sleep(@time_to_sleep()) is :woke {
-    for batch in @due_rooms().chunks(@batch_size) {
-      _ = tasks.map(batch, room_name => tasks.isolated(() => @ring_alarm(room_name)) catch why {
-        Log.line("a room's clock failed: {why}")
-      })
-
-      if tasks.sleep(0s) is not :woke { return }
-    }
-  }
-}
-
-fn Chore.next_alarm(self, each: Room) -> MonotonicTime? {
-  match self {
-    :clocks => each.clock_alarm()
-    :timed_bots => if each.is_timed() { each.bot_alarm() } else { none }
-    :untimed_bots => if each.is_timed() { none } else { each.bot_alarm() }
-  }
-}
-
-fn Chore.time_to_sleep(self) -> Duration {
+// Warns a player or ends their turn, if it's time to.
+pub fn run_clock(room_name: Str) {
   now = running_time.now()
-  shared_state.read(Lobby, rooms => {
-    var wake_at = now + longest_sleep
-    rooms.by_name.each((_, each) => {
-      if @next_alarm(each) is some(alarm) { wake_at = min(wake_at, alarm) }
-    })
-
-    max(wake_at - now, shortest_sleep)
-  })
+  shared_state.change(Lobby, (rooms, tx) => rooms.run_clock(edit tx, room_name, now))
 }
 
-// Those that have waited longest come first.
-fn Chore.due_rooms(self) -> List<Text> {
-  now = running_time.now()
-  shared_state.read(Lobby, rooms => {
-    rooms.by_name
-      .keys_where((_, each) => @next_alarm(each) is some(alarm) and alarm <= now)
-      .sorted_by(name => @next_alarm(rooms.by_name.at(name)) else panic("it's due"))
-  })
-}
-
-fn Chore.ring_alarm(self, room_name: Str) {
+// Has a computer player act, if one is due to and the clock hasn't ended its turn.
+pub fn run_bot(room_name: Str) {
   now = running_time.now()
   shared_state.change(Lobby, (rooms, tx) => {
     rooms.run_clock(edit tx, room_name, now)
-    if self is :clocks { return }
-    edit rung = rooms.by_name.get_to_edit(room_name) else return
+    edit played_in = rooms.by_name.get_to_edit(room_name) else return
     var rng = fresh_rng()
-    rung.run_bot(now, edit rng)
+    played_in.run_bot(now, edit rng)
     tx.wake_all(news_of(room_name))
   })
 }

@@ -6,6 +6,7 @@ import cli
 import net
 import tasks
 import server/listener
+import ./alarms
 import ./lobby { Lobby }
 import ./talk
 
@@ -24,7 +25,7 @@ fn main() {
       port => Console.line("listening on {address.line_with_port(port)}"),
       connection => talk.handle_connection(edit connection),
       talk.send_goodbye,
-      background: lobby.keep_time,
+      background: alarms.keep_time,
     )
     if not has_listened { tasks.quit(1) }
   }
