@@ -1,4 +1,3 @@
-import sim
 import ./alarms { keep_time }
 import ./bot
 import ./command
@@ -112,7 +111,7 @@ test "a dismissed member can't act for their namesake, and leaves nothing behind
     rooms => rooms.by_name.is_empty()
       and rooms.member_ids.is_empty()
       and rooms.dismissed.is_empty()
-      and rooms.newcomers.is_empty(),
+      and newcomers.is_empty(rooms.newcomers),
   )
 }
 
@@ -170,61 +169,6 @@ test "when undos race each other and the clock, a move is taken back once at mos
   expect first.take_output().text.count("Refused") == 2 - undos
   second.act(:look)
   expect second.take_output().text.contains("slice 5") == (undos == 0)
-}
-
-// Reads 10 KB a second, with no buffer on the way, and passes when it reads that its turn has come.
-// It must never get even an eighth of the way to being disconnected.
-fn Member.read_slowly(self) {
-  while @news().wait_until(forever, () => @has_output()) {
-    text = @take_output().text
-    expect text.size < outbox.max_size / 8
-    if tasks.sleep(100us * text.size) is not :woke { return }
-    if text.contains("It's {@name}'s turn") { @act(:done) }
-  }
-}
-
-table Deed   | lines: Str {
-  leaves     | ""
-  adds_a_bot | "bot hard"
-  drops_one  | "drop hardbot-1"
-  starts     | "start 1800"
-  plays      | "move 4b2 5c3,undo,move 4b2 5c3,move 5c3 4b2,done"
-}
-
-// A stranger who isn't in the room tries to join it first.
-fn pester(edit strangers: Map<Int, Member>, who: Int, deed: Deed) {
-  if not strangers.has(who) {
-    strangers[who] = join("studio", "{who}".repeat(16)) catch _ { return }
-  }
-
-  stranger = strangers.get(who) else panic("they've joined")
-  for line in deed.lines.split(',') {
-    if command.parse(line) is some(:act(action)) {
-      stranger.act(action) catch :too_busy {}
-    }
-  }
-
-  _ = stranger.take_output()
-  if deed is :leaves { _ = strangers.swap_remove(who) }
-}
-
-test "whatever others do over and over, someone who reads 10 KB a second keeps up"
-    with Lobby = new() {
-  sim.set_max_delay(0ms)
-  deeds = [each(Deed.all), each(Deed.all), each(Deed.all)]
-  ann = join("studio", "ann")
-  tasks.cancel_when(
-    () => {
-      var strangers = Map<Int, Member>()
-      for _ in 0..300 {
-        for who, deed in deeds { pester(edit strangers, who, deed) }
-        _ = tasks.sleep(5ms)
-      }
-
-      _ = tasks.sleep(5s)
-    },
-    () => tasks.all(() => ann.read_slowly(), keep_time),
-  )
 }
 
 test "a server that's kept from its alarms by work hasn't stalled" with Lobby = new() {

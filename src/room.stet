@@ -18,7 +18,7 @@ import ./wording
 // While there's a game, its players are just those who have seats.
 pub type Room { seats: Seats = seats.new(), session: Session? = none }
 
-pub type Refusal = name_taken | room_full | game_under_way | no_such_bot | no_game | too_busy
+pub type Refusal = name_taken | room_full | game_under_way | no_such_bot | no_game
 
 // In a game, it's either this person's turn or they're waiting for someone else. The time tells one
 // of their turns from the next.
@@ -27,8 +27,6 @@ pub type Standing = between_games | to_play(since: MonotonicTime, is_timed: Bool
 pub fn new() -> Room { Room {} }
 
 pub fn Room.is_empty(self) -> Bool { @seats.is_empty() }
-
-pub fn Room.seats_taken(self) -> Int { @seats.taken.size }
 
 fn Room.game(self) -> read Game? { @session?.game }
 
@@ -45,16 +43,30 @@ pub fn Room.join(edit self, name: Str) {
   // No person loses their seat to make way.
   claim if succeeds { @seats.people() == (old @seats).people() + 1 }
 
-  if @seats.has(name) { fail Refusal.name_taken }
-  if @seats.people() >= max_players { fail Refusal.room_full }
-  if @session is not none { fail Refusal.game_under_way }
+  if @refusal_of(name) is some(refusal) { fail refusal }
   @seats.add_person(name)
 }
 
+pub fn Room.would_seat(self, name: Str) -> Bool { @refusal_of(name) is none }
+
+fn Room.refusal_of(self, name: Str) -> Refusal? {
+  if @seats.has(name) { return :name_taken }
+  if @seats.people() >= max_players { return :room_full }
+  if @session is not none { return :game_under_way }
+  none
+}
+
 fn Room.add_bot(edit self, level: Level) {
-  if @session is not none { fail Refusal.game_under_way }
-  if @seats.is_full() { fail Refusal.room_full }
+  if @refusal_of_a_bot() is some(refusal) { fail refusal }
   @seats.add_bot(level)
+}
+
+pub fn Room.would_seat_a_bot(self) -> Bool { @refusal_of_a_bot() is none }
+
+fn Room.refusal_of_a_bot(self) -> Refusal? {
+  if @session is not none { return :game_under_way }
+  if @seats.is_full() { return :room_full }
+  none
 }
 
 fn Room.drop_bot(edit self, name: Str) {

@@ -4,6 +4,7 @@ import tasks
 import server/listener
 import ./command
 import ./lobby { Member }
+import ./newcomers
 import ./outbox
 import ./room
 import ./running_time
@@ -43,37 +44,16 @@ pub fn handle_connection(edit connection: listener.Connection) {
       :card(card) => connection.send(wording.card_face(card))
       :join(_, _) if member is not none => connection.send(wording.refused("you're in a room"))
       :join(room_name, name) => {
-        member = join_in_turn(edit connection, room_name, name) catch room.Refusal(e) {
+        member = newcomers.join_in_turn(edit connection, room_name, name) catch room.Refusal(e) {
           connection.send(wording.room_refusal(e))
           continue
         }
       }
       :act(action) if member is some(seated) => {
-        seated.act(action) catch e { connection.send(wording.room_refusal(e)) }
+        seated.act(action) catch newcomers.TooBusy(_) { connection.send(wording.too_busy) }
       }
       :act(_) => connection.send(wording.refused("join a room first, as in: join studio ann"))
       :quit => return connection.send("Goodbye.\n")
-    }
-  }
-}
-
-// Waits for as long as the room is too busy.
-fn join_in_turn(edit connection: listener.Connection, room_name: Str, name: Str) -> Member {
-  connection.flush()
-  place = lobby.line_up(room_name)
-  while not place.is_first() {
-    if connection.wait_for(place.news(), 1s, () => place.is_first()) is :condition_met { break }
-    if listener.is_draining() { fail listener.EndReason.draining }
-
-    // Only a write shows that a client has gone, and those that have mustn't hold up the rest.
-    connection.send(wording.still_in_line)
-    connection.flush()
-  }
-
-  loop {
-    return lobby.join(room_name, name) catch :too_busy {
-      if tasks.sleep(lobby.newcomer_gap) is not :woke { fail listener.EndReason.aborted }
-      continue
     }
   }
 }

@@ -69,7 +69,6 @@ pub fn room_refusal(refusal: Refusal) -> Text {
     :game_under_way => "a game is under way in that room"
     :no_such_bot => "name a computer player that's in this room, as in: drop easybot-1"
     :no_game => "there's no game yet. Type start when everyone is here"
-    :too_busy => "too many players are coming and going in this room. Try again in a moment"
   })
 }
 
@@ -115,7 +114,10 @@ pub fn joined(name: Str, everyone: [Text]) -> Text {
 
 pub const bot_hint = "Nobody else is here yet. Type bot to add a computer player.\n"
 
-pub const still_in_line = "That room is busy, so you're waiting in line to join it.\n"
+pub const too_busy =
+  refused("too many players are coming and going in this room. Try again in a moment")
+
+pub const still_waiting = "That room is busy, so you're waiting in line to join it.\n"
 
 pub fn deck() -> Text {
   var text = ""
