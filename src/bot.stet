@@ -38,6 +38,10 @@ pub const pause = 900ms
 
 pub fn Bot.begin_pause(edit self, now: MonotonicTime) { @paused_at = now }
 
+pub spec fn Bot.has_paused(self, before: Bot, now: MonotonicTime) -> Bool {
+  self == Bot { ..before, paused_at: now }
+}
+
 pub fn Bot.due_at(self) -> MonotonicTime { @paused_at + pause }
 
 pub fn Bot.forget_plan(edit self) { @plan = route.empty() }

@@ -59,9 +59,9 @@ pub spec fn Lump.allows(self, move: Move) -> Bool {
     and is_ring(including(without(@cubes, move.from), move.to))
 }
 
-// That one cube has moved, and no other has.
+// That one cube has moved, and no other has. Even the order of the cubes depends on nothing else.
 pub spec fn Lump.is_after_move(self, before: Lump, move: Move) -> Bool {
-  every cell: Cell {
+  identical(@cubes, including(without(before.cubes, move.from), move.to)) and every cell: Cell {
     @cubes.has(cell) == (cell == move.to or (cell != move.from and before.cubes.has(cell)))
   }
 }

@@ -9,7 +9,6 @@ import ./command { Action }
 import ./game { Foul, Game, max_players, moves_per_turn }
 import ./lump { BadMove, Move }
 import ./outbox { Outbox }
-import ./route
 import ./seats { Seats }
 import ./session { Session }
 import ./turn_clock { TurnSeconds }
@@ -163,6 +162,9 @@ pub fn Room.act(edit self, name: Str, action: Action, now: MonotonicTime, edit r
       after.clock == before.clock and @bot_to_play() == (old self).bot_to_play()
     }
   }
+
+  // No action in a game touches a computer player's plan.
+  claim if old @session is not none { @seats.has_same_plans(old @seats) }
 
   match action {
     :add_bot(level) => @add_bot(level)

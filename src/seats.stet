@@ -42,6 +42,22 @@ pub fn Seats.bot_named(self, name: Str) -> edit Bot? {
   if edit @taken[at].occupant is :computer(player) { player } else { none }
 }
 
+pub fn Seats.replace_bot(edit self, name: Str, take player: Bot) {
+  claim every other: Text {
+    other == name or @plan_of(other) == (old self).plan_of(other)
+  }
+
+  at = @seat_of(name)
+  @taken[at].occupant = :computer(player)
+}
+
+pub spec fn Seats.plan_of(self, name: Str) -> route.Route? { @bot_named(name)?.plan }
+
+pub spec fn Seats.has_same_plans(self, before: Seats) -> Bool {
+  opaque
+  every name: Text { @plan_of(name) == before.plan_of(name) }
+}
+
 pub fn Seats.outbox_of(self, name: Str) -> edit Outbox {
   if edit @taken[@seat_of(name)].occupant is :person(unread) { return unread }
   panic("only people read")
@@ -51,14 +67,18 @@ fn Seats.seat_of(self, name: Str) -> Int {
   @taken.find_where(seat => seat.name == name) else panic("only those who joined use a room")
 }
 
-// If the room is full, the computer player with the highest number makes way.
 pub fn Seats.add_person(edit self, name: Str) {
-  if @is_full() {
-    @remove_at(@taken.find_max_by(seat => seat.number() else 0) else panic("the room is full"))
-  }
-
+  @make_way()
   @add(Seat { name, occupant: :person(Outbox {}) })
   if @taken.size == 1 { @tell(name, wording.bot_hint) }
+}
+
+// If the room is full, the computer player with the highest number leaves.
+fn Seats.make_way(edit self) {
+  claim @has_made_way(old self)
+
+  if not @is_full() { return }
+  @remove_at(@taken.find_max_by(seat => seat.number() else 0) else panic("the room is full"))
 }
 
 pub fn Seats.add_bot(edit self, level: Level) {
@@ -77,6 +97,8 @@ fn free_number(seats: [Seat]) -> Int {
 }
 
 fn Seats.add(edit self, take newcomer: Seat) {
+  claim @has_added(old self, old newcomer)
+
   name = copy newcomer.name
   @taken.push(newcomer)
   @tell_everyone(wording.joined(name, @names()))
@@ -84,24 +106,26 @@ fn Seats.add(edit self, take newcomer: Seat) {
 
 // The computer players go with the last person.
 pub fn Seats.remove(edit self, name: Str) {
+  claim @has_removed(old self, name)
+
   @remove_at(@seat_of(name))
   if @people() == 0 { @taken.clear() }
 }
 
 fn Seats.remove_at(edit self, at: Int) {
   leaver = @taken.remove(at)
-  @tell_everyone("{leaver.name} left.\n")
+  @tell_everyone(wording.left(leaver.name))
 }
 
 pub fn Seats.tell(edit self, name: Str, text: Str) {
-  claim @has_told_one(old self, name, text)
+  claim @has_told_one(old self, name, text) and @has_same_plans(old self)
 
   at = @seat_of(name)
   @taken[at].tell(text)
 }
 
 pub fn Seats.tell_everyone(edit self, text: Str) {
-  claim @has_told_all(old self, text)
+  claim @has_told_all(old self, text) and @has_same_plans(old self)
 
   for edit seat in @taken { seat.tell(text) }
 }
@@ -123,7 +147,9 @@ pub fn Seats.deal_in(edit self, playing: Game) {
 // Asks the player whose turn it is to play. A person is told how their cards stand and what they
 // can do, and a computer player begins its pause.
 pub fn Seats.prompt(edit self, playing: Game, now: MonotonicTime) {
+  claim @has_prompted(old self, playing, now) and @has_same_plans(old self)
+
   name = playing.current().name
   if edit @bot_named(name) is some(player) { return player.begin_pause(now) }
-  @tell(name, wording.hand(playing, name) + wording.choices(playing))
+  @tell(name, wording.prompt(playing))
 }

@@ -141,9 +141,9 @@ fn moving_keeps_secrets(
 
   // These aren't needed, but they make the search much shorter.
   proof if a.game() is some(x) and b.game() is some(y) {
-    prove identical(x.clay, y.clay)
-    prove x.moves_left == y.moves_left
     prove x.looks_like(y, viewer)
+    prove x.moves_left == y.moves_left and x.current().name == y.current().name
+    prove a.session?.clock == b.session?.clock
     prove if wording.moved(x, name, move) returns one
         and wording.moved(y, name, move) returns other {
       one == other
@@ -241,19 +241,13 @@ pub fn timing_keeps_secrets(
 // A computer player does the same thing at the same time, and is left with the same plan, whatever
 // cards the others hold. Its action then goes through Room.act, so acting_keeps_secrets covers what
 // anyone is told of it.
-pub fn bots_play_blind(
-  edit a: Room,
-  edit b: Room,
-  name: Str,
-  now: MonotonicTime,
-  seed: Int,
-) -> ProofOnly<Bool> {
-  proved require a.game()?.current().name == name, a.looks_like(b, name)
-  claim result
+pub proof fn bots_play_blind(a: Room, b: Room, now: MonotonicTime, seed: Int) {
+  require a.game() is some(playing) and a.looks_like(b, playing.current().name)
+  claim a.bot_choice(now, seed) == b.bot_choice(now, seed)
 
-  proof if a.game() is some(x) and b.game() is some(y) { bot.view_hides_hands(x, y) }
-  is_same_choice = a.let_bot_choose(now, seed) == b.let_bot_choose(now, seed)
-  proof_only(is_same_choice and a.looks_like(b, name))
+  prove identical(a.bot_to_play(), b.bot_to_play())
+
+  if a.game() is some(x) and b.game() is some(y) { bot.view_hides_hands(x, y) }
 }
 
 // The refusals are compared too, since they go to someone who has no outbox.
@@ -267,6 +261,7 @@ pub fn joining_keeps_secrets(
   claim result
 
   proof seats.compare(a.seats, b.seats, viewer)
+  prove a.refusal_of(name) == b.refusal_of(name)
   is_same_answer = a.try_to_join(name) == b.try_to_join(name)
   proof_only(is_same_answer and a.looks_like(b, viewer))
 }

@@ -112,6 +112,8 @@ pub fn joined(name: Str, everyone: [Text]) -> Text {
   "{name} joined. In the room: {everyone.join(", ")}.\n"
 }
 
+pub fn left(name: Str) -> Text { "{name} left.\n" }
+
 pub const bot_hint = "Nobody else is here yet. Type bot to add a computer player.\n"
 
 pub const too_busy =
@@ -162,7 +164,9 @@ fn standings(game: Game, held: [Card]) -> Text {
 }
 
 // This is secret too, and only for the player whose turn it is.
-pub fn choices(game: Game) -> Text {
+pub fn prompt(game: Game) -> Text { hand(game, game.current().name) + choices(game) }
+
+fn choices(game: Game) -> Text {
   var text = "You have {game.moves_left.with_noun("move", "moves")} left."
   for card in game.current().hand {
     if game.is_close_enough(card) { text.add(" You can claim the {card.name}!") }

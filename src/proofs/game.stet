@@ -41,7 +41,7 @@ pub proof fn moving_hides_hands(
 ) {
   about old_a.looks_like(old_b, viewer), a.is_after_move(old_a, move), b.is_after_move(old_b, move)
 
-  require old_a.looks_like(old_b, viewer), identical(a.clay, b.clay)
+  require old_a.looks_like(old_b, viewer)
   require a.is_after_move(old_a, move), b.is_after_move(old_b, move)
 
   claim a.looks_like(b, viewer)

@@ -22,8 +22,6 @@ spec fn Room.pauses_from(self, moment: MonotonicTime) -> Bool {
   if @bot_to_play() is some(player) { player.paused_at == moment }
 }
 
-spec fn Room.plan_of(self, name: Str) -> route.Route? { @seats.bot_named(name)?.plan }
-
 // It's a computer player's turn, and it has paused for long enough.
 spec fn Room.is_bot_due(self, now: MonotonicTime) -> Bool {
   @game() is some(playing)
@@ -51,18 +49,21 @@ pub fn Room.run_bot(edit self, now: MonotonicTime, edit rng: random.Rng) {
   // Its plan tells of its cards, so it's never handed to another player.
   claim every other: Text {
     if (old self).game() is some(before) and before.current().name != other {
-      @plan_of(other) == (old self).plan_of(other)
+      @seats.plan_of(other) == (old @seats).plan_of(other)
     }
   }
 
-  (name, action) = @let_bot_choose(now, rng.below(Int.max_value())) else return
-  @act(name, action, now, edit rng)
+  choice = @bot_choice(now, rng.below(Int.max_value())) else return
+  @seats.replace_bot(choice.name, choice.player)
+  @act(choice.name, choice.action, now, edit rng)
 }
 
-// Returns the name of the computer player that's due to play, and what it does.
-fn Room.let_bot_choose(edit self, now: MonotonicTime, seed: Int) -> (Text, Action)? {
-  claim (result is not none) == (old self).is_bot_due(now)
-  claim if result is some((name, action)) and @game() is some(playing) {
+// What a computer player does, and that player with the plan that it has after choosing.
+data Choice { name: Text, action: Action, player: Bot }
+
+fn Room.bot_choice(self, now: MonotonicTime, seed: Int) -> Choice? {
+  claim (result is not none) == @is_bot_due(now)
+  claim if result is some(Choice { name, action, .. }) and @game() is some(playing) {
     is_play(playing, name, action)
       and action is not :undo
       // It claims whenever it can.
@@ -73,9 +74,9 @@ fn Room.let_bot_choose(edit self, now: MonotonicTime, seed: Int) -> (Text, Actio
       }
   }
 
-  playing = (try @session).game
-  name = playing.current().name
-  edit player = @seats.bot_named(name) else return none
+  playing = try @game()
+  var player = copy (try @bot_to_play())
   if now < player.due_at() { return none }
-  (name, player.choose(bot.view_of(playing), seed))
+  action = player.choose(bot.view_of(playing), seed)
+  Choice { name: playing.current().name, action, player }
 }
