@@ -1,3 +1,4 @@
+import /test/helpers/people
 import ./grid { Cell }
 
 const noon = MonotonicTime.distant_past() + 12h
@@ -38,13 +39,7 @@ fn beginners_action(playing: Game, edit rng: random.Rng) -> Action {
 
   rng.shuffle(edit moves)
   moves.sort_by(move => (wanted.has(move.from), not wanted.has(move.to)))
-  for move in moves {
-    var clay = copy playing.clay
-    clay.move(move) catch _ { continue }
-    return :move(move)
-  }
-
-  :done
+  people.first_move_or_pass(playing.clay, moves)
 }
 
 fn are_neighbors(a: Cell, b: Cell) -> Bool {

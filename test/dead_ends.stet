@@ -8,7 +8,10 @@ import /src/form
 import /src/game
 import /src/grid { Cell }
 import /src/lump { Lump, Move }
+import ./helpers/arguments
+import ./helpers/bot_game
 import ./helpers/clays
+import ./helpers/people
 
 // Each of these is at most 9 moves from being close enough to any card.
 const hard_clays = [
@@ -30,12 +33,7 @@ const rounds_to_claim = 20
 const rounds_to_win = 30
 
 fn main() {
-  games = match Env.args() {
-    [] => none
-    [count] if count.to_int() is some(number) and number > 0 => some(number)
-    else => panic("give the number of games, or nothing")
-  }
-
+  games = arguments.number_of("games")
   var is_ok = true
   for number, names in hard_clays {
     clay = clays.of_names(names)
@@ -98,34 +96,17 @@ fn time_a_claim(level: Level, clay: Lump, hand: [Card]) -> Int {
 
 // Returns how many rounds it takes to win after the people's last move, or one over the limit.
 fn time_a_win(level: Level, habit: Habit, seed: Int) -> Int {
-  var rng = random.new(seed), playing = game.deal(["bot", "ann", "bob", "cy"], edit rng)
+  var rng = random.new(seed)
+  dealt = game.deal(["bot", "ann", "bob", "cy"], edit rng)
   shaping_rounds = if habit is :to_1a1 { 8 } else { rng.between(3, 12) }
   focus = rng.choice(grid.every_cell()) else panic("the grid has cells")
-  var turns = 0, player = bot.new(level)
-  loop {
-    round = turns / playing.players.size + 1 - shaping_rounds
-    if playing.winner() is not none or round > rounds_to_win { return max(round, 0) }
+  most_rounds = shaping_rounds + rounds_to_win
+  outcome = bot_game.play(dealt, level, most_rounds, edit rng, (playing, round, chance) => {
+    if round > shaping_rounds or playing.moves_left == 0 { return :done }
+    shaping_move(playing.clay, habit, focus, edit chance)
+  })
 
-    name = copy playing.current().name
-    action = if name == "bot" {
-      player.choose(bot.view_of(playing), rng.below(1 << 60))
-    } else if round <= 0 and playing.moves_left > 0 {
-      shaping_move(playing.clay, habit, focus, edit rng)
-    } else {
-      :done
-    }
-
-    match action {
-      :move(move) => playing.move(name, move)
-      :claim_card(card) => playing.claim_card(name, card)
-      :done => playing.end_turn(name)
-      else => panic("{name} didn't play")
-    } catch _ {
-      panic("{name} was refused in game {seed}")
-    }
-
-    if playing.current().name != name and playing.winner() is none { turns += 1 }
-  }
+  max(outcome.rounds - shaping_rounds, 0)
 }
 
 fn shaping_move(clay: Lump, habit: Habit, focus: Cell, edit rng: random.Rng) -> Action {
@@ -145,18 +126,7 @@ fn shaping_move(clay: Lump, habit: Habit, focus: Cell, edit rng: random.Rng) -> 
     :at_random => 0
   })
 
-  var trial = copy clay, stuck = Set<Cell>()
-  for move in moves {
-    if stuck.has(move.from) { continue }
-    trial.move(move) catch why {
-      if why is :lifting(_) { stuck.add(move.from) }
-      continue
-    }
-
-    return :move(move)
-  }
-
-  :done
+  people.first_move_or_pass(clay, moves)
 }
 
 fn steps(a: Cell, b: Cell) -> Int { (a.x - b.x).abs() + (a.y - b.y).abs() + (a.z - b.z).abs() }

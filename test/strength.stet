@@ -5,6 +5,9 @@ import /src/bot { Level }
 import /src/command { Action }
 import /src/game { Game }
 import /src/lump { Move }
+import ./helpers/arguments
+import ./helpers/bot_game { Outcome }
+import ./helpers/people
 
 const usual_games = 50
 
@@ -14,12 +17,7 @@ const most_rounds = 100
 type Opponent = plain | passer
 
 fn main() {
-  games = match Env.args() {
-    [] => usual_games
-    [count] if count.to_int() is some(number) and number > 0 => number
-    else => panic("give the number of games, or nothing")
-  }
-
+  games = arguments.number_of("games") else usual_games
   check(:easy, :plain, games, most_rounds, 15, 40)
   check(:hard, :plain, games, most_rounds, 65, 100)
   for level in Level.all { check(level, :passer, games, 30, 99, 100) }
@@ -30,7 +28,7 @@ fn check(level: Level, opponent: Opponent, games: Int, rounds: Int, least: Int, 
   var wins = 0, longest = 0
   for seed in 0..games {
     outcome = play(level, opponent, seed)
-    if outcome.has_won and outcome.rounds <= rounds { wins += 1 }
+    if outcome.has_bot_won and outcome.rounds <= rounds { wins += 1 }
     longest = max(longest, outcome.rounds)
   }
 
@@ -38,40 +36,23 @@ fn check(level: Level, opponent: Opponent, games: Int, rounds: Int, least: Int, 
   if not (least * games <= 100 * wins <= most * games) { panic("that is out of bounds") }
 }
 
-data Outcome { has_won: Bool, rounds: Int }
-
 fn play(level: Level, opponent: Opponent, seed: Int) -> Outcome {
-  var rng = random.new(seed), playing = game.deal(["bot", "ann"], edit rng), turns = 0
-  var player = bot.new(level)
-  while playing.winner() is none {
-    name = copy playing.current().name
-    action = if name == "bot" {
-      player.choose(bot.view_of(playing), rng.below(1 << 60))
-    } else {
-      match opponent {
-        :plain => plain_action(playing, edit rng)
-        :passer => :done
-      }
+  var rng = random.new(seed)
+  dealt = game.deal(["bot", "ann"], edit rng)
+  outcome = bot_game.play(dealt, level, most_rounds, edit rng, (playing, _, chance) => {
+    match opponent {
+      :plain => plain_action(playing, edit chance)
+      :passer => :done
     }
+  })
 
-    match action {
-      :move(move) => playing.move(name, move)
-      :claim_card(card) => playing.claim_card(name, card)
-      :done => playing.end_turn(name)
-      else => panic("{name} didn't play")
-    } catch _ {
-      panic("{name} was refused in game {seed}")
-    }
-
-    if playing.current().name != name { turns += 1 }
-    if turns > 2 * most_rounds { panic("game {seed} of {level} against {opponent} stalled") }
-  }
-
-  Outcome { has_won: playing.winner()?.name == "bot", rounds: turns.ceil_div(2) }
+  if outcome.rounds > most_rounds { panic("game {seed} of {level} against {opponent} stalled") }
+  outcome
 }
 
 // Claims whenever it can. Otherwise it makes a random allowed x-to-o move from `fit` for its
-// nearest card, or passes if there's none.
+// nearest card, or passes if there's none. It works that out for itself, apart from the computer
+// players that are measured against it.
 fn plain_action(playing: Game, edit rng: random.Rng) -> Action {
   card = playing.current().hand.min_by(held => playing.out_of_place(held)) else panic("no cards")
   if playing.is_close_enough(card) { return :claim_card(card) }
@@ -85,11 +66,5 @@ fn plain_action(playing: Game, edit rng: random.Rng) -> Action {
   }
 
   rng.shuffle(edit moves)
-  for move in moves {
-    var clay = copy playing.clay
-    clay.move(move) catch _ { continue }
-    return :move(move)
-  }
-
-  :done
+  people.first_move_or_pass(playing.clay, moves)
 }
