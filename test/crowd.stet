@@ -2,30 +2,25 @@
 // computer players and a person who passes. Pass a number to have that many rooms.
 import exec
 import tasks
-import ./served { Client }
+import ./helpers/arguments
+import ./helpers/bot_room { BotRoom }
+import ./helpers/served
 
 const usual_rooms = 2_000
 
-type Watcher { client: Client, moves_seen: Int = 0 }
+type Watcher { room: BotRoom, moves_seen: Int = 0 }
 
 fn main() {
-  room_count = match Env.args() {
-    [] => usual_rooms
-    [count] if count.to_int() is some(number) => number
-    else => panic("give the number of rooms, or nothing")
-  }
-
+  room_count = arguments.number_of("rooms") else usual_rooms
   server = served.start()
-  var crowd = List<Watcher>()
-  for number in 0..room_count {
-    crowd.push(Watcher { client: served.join("room{number}", "cy") })
+  var crowd = List.filled_by(room_count, number => Watcher { room: bot_room.open(number) })
+  for watcher in crowd { watcher.room.start() }
+  for edit watcher in crowd {
+    while not watcher.room.next_line().contains("started a game.") {}
   }
-
-  for watcher in crowd { watcher.client.send("{"bot hard\n".repeat(3)}start\n") }
-  for edit watcher in crowd { _ = watcher.client.line_with("started a game.") }
 
   (_, turns) = tasks.race(
-    () => tasks.each(edit crowd, (_, watcher) => watcher.keep_passing() catch e {
+    () => tasks.each(edit crowd, (_, watcher) => watcher.count_moves() catch e {
       if not tasks.is_canceled() { panic("a watcher was cut off: {e}") }
     }),
     () => time_turns() catch e { panic("the timed game was cut off: {e}") },
@@ -38,12 +33,9 @@ fn main() {
   if fewest == 0 { panic("some computer players never got to play") }
 }
 
-fn Watcher.keep_passing(edit self) {
+fn Watcher.count_moves(edit self) {
   loop {
-    line = @client.next_line()
-    if line.contains(" moved ") { @moves_seen += 1 }
-    if line.starts_with("It's cy") { @client.send("done\n") }
-    if line.contains(" wins, ") { @client.send("start\n") }
+    if @room.next_line().contains(" moved ") { @moves_seen += 1 }
   }
 }
 

@@ -1,7 +1,7 @@
 // Floods two rooms of the built server with news, while someone in each reads 10 KB a second.
 import exec
 import tasks
-import ./served { Client }
+import ./helpers/served { Client }
 
 const flood_time = 20s
 

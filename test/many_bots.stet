@@ -2,18 +2,15 @@
 // real clock. Pass a number to go on for that many seconds.
 import exec
 import tasks
-import ./served
+import ./helpers/arguments
+import ./helpers/bot_room { is_persons_turn, is_win }
+import ./helpers/served
 
 const room_count = 50
-const usual_time = 20s
+const usual_seconds = 20
 
 fn main() {
-  time = match Env.args() {
-    [] => usual_time
-    [seconds] if seconds.to_int() is some(number) => Duration.from_seconds(number)
-    else => panic("give the number of seconds, or nothing")
-  }
-
+  time = Duration.from_seconds(arguments.number_of("seconds") else usual_seconds)
   server = served.start()
   until = Clock.monotonic() + time
   (rooms, answers) = tasks.all(
@@ -34,19 +31,19 @@ fn check(what: Str, times: [Duration], least: Duration, most: Duration) {
   if shortest < least or longest > most { panic("that is out of bounds") }
 }
 
-// Passes at each turn, and returns how long the computer players paused before each action.
+// Returns how long the computer players paused before each action.
 fn time_pauses(number: Int, until: MonotonicTime) -> List<Duration> {
-  var client = served.connect()
-  client.send("join room{number} ann\n{"bot hard\n".repeat(3)}start\n")
+  var room = bot_room.open(number)
+  room.start()
 
   var pauses = List<Duration>(), since: MonotonicTime? = none, has_just_moved = false
   while Clock.monotonic() < until {
-    line = client.next_line()
+    line = room.next_line()
     now = Clock.monotonic()
     is_move = line.contains(" moved ")
     is_claim = line.contains(" claimed the ")
     is_new_turn = line.starts_with("It's ")
-    if not (is_move or is_claim or is_new_turn or line.contains(" wins, ")) { continue }
+    if not (is_move or is_claim or is_new_turn or is_win(line)) { continue }
 
     // A pass only shows as a new turn, and so does the end of a turn that a move has just ended.
     if since is some(start) and not (is_new_turn and has_just_moved and now - start < 100ms) {
@@ -54,14 +51,7 @@ fn time_pauses(number: Int, until: MonotonicTime) -> List<Duration> {
     }
 
     has_just_moved = is_move
-    since = if is_claim or line.starts_with("It's ann") or line.contains(" wins, ") {
-      none
-    } else {
-      now
-    }
-
-    if line.starts_with("It's ann") { client.send("done\n") }
-    if line.contains(" wins, ") { client.send("start\n") }
+    since = if is_claim or is_persons_turn(line) or is_win(line) { none } else { now }
   }
 
   pauses
@@ -71,11 +61,11 @@ fn time_pauses(number: Int, until: MonotonicTime) -> List<Duration> {
 fn time_answers(until: MonotonicTime) -> List<Duration> {
   var client = served.connect(), answers = List<Duration>()
   client.send("join quiet bob\nstart\n")
-  while not client.next_line().starts_with("You have") {}
+  _ = client.line_with("You have")
   while Clock.monotonic() < until {
     start = Clock.monotonic()
     client.send("look\n")
-    while not client.next_line().starts_with("It's ") {}
+    _ = client.line_with("It's ")
     answers.push(Clock.monotonic() - start)
     _ = tasks.sleep(50ms)
   }

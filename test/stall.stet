@@ -1,14 +1,13 @@
 // Stops the built server with SIGSTOP for longer than a turn, and sends a move in the meantime.
 import exec
 import tasks
-import ./served
+import ./helpers/served
 
 fn main() {
   server = served.start()
-  var players = List<served.Client>()
-  for seat in 0..2 { players.push(served.join("studio", "p{seat}")) }
+  var players = served.seat_players("studio", 2)
   players[0].send("start 10\n")
-  first = if players[0].line_with("It's ").starts_with("It's p0") { 0 } else { 1 }
+  first = players[0].next_to_play()
 
   _ = tasks.sleep(1s)
   if Exec.signal(server, :stop, false) is not :done { panic("the server wasn't stopped") }

@@ -4,7 +4,7 @@ import exec
 import net
 import settings
 
-pub fn port() -> net.Port { settings.port("PORT") else panic("PORT isn't set") }
+fn port() -> net.Port { settings.port("PORT") else panic("PORT isn't set") }
 
 pub fn start() -> exec.Child {
   program = Env.get("PROGRAM") else panic("PROGRAM isn't set")
@@ -40,9 +40,30 @@ pub fn Client.line_with(edit self, words: Str) -> Text {
   }
 }
 
+// The same, but returns all that it read.
+pub fn Client.read_through(edit self, words: Str) -> Text {
+  var text = ""
+  loop {
+    line = @next_line()
+    text.add("{line}\n")
+    if line.contains(words) { return text }
+  }
+}
+
 pub fn join(room_name: Str, name: Str) -> Client {
   var client = connect()
   client.send("join {room_name} {name}\n")
   _ = client.line_with("{name} joined.")
   client
+}
+
+// Their names are p0, p1 and so on.
+pub fn seat_players(room_name: Str, count: Int) -> List<Client> {
+  List.filled_by(count, seat => join(room_name, "p{seat}"))
+}
+
+// Reads as far as the next turn of such players, and returns the number of the one whose turn it
+// is.
+pub fn Client.next_to_play(edit self) -> Int {
+  @line_with("'s turn.").trim_prefix("It's p").first_bytes(1).to_int() else panic("no such player")
 }
