@@ -4,6 +4,27 @@ import server/scenarios
 import ../main { with_server }
 import ./helpers { heard_by, hears_nothing, join, send, start_game }
 
+test "the first game in README.md goes as it's shown" with scenarios {
+  with_server(() => {
+    told = send("ann", "join studio ann\nstart\nfit mug\nmove 4b2 3a3\nmove 4c2 3b3\n")
+    expect told.contains("""
+      The mug at its best fit, with 10 cubes out of place:
+        slice 3            slice 4
+        a b c d e f g      a b c d e f g
+      1 . . . . . . .    1 . . . . . . .
+      2 . . . . . . .    2 . x x x x . .
+      3 o o o . . . .    3 # # # # # # .
+      4 o o o . . . .    4 # x o . x # .
+      5 o o o . . . .    5 # # # # # # .
+      6 . . . . . . .    6 . x x x x . .
+      7 . . . . . . .    7 . . . . . . .
+      # fits, x is out of place, and o is where a cube is wanted.
+      ann moved 4b2 to 3a3.
+      """)
+    expect told.contains("ann moved 4c2 to 3b3.") and told.ends_with("You have 2 moves left.\n")
+  })
+}
+
 test "players take turns, and both see each move" with scenarios {
   with_server(() => {
     (first, second) = start_game().pair()
