@@ -29,6 +29,7 @@ pub proof fn claiming_hides_hands(
   require a.is_after_claim(old_a, card), b.is_after_claim(old_b, card)
 
   claim a.looks_like(b, viewer)
+  claim a.winner()?.name == b.winner()?.name and a.winner()?.claimed == b.winner()?.claimed
 }
 
 pub proof fn moving_hides_hands(

@@ -182,7 +182,8 @@ pub proof fn prompting(
 
   claim a.look_like(b, viewer)
 
-  wording.hides_hands(game_a, game_b, viewer)
+  name = game_a.current().name
+  if name == viewer { wording.hides_hands(game_a, game_b, name) }
 }
 
 pub proof fn adding(
