@@ -95,7 +95,6 @@ fn starting_keeps_secrets(
   b.act(name, :start(seconds), now, edit other_rng)
   prove a.session?.clock == b.session?.clock
   proof if a.game_looks_like(b, viewer) {
-    compare_games(a, b, viewer)
     prove if a.game() is some(x) and b.game() is some(y) {
       if wording.started(x, name) returns one and wording.started(y, name) returns other {
         one == other
@@ -260,7 +259,6 @@ pub fn joining_keeps_secrets(
   proved require a.looks_like(b, viewer)
   claim result
 
-  proof seats.compare(a.seats, b.seats, viewer)
   prove a.refusal_of(name) == b.refusal_of(name)
   is_same_answer = a.try_to_join(name) == b.try_to_join(name)
   proof_only(is_same_answer and a.looks_like(b, viewer))

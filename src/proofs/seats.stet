@@ -201,9 +201,6 @@ pub proof fn adding(
   require seat_a == seat_b
 
   claim a.look_like(b, viewer) and a.taken.size == b.taken.size
-
-  prove old_a.plus(seat_a).look_like(old_b.plus(seat_b), viewer)
-  compare(old_a.plus(seat_a), old_b.plus(seat_b), viewer)
 }
 
 pub proof fn making_way(a: Seats, b: Seats, old_a: Seats, old_b: Seats, viewer: Str) {
@@ -213,7 +210,6 @@ pub proof fn making_way(a: Seats, b: Seats, old_a: Seats, old_b: Seats, viewer: 
 
   claim a.look_like(b, viewer)
 
-  compare(old_a, old_b, viewer)
   if old_a.taken.find_max_by(seat => seat.number() else 0) is some(at) {
     unseating(old_a, old_b, at, viewer)
   }
@@ -227,7 +223,6 @@ pub proof fn removing(a: Seats, b: Seats, old_a: Seats, old_b: Seats, name: Str,
   claim a.look_like(b, viewer)
 
   if old_a.taken.find_where(seat => seat.name == name) is some(at) {
-    prove old_b.taken.find_where(seat => seat.name == name) == at
     unseating(old_a, old_b, at, viewer)
   }
 }
